@@ -1,0 +1,70 @@
+// Finds the white space in a text. Positions are byte offsets.
+//
+// A character is either space or "ink", which is everything else. A position in the middle of a
+// character is neither, so a search can move a byte at a time and still stop between characters.
+
+// Returns the character that starts at this position, if one does.
+pub fn char_at(text: Str, at: Int) -> Char? {
+  claim (result is not none) == (at < text.size and text.is_boundary(at))
+
+  proof { if text.is_boundary(at) { utf8_chars_cut(text, at) } }
+  (c, _) = try text.bytes.decode_char(at)
+  c
+}
+
+// A byte order mark counts as space, so that a file's first sentence doesn't begin with one.
+pub fn is_space(c: Char) -> Bool { c.is_space() or c == '\u{feff}' }
+
+pub fn is_space_at(text: Str, at: Int) -> Bool { char_at(text, at) is some(c) and is_space(c) }
+
+pub fn is_ink_at(text: Str, at: Int) -> Bool { char_at(text, at) is some(c) and not is_space(c) }
+
+// Returns the position of the next ink, or the text's size if there's no more.
+pub fn skip_space(text: Str, from: Size) -> Size {
+  require from <= text.size
+
+  claim from <= result <= text.size
+  claim result == text.size or is_ink_at(text, result)
+  claim every at in from..result { not is_ink_at(text, at) }
+
+  for at in from..text.size {
+    if is_ink_at(text, at) { return at }
+  }
+
+  text.size
+}
+
+// CR LF ends one line, at its LF. A form feed ends none, since a page can end in mid-sentence.
+pub fn is_line_end_at(text: Str, at: Int) -> Bool {
+  match char_at(text, at) {
+    some('\n' | '\u{85}' | '\u{2028}' | '\u{2029}') => true
+    some('\r') => char_at(text, at + 1) != '\n'
+    else => false
+  }
+}
+
+// Says whether a gap holds a blank line, or Unicode's paragraph separator, which stands for one.
+pub fn has_blank_line(text: Str, start: Size, end: Size) -> Bool {
+  claim result or has_one_line_end_at_most(text, start, end)
+
+  var has_line_ended = false
+  for at in start..end {
+    invariant has_line_ended or every first in start..at { not is_line_end_at(text, first) }
+    invariant has_one_line_end_at_most(text, start, at)
+
+    if is_line_end_at(text, at) {
+      if has_line_ended or char_at(text, at) == '\u{2029}' { return true }
+      has_line_ended = true
+    }
+  }
+
+  false
+}
+
+pub spec fn has_one_line_end_at_most(text: Str, start: Int, end: Int) -> Bool {
+  every first in start..end {
+    every second in first + 1..end {
+      not (is_line_end_at(text, first) and is_line_end_at(text, second))
+    }
+  }
+}
