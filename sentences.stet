@@ -4,9 +4,11 @@ pub module
 
 must only panic explicitly
 
+import unicode
+import ./src/endings
 import ./src/pieces
 import ./src/reasons
-import ./src/spacing { is_ink_at, is_line_end_at }
+import ./src/spacing { char_at, is_ink_at, is_line_end_at }
 
 pub type Reason = reasons.Reason
 
@@ -25,6 +27,7 @@ pub fn split(text: Str) -> List<Sentence> {
   claim is_gap(text, end_of_first(result, result.size), text.size)
 
   claim every sentence in result { has_no_blank_line(text, sentence.start, sentence.end) }
+  claim every sentence in result { not cuts_number(text, sentence.end) }
 
   var found = List<Sentence>(), start = spacing.skip_space(text, 0), at = start
   while at < text.size {
@@ -39,10 +42,11 @@ pub fn split(text: Str) -> List<Sentence> {
     invariant is_gap(text, end_of_first(found, found.size), start)
     invariant every sentence in found { has_no_blank_line(text, sentence.start, sentence.end) }
     invariant has_no_blank_line(text, start, at)
+    invariant every sentence in found { not cuts_number(text, sentence.end) }
 
     end = pieces.piece_end(text, at)
     at = spacing.skip_space(text, end)
-    if reason_to_end(text, end, at) is some(reason) {
+    if reason_to_end(text, start, end, at) is some(reason) {
       found.push(Sentence { text: text[start..end], start, end, reason })
       start = at
     }
@@ -51,11 +55,21 @@ pub fn split(text: Str) -> List<Sentence> {
   found
 }
 
-// Decides whether a sentence ends at the gap that runs from `end` to `next`.
-fn reason_to_end(text: Str, end: Size, next: Size) -> Reason? {
+// Decides whether the sentence that began at `start` ends at the gap from `end` to `next`.
+fn reason_to_end(text: Str, start: Size, end: Size, next: Size) -> Reason? {
+  require start <= end <= next <= text.size
+  require text.is_boundary(start), text.is_boundary(end), text.is_boundary(next)
+
+  claim if result is none {
+    next < text.size and spacing.has_one_line_end_at_most(text, end, next)
+  }
+
+  claim if result is not none and is_gap(text, end, next) { not cuts_number(text, end) }
+
   if next == text.size { return :end_of_text }
   if spacing.has_blank_line(text, end, next) { return :blank_line }
-  none
+  if pieces.is_inside_number(text, end) { return none }
+  endings.weigh(text[start..end], text[next..])
 }
 
 // The claims above are written in these terms.
@@ -83,4 +97,11 @@ spec fn has_no_blank_line(text: Str, start: Size, end: Size) -> Bool {
       }
     }
   }
+}
+
+// The position lies between a period and a digit of any script.
+spec fn cuts_number(text: Str, at: Size) -> Bool {
+  char_at(text, at) is some(digit)
+    and unicode.is_digit(digit)
+    and (char_at(text, at - 1) == '.' or char_at(text, at - 3) == '．')
 }

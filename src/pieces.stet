@@ -1,7 +1,10 @@
 // Cuts a text into pieces. A sentence is a run of whole pieces, so it can only end where one does.
-import ./spacing { is_space_at }
+import unicode
+import ./marks
+import ./spacing { char_at, is_space_at }
 
-// Returns the end of the piece that begins at `start`, which is the next white space.
+// Returns the end of the piece that begins at `start`. That's the next white space, unless a stop
+// that needs no space after it comes first.
 pub fn piece_end(text: Str, start: Size) -> Size {
   require start < text.size
 
@@ -9,8 +12,20 @@ pub fn piece_end(text: Str, start: Size) -> Size {
   claim every at in start + 1..result { not is_space_at(text, at) }
 
   for at in start + 1..text.size {
-    if is_space_at(text, at) { return at }
+    if is_space_at(text, at) or follows_wide_stop(text, at) { return at }
   }
 
   text.size
+}
+
+// Every wide stop takes three bytes.
+fn follows_wide_stop(text: Str, at: Size) -> Bool {
+  char_at(text, at - 3) is some(c) and marks.is_wide_stop(c) and text.is_boundary(at)
+}
+
+// Says whether a position comes just after a period that's inside a number, as in 3.14 or ３．１４.
+pub fn is_inside_number(text: Str, at: Size) -> Bool {
+  (char_at(text, at - 1) == '.' or char_at(text, at - 3) == '．')
+    and char_at(text, at) is some(c)
+    and unicode.is_digit(c)
 }

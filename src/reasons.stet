@@ -1,5 +1,9 @@
 // Why a sentence ends where it does.
 pub table Reason | description: Str {
+  full_stop      | "it ends with a full stop"
+  question       | "it ends with a question mark"
+  exclamation    | "it ends with an exclamation mark"
+  ellipsis       | "it trails off, and a new sentence follows"
   blank_line     | "a blank line follows"
   end_of_text    | "the text ends"
 }

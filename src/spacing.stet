@@ -7,7 +7,10 @@
 pub fn char_at(text: Str, at: Int) -> Char? {
   claim (result is not none) == (at < text.size and text.is_boundary(at))
 
-  proof { if text.is_boundary(at) { utf8_chars_cut(text, at) } }
+  proof {
+    if text.is_boundary(at) { utf8_chars_cut(text, at) }
+  }
+
   (c, _) = try text.bytes.decode_char(at)
   c
 }

@@ -9,3 +9,6 @@ pub fn marked(text: Str) -> Text {
 pub fn reasons(text: Str) -> Text {
   sentences.split(text).map(sentence => sentence.reason.name).join(" ")
 }
+
+// Expects the text to be split at each | and nowhere else. A | stands for one space.
+pub fn expect_split(example: Str) { expect marked(example.replace("|", " ")) == example }

@@ -1,0 +1,38 @@
+// Says what each punctuation mark can do.
+import unicode
+
+// The marks that can end a sentence. Only a `period` is also used for abbreviations.
+pub type Stop = period | full_stop | question | exclamation | ellipsis
+
+// The full stops are those of Chinese and Japanese, Devanagari, Urdu, Armenian, Ethiopic, Burmese
+// and Khmer.
+pub fn stop_of(c: Char) -> Stop? {
+  match c {
+    '.' => :period
+    '。' | '｡' | '．' | '।' | '॥' | '۔' | '։' | '።' | '။' | '។' => :full_stop
+    '?' | '？' | '؟' | '፧' | '‽' | '⁇' | '⁈' | '⁉' => :question
+    '!' | '！' | '‼' => :exclamation
+    '…' => :ellipsis
+    else => none
+  }
+}
+
+pub fn is_stop(c: Char) -> Bool { stop_of(c) is not none }
+
+// Chinese and Japanese put no space after a stop.
+pub fn is_wide_stop(c: Char) -> Bool { c is '。' | '｡' | '．' | '？' | '！' }
+
+// A comma or its like, with which no sentence begins.
+pub fn is_pause(c: Char) -> Bool { c is ',' | ';' | ':' | '、' | '，' | '；' | '：' | '،' }
+
+pub fn is_letter_or_digit(c: Char) -> Bool { unicode.is_letter(c) or unicode.is_digit(c) }
+
+// An accent may be a character of its own, after its letter.
+pub fn is_word_part(c: Char) -> Bool {
+  is_letter_or_digit(c) or unicode.category(c) is :nonspacing_mark | :spacing_mark
+}
+
+// What may stand before a sentence's first word without being any part of it.
+pub fn is_lead_in(c: Char) -> Bool {
+  c is '¿' | '¡' | '*' | '_' | '…' or unicode.category(c) is :space_separator | :dash_punctuation
+}
