@@ -7,6 +7,7 @@ must only panic explicitly
 import unicode
 import ./src/endings
 import ./src/pieces
+import ./src/quotes { Quotes }
 import ./src/reasons
 import ./src/spacing { char_at, is_ink_at, is_line_end_at }
 
@@ -28,10 +29,13 @@ pub fn split(text: Str) -> List<Sentence> {
 
   claim every sentence in result { has_no_blank_line(text, sentence.start, sentence.end) }
   claim every sentence in result { not cuts_number(text, sentence.end) }
+  claim every i in 1..result.size { keeps_closer(text, result[i - 1].end, result[i].start) }
 
-  var found = List<Sentence>(), start = spacing.skip_space(text, 0), at = start
+  quotes = Quotes.find(text)
+  var found = List<Sentence>(), start = spacing.skip_space(text, 0), at = start, word_end = start
+  var is_closer = false
   while at < text.size {
-    invariant start <= at <= text.size
+    invariant start <= word_end <= at <= text.size and text.is_boundary(word_end)
     invariant start == text.size or is_ink_at(text, start)
     invariant at == text.size or is_ink_at(text, at)
     invariant at < text.size or start == at
@@ -43,33 +47,49 @@ pub fn split(text: Str) -> List<Sentence> {
     invariant every sentence in found { has_no_blank_line(text, sentence.start, sentence.end) }
     invariant has_no_blank_line(text, start, at)
     invariant every sentence in found { not cuts_number(text, sentence.end) }
+    invariant every i in 1..found.size { keeps_closer(text, found[i - 1].end, found[i].start) }
+    invariant found.is_empty() or keeps_closer(text, end_of_first(found, found.size), start)
 
-    end = pieces.piece_end(text, at)
+    end = if is_closer { pieces.char_end(text, at) } else { pieces.piece_end(text, at) }
+    if not is_closer { word_end = end }
     at = spacing.skip_space(text, end)
-    if reason_to_end(text, start, end, at) is some(reason) {
+    is_closer = quotes.closes_at(text, at, is_joined: at == end)
+
+    if reason_to_end(text, Gap { start, word_end, end, next: at, is_closer }) is some(reason) {
       found.push(Sentence { text: text[start..end], start, end, reason })
       start = at
+      word_end = at
+      is_closer = false
     }
   }
 
   found
 }
 
-// Decides whether the sentence that began at `start` ends at the gap from `end` to `next`.
-fn reason_to_end(text: Str, start: Size, end: Size, next: Size) -> Reason? {
-  require start <= end <= next <= text.size
-  require text.is_boundary(start), text.is_boundary(end), text.is_boundary(next)
+// The space from `end` to `next`, which may be empty, in a sentence that began at `start`. Only
+// closing marks come between `word_end` and `end`, and `is_closer` says that another is at `next`.
+data Gap { start: Size, word_end: Size, end: Size, next: Size, is_closer: Bool }
+  where start <= word_end <= end <= next
+
+// Decides whether a sentence ends at a gap. The firm rules come first, and the guesswork after.
+fn reason_to_end(text: Str, gap: Gap) -> Reason? {
+  require text.is_boundary(gap.start), text.is_boundary(gap.word_end)
+  require text.is_boundary(gap.end), text.is_boundary(gap.next)
 
   claim if result is none {
-    next < text.size and spacing.has_one_line_end_at_most(text, end, next)
+    gap.next < text.size and spacing.has_one_line_end_at_most(text, gap.end, gap.next)
   }
 
-  claim if result is not none and is_gap(text, end, next) { not cuts_number(text, end) }
+  claim if result is not none and is_gap(text, gap.end, gap.next) { not cuts_number(text, gap.end) }
+  claim if result is not none and gap.is_closer {
+    gap.next == text.size or holds_blank_line(text, gap.end, gap.next)
+  }
 
+  Gap { start, word_end, end, next, is_closer } = gap
   if next == text.size { return :end_of_text }
   if spacing.has_blank_line(text, end, next) { return :blank_line }
-  if pieces.is_inside_number(text, end) { return none }
-  endings.weigh(text[start..end], text[next..])
+  if is_closer or pieces.is_inside_number(text, end) { return none }
+  endings.weigh(text[start..word_end], text[word_end..end], text[next..])
 }
 
 // The claims above are written in these terms.
@@ -104,4 +124,25 @@ spec fn cuts_number(text: Str, at: Size) -> Bool {
   char_at(text, at) is some(digit)
     and unicode.is_digit(digit)
     and (char_at(text, at - 1) == '.' or char_at(text, at - 3) == '．')
+}
+
+// If what follows a gap is a closing mark, then the gap holds a blank line.
+spec fn keeps_closer(text: Str, end: Size, next: Size) -> Bool {
+  not is_closing_mark(text, end, next) or holds_blank_line(text, end, next)
+}
+
+// A closing bracket, or a closing quote that isn't the start of a word, as it is in ’Tis.
+spec fn is_closing_mark(text: Str, end: Size, next: Size) -> Bool {
+  c = char_at(text, next) else return false
+  starts_word = end < next
+    and char_at(text, next + c.utf8_size()) is some(after)
+    and (unicode.is_letter(after) or unicode.is_digit(after))
+
+  unicode.category(c) == :close_punctuation
+    or (unicode.category(c) == :final_punctuation and not starts_word)
+}
+
+spec fn holds_blank_line(text: Str, start: Size, end: Size) -> Bool {
+  not spacing.has_one_line_end_at_most(text, start, end)
+    or any at in start..end { char_at(text, at) == '\u{2029}' }
 }

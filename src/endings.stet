@@ -5,19 +5,21 @@ import ./reasons { Reason }
 import ./spacing
 import ./words { NextWord, first_char }
 
-// A stop, and the part of its sentence that comes before it.
-data Ending { before: Str, stop: Stop }
+// A stop, and the part of its sentence that comes before it. It's closed if a quote or a bracket
+// comes after it.
+data Ending { before: Str, stop: Stop, is_closed: Bool }
 
-// Says why a sentence ends, or returns none if it goes on. `sentence` is what it has so far, and
-// `rest` is the text from the next ink on.
-pub fn weigh(sentence: Str, rest: Str) -> Reason? {
+// Says why a sentence ends, or returns none if it goes on. `sentence` is what it has so far,
+// apart from any `closers` that follow its last word, and `rest` is the text from the next ink on.
+pub fn weigh(sentence: Str, closers: Str, rest: Str) -> Reason? {
   // This comes first so that a long row of marks is read back only once, from its end.
   if begins_with_punctuation(rest) { return none }
 
-  ending = try ending_of(sentence)
+  ending = try ending_of(sentence, closers)
   next = words.next_word(rest)
-  goes_on = next.case == :lowercase and not is_written_in_lowercase(sentence)
+  goes_on = next.case == :lowercase and (ending.is_closed or not is_written_in_lowercase(sentence))
   match ending.stop {
+    _ if ending.is_closed and is_quoting_particle(rest) => none
     :full_stop => :full_stop
     :ellipsis => if can_follow_ellipsis(next) { :ellipsis } else { none }
     _ if goes_on => none
@@ -38,19 +40,41 @@ fn begins_with_punctuation(rest: Str) -> Bool {
   marks.is_stop(first) or marks.is_pause(first)
 }
 
-fn ending_of(sentence: Str) -> Ending? {
-  (before, stops) = unicode.split_suffix_where(sentence, marks.is_stop)
+fn ending_of(sentence: Str, closers: Str) -> Ending? {
+  (through_stops, trailers) = split_trailers(sentence)
+  (before, stops) = unicode.split_suffix_where(through_stops, marks.is_stop)
   last = try words.last_char(stops)
 
-  // A sentence may begin with an ellipsis, but a stop alone doesn't make one.
-  if before.is_empty() { return none }
+  // A stop ends nothing at the start of a sentence or a bracket, as in "... And", "[...]" or "(!)".
+  if marks.is_opening_bracket(try words.last_char(before)) { return none }
 
   // French puts a space before some stops, and an ellipsis may be spaced out as ". . .".
   (unspaced, space) = unicode.split_suffix_where(before, spacing.is_space)
   is_ellipsis =
     stops.ends_with("..") or (stops == "." and not space.is_empty() and unspaced.ends_with("."))
-  Ending { before, stop: if is_ellipsis { :ellipsis } else { try marks.stop_of(last) } }
+  stop: Stop = if is_ellipsis { :ellipsis } else { try marks.stop_of(last) }
+  is_closed = not closers.is_empty() or trailers.char_list().any(c => marks.is_quote(c) or c == ')')
+  Ending { before, stop, is_closed }
 }
+
+// Splits off the closing marks and the footnotes, such as [12], that a text ends with.
+fn split_trailers(text: Str) -> (Str, Str) {
+  var kept = text
+  loop {
+    decreases kept.size
+
+    (shorter, _) = unicode.split_suffix_where(kept, marks.is_trailer)
+    (before_number, number) = unicode.split_suffix_where(shorter, c => c.is_digit())
+    if not number.is_empty() and before_number.strip_suffix("[") is some(before_footnote) {
+      kept = before_footnote
+    } else {
+      return (shorter, text.last_bytes(text.size - shorter.size))
+    }
+  }
+}
+
+// Japanese joins a quotation to the rest of its sentence with one of these.
+fn is_quoting_particle(rest: Str) -> Bool { rest.starts_with("と") or rest.starts_with("って") }
 
 // If a writer began this sentence in lowercase, then the next one may begin that way too.
 fn is_written_in_lowercase(sentence: Str) -> Bool {

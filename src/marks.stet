@@ -25,6 +25,21 @@ pub fn is_wide_stop(c: Char) -> Bool { c is '。' | '｡' | '．' | '？' | '！
 // A comma or its like, with which no sentence begins.
 pub fn is_pause(c: Char) -> Bool { c is ',' | ';' | ':' | '、' | '，' | '；' | '：' | '،' }
 
+// German's low quotes count as brackets, since they only ever open.
+pub fn is_opening_bracket(c: Char) -> Bool { unicode.category(c) == :open_punctuation }
+
+pub fn is_closing_bracket(c: Char) -> Bool { unicode.category(c) == :close_punctuation }
+
+pub fn is_quote(c: Char) -> Bool {
+  c is '"' | '\'' or unicode.category(c) is :initial_punctuation | :final_punctuation
+}
+
+// What may stand after a stop without hiding it: a closing mark, the end of some emphasis in
+// Markdown, or a footnote's raised number.
+pub fn is_trailer(c: Char) -> Bool {
+  is_quote(c) or is_closing_bracket(c) or c is '*' | '_' | '⁰' | '¹' | '²' | '³' | '⁴'..='⁹'
+}
+
 pub fn is_letter_or_digit(c: Char) -> Bool { unicode.is_letter(c) or unicode.is_digit(c) }
 
 // An accent may be a character of its own, after its letter.
@@ -34,5 +49,8 @@ pub fn is_word_part(c: Char) -> Bool {
 
 // What may stand before a sentence's first word without being any part of it.
 pub fn is_lead_in(c: Char) -> Bool {
-  c is '¿' | '¡' | '*' | '_' | '…' or unicode.category(c) is :space_separator | :dash_punctuation
+  c is '¿' | '¡' | '*' | '_' | '…'
+    or is_quote(c)
+    or is_opening_bracket(c)
+    or unicode.category(c) is :space_separator | :dash_punctuation
 }

@@ -18,6 +18,21 @@ pub fn piece_end(text: Str, start: Size) -> Size {
   text.size
 }
 
+// Returns the end of the character at `start`. A closing mark is a piece by itself, since the next
+// sentence may be joined to it, as in 「はい。」彼は.
+pub fn char_end(text: Str, start: Size) -> Size {
+  require start < text.size
+
+  claim start < result <= text.size and text.is_boundary(result)
+  claim every at in start + 1..result { not is_space_at(text, at) }
+
+  for at in start + 1..text.size {
+    if text.is_boundary(at) { return at }
+  }
+
+  text.size
+}
+
 // Every wide stop takes three bytes.
 fn follows_wide_stop(text: Str, at: Size) -> Bool {
   char_at(text, at - 3) is some(c) and marks.is_wide_stop(c) and text.is_boundary(at)

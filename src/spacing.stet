@@ -49,10 +49,13 @@ pub fn is_line_end_at(text: Str, at: Int) -> Bool {
 // Says whether a gap holds a blank line, or Unicode's paragraph separator, which stands for one.
 pub fn has_blank_line(text: Str, start: Size, end: Size) -> Bool {
   claim result or has_one_line_end_at_most(text, start, end)
+  claim if result and has_one_line_end_at_most(text, start, end) {
+    any at in start..end { char_at(text, at) == '\u{2029}' }
+  }
 
   var has_line_ended = false
   for at in start..end {
-    invariant has_line_ended or every first in start..at { not is_line_end_at(text, first) }
+    invariant has_line_ended == any first in start..at { is_line_end_at(text, first) }
     invariant has_one_line_end_at_most(text, start, at)
 
     if is_line_end_at(text, at) {
@@ -62,6 +65,16 @@ pub fn has_blank_line(text: Str, start: Size, end: Size) -> Bool {
   }
 
   false
+}
+
+// Visits each character with its position, and says whether it's the first ink after a blank line.
+pub fn each_char(text: Str, visit: fn(Size, Char, Bool)) {
+  var gap_start: Size = 0
+  for at in 0..text.size {
+    c = char_at(text, at) else continue
+    visit(at, c, not is_space(c) and has_blank_line(text, gap_start, at))
+    if not is_space(c) { gap_start = at + 1 }
+  }
 }
 
 pub spec fn has_one_line_end_at_most(text: Str, start: Int, end: Int) -> Bool {

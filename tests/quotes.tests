@@ -1,0 +1,71 @@
+import ./helpers { expect_split, marked }
+
+test "closing quotes and brackets stay with the sentence that they close" {
+  expect_split(
+    each(
+      `He said, "Go home."|Then he left.`,
+      `“Go home.”|‘Why?’|(Nobody knew.)|[The end.]|Fine.`,
+      `She said, "He told me, 'Go.'"|"Really?"|'Yes.'`,
+      "Er sagte: „Geh.“|»Warum?«|Darum.",
+      "**Note.**|It's done.",
+    )
+  )
+}
+
+test "a closing mark stays even if there's a space before it" {
+  expect_split(
+    each(
+      "« Bonjour. »|« Ça va ? »|Il part.",
+      "( It rained. )|It stopped.",
+      "“It rained.\n”|It stopped.",
+      `" It rained . "|" It stopped . "|Good .`,
+      `"He said, 'Go. ' "|They went.`,
+      "„Er sagte: (Geh. )“|Sie ging.",
+    )
+  )
+}
+
+test "a mark that opens a word begins the next sentence" {
+  expect_split(
+    each("It rained.|’Tis over.", "It rained.|'Twas cold.", `It rained.|"Good," I said.`)
+  )
+}
+
+test "a quotation can hold several sentences" {
+  expect_split(`He said, "Stop.|Go home."|She went.`)
+}
+
+test "a sentence goes on after a quotation if the next word is in lowercase" {
+  expect_split(
+    each(
+      `"Why?" she asked.|"Stop!" (he cried) and ran.`,
+      `and then "why?" she asked.`,
+      "« Pourquoi ? » dit-il.",
+      `They sang "Help!", "Why?" and more.`,
+    )
+  )
+}
+
+test "a stop that's alone in brackets ends nothing" {
+  expect_split(each("He ate ten (!) Mars bars.", "She wrote [...] The rest is lost."))
+}
+
+test "a footnote stays with its sentence" {
+  expect_split("It rained.[1][23]|It stopped.²|“It froze.”[4]|See a[1] Then.")
+}
+
+test "closing marks stay where there are no spaces" {
+  expect marked("「はい。」「いいえ。」彼は笑った。") == "「はい。」|「いいえ。」|彼は笑った。"
+  expect marked("「はい。」と言った。次。") == "「はい。」と言った。|次。"
+  expect marked(`他走了。"你好。"她笑了。“再见！”好。`)
+    == `他走了。|"你好。"|她笑了。|“再见！”|好。`
+}
+
+test "a quote that's left open doesn't reach into the next paragraph" {
+  expect marked("\"It rained.\n\nIt froze. \" Go . \" Bye.")
+    == `"It rained.|It froze.|" Go . "|Bye.`
+}
+
+test "a blank line ends a sentence even before a closing mark" {
+  expect marked("(It rained.\n\n) It froze.") == "(It rained.|) It froze."
+}
