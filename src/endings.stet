@@ -1,13 +1,15 @@
 // Weighs a possible ending against the words around it.
 import unicode
+import ./abbreviations { Kind }
+import ./english
 import ./marks { Stop }
 import ./reasons { Reason }
 import ./spacing
 import ./words { NextWord, first_char }
 
-// A stop, and the part of its sentence that comes before it. It's closed if a quote or a bracket
-// comes after it.
-data Ending { before: Str, stop: Stop, is_closed: Bool }
+// A stop, and the part of its sentence that comes before it. It's quoted if a closing quote comes
+// after it.
+data Ending { before: Str, stop: Stop, is_quoted: Bool }
 
 // Says why a sentence ends, or returns none if it goes on. `sentence` is what it has so far,
 // apart from any `closers` that follow its last word, and `rest` is the text from the next ink on.
@@ -17,9 +19,13 @@ pub fn weigh(sentence: Str, closers: Str, rest: Str) -> Reason? {
 
   ending = try ending_of(sentence, closers)
   next = words.next_word(rest)
-  goes_on = next.case == :lowercase and (ending.is_closed or not is_written_in_lowercase(sentence))
+  if ending.stop == :period and abbreviations.kind_at_end(ending.before) is some(kind) {
+    if kind != :numbered or next.is_number() { return weigh_abbreviation(kind, ending, next) }
+  }
+
+  goes_on = next.case == :lowercase and (ending.is_quoted or not is_written_in_lowercase(sentence))
   match ending.stop {
-    _ if ending.is_closed and is_quoting_particle(rest) => none
+    _ if ending.is_quoted and is_quoting_particle(rest) => none
     :full_stop => :full_stop
     :ellipsis => if can_follow_ellipsis(next) { :ellipsis } else { none }
     _ if goes_on => none
@@ -27,6 +33,26 @@ pub fn weigh(sentence: Str, closers: Str, rest: Str) -> Reason? {
     :question => :question
     :exclamation => :exclamation
   }
+}
+
+// An abbreviation explains its period, so it takes more than a capital to end the sentence there.
+fn weigh_abbreviation(kind: Kind, ending: Ending, next: NextWord) -> Reason? {
+  is_starter = next.is_starter() and not (next.text == "I" and is_opening_phrase(ending.before))
+  is_ending = match kind {
+    _ if ending.is_quoted => next.case == :capital
+    :leading | :numbered => false
+    :trailing => next.case == :capital
+    :plain | :initials => is_starter
+  }
+
+  if not is_ending { none } else if kind == :initials { :initials } else { :abbreviation }
+}
+
+// True of a few words such as "At 5 p.m", after which "I" has its capital in any case.
+fn is_opening_phrase(text: Str) -> Bool {
+  text.size <= longest_word
+    and text.words().count() <= 3
+    and english.prepositions.has(words.next_word(text).text)
 }
 
 // Periods that are joined to a word, as in ".NET" or "...and", don't count.
@@ -53,8 +79,12 @@ fn ending_of(sentence: Str, closers: Str) -> Ending? {
   is_ellipsis =
     stops.ends_with("..") or (stops == "." and not space.is_empty() and unspaced.ends_with("."))
   stop: Stop = if is_ellipsis { :ellipsis } else { try marks.stop_of(last) }
-  is_closed = not closers.is_empty() or trailers.char_list().any(c => marks.is_quote(c) or c == ')')
-  Ending { before, stop, is_closed }
+  is_quoted = has_quote(trailers) or has_quote(closers)
+  Ending { before, stop, is_quoted }
+}
+
+fn has_quote(text: Str) -> Bool {
+  text.char_list().any(c => marks.is_quote(c) or c is '」' | '』')
 }
 
 // Splits off the closing marks and the footnotes, such as [12], that a text ends with.

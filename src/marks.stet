@@ -43,9 +43,9 @@ pub fn is_trailer(c: Char) -> Bool {
 pub fn is_letter_or_digit(c: Char) -> Bool { unicode.is_letter(c) or unicode.is_digit(c) }
 
 // An accent may be a character of its own, after its letter.
-pub fn is_word_part(c: Char) -> Bool {
-  is_letter_or_digit(c) or unicode.category(c) is :nonspacing_mark | :spacing_mark
-}
+pub fn is_accent(c: Char) -> Bool { unicode.category(c) is :nonspacing_mark | :spacing_mark }
+
+pub fn is_word_part(c: Char) -> Bool { is_letter_or_digit(c) or is_accent(c) }
 
 // What may stand before a sentence's first word without being any part of it.
 pub fn is_lead_in(c: Char) -> Bool {

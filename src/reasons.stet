@@ -4,6 +4,8 @@ pub table Reason | description: Str {
   question       | "it ends with a question mark"
   exclamation    | "it ends with an exclamation mark"
   ellipsis       | "it trails off, and a new sentence follows"
+  abbreviation   | "it ends with an abbreviation, and a new sentence follows"
+  initials       | "it ends with initials, and a new sentence follows"
   blank_line     | "a blank line follows"
   end_of_text    | "the text ends"
 }

@@ -1,5 +1,6 @@
 // Reads the words on either side of a possible ending.
 import unicode
+import ./english
 import ./marks
 
 // How a word begins. `caseless` covers scripts that have no capitals and names such as iPhone, and
@@ -30,6 +31,27 @@ fn case_of(word: Str) -> Case {
 
 // Unicode calls Georgian's letters lowercase, but its sentences begin with them too.
 fn is_georgian(c: Char) -> Bool { c is 'ა'..='ჿ' }
+
+// Says whether a word is one that usually begins a sentence. "A." and "I." are initials.
+pub fn NextWord.is_starter(self) -> Bool {
+  english.sentence_starters.has(@text) and not (@text.size == 1 and @rest.starts_with("."))
+}
+
+// True of 12 and XII. A lone "I" is more likely the pronoun.
+pub fn NextWord.is_number(self) -> Bool {
+  @case == :digit or (@text.size > 1 and @text.trim_chars(roman_digits).is_empty())
+}
+
+const roman_digits = ascii_set("IVXLC")
+
+// Splits a text before its last word, which may have periods or apostrophes inside it, as "U.S" and
+// "gov't" do. The word is empty if the text ends with anything else.
+pub fn split_last_word(text: Str) -> (Str, Str) {
+  (_, run) = unicode.split_suffix_where(text, c => marks.is_word_part(c) or c is '.' | '\'' | '’')
+  (_, word) =
+    unicode.split_prefix_where(run.cut_last_text("..").1 else run, c => not marks.is_word_part(c))
+  (text.first_bytes(text.size - word.size), word)
+}
 
 pub fn first_char(text: Str) -> Char? {
   var rest = text

@@ -1,0 +1,45 @@
+// Recognizes abbreviations and initials.
+import unicode
+import ./english
+import ./marks
+import ./words
+
+// What an abbreviation allows after it. english.stet describes each kind.
+pub type Kind = leading | trailing | plain | numbered | initials
+
+// Says what kind of abbreviation a text ends with, if any, given that a period comes next.
+pub fn kind_at_end(text: Str) -> Kind? {
+  (before, word) = words.split_last_word(text)
+  if is_capital_letter(word) {
+    // The letter isn't an initial in 20°C, AT&T or I/O.
+    return if words.last_char(before) is some('°' | '&' | '/') { none } else { :initials }
+  }
+
+  lowercase = unicode.lower(word)
+  if is_listed(english.leading_abbreviations, word, lowercase) { return :leading }
+  if is_listed(english.trailing_abbreviations, word, lowercase) { return :trailing }
+  if is_listed(english.plain_abbreviations, word, lowercase) { return :plain }
+  if is_listed(english.numbered_abbreviations, word, lowercase) { return :numbered }
+  if is_dotted(word) { :initials } else { none }
+}
+
+fn is_listed(list: Set<Text>, word: Str, lowercase: Str) -> Bool {
+  list.has(word) or list.has(lowercase)
+}
+
+// The letter may be followed by its accents.
+fn is_capital_letter(word: Str) -> Bool {
+  var rest = word
+  first = rest.next_char() else return false
+  unicode.is_upper(first) and rest.char_list().all(marks.is_accent)
+}
+
+// True of U.S, Ph.D and a.m, but not of 3.5, example.com or app.js.
+fn is_dotted(word: Str) -> Bool {
+  parts = word.split('.').list()
+  parts.size > 1
+    and parts.any(part => part.char_count() == 1)
+    and parts.all(
+      part => part.char_count() <= 3 and words.last_char(part) is some(c) and unicode.is_letter(c)
+    )
+}

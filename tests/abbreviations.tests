@@ -1,0 +1,75 @@
+import ./helpers { expect_split, reasons }
+
+test "a title or a Latin tag never ends a sentence" {
+  expect_split(
+    each(
+      "Mr. and Mrs. He met Prof. Dr. Weber.|They talked.",
+      "Read a classic, e.g. The Hobbit.|Cf. The Odyssey.",
+      "It was Roe v. Wade, not Ali vs. The World.",
+      "MR. SMITH met (Dr. Jones) and ex-Gov. Brown.",
+      "Well...Mr. Smith came.",
+    )
+  )
+}
+
+test "other abbreviations end one only before a word that usually starts one" {
+  expect_split(
+    each(
+      "She lives on Elm St.|The house is near St. Mark's.",
+      "Apple Inc. Chairman Lee left Acme Co.|He retired.",
+      "It's on Feb. 3, as Kim et al. (2020) said.",
+      "We met on Elm Dr.|“It's late,” she said.",
+    )
+  )
+}
+
+test "an abbreviation that finishes a phrase ends one before any capital" {
+  expect_split("Buy pens, ink, etc. at the shop.|It weighs 5 lbs.|Bob has nuts, etc.|Ann has none.")
+}
+
+test "an ordinary word is only an abbreviation before a number" {
+  expect_split(
+    each(
+      "See No. 5, art. IV and p. 12 by Jan. 6.",
+      "He said no.|Bob likes art.|Ann ate a fig.|Tell Jan.|Bob left.",
+      "No.|I won't.",
+      "He has MS.|Doctors know.|It took 5 ms.|Bob came 1st.|Ann didn't.|Cy is Di's.|Ed left.",
+    )
+  )
+}
+
+test "initials stay with their name" {
+  expect_split(
+    each(
+      "J. R. R. Tolkien met J. A. Smith and J.K. Rowling.|They talked.",
+      "J.-P. Sartre read É. Zola, E\u{301}. Zola and А. С. Пушкин.",
+      "The U.S. Senate met at 9 a.m. Monday with a Ph.D. Student.",
+    )
+  )
+}
+
+test "initials can end a sentence" {
+  expect_split(
+    each(
+      "I live in the U.S.|How about you?",
+      "We chose plan B.|It worked for you and I.|Did it?",
+      "She left at 5 p.m.|I stayed.",
+      `He said, "Go to the U.S."|Bob went.`,
+    )
+  )
+}
+
+test "a phrase that opens a sentence isn't one" {
+  expect_split("At 5 p.m. I left.|In the U.S. I drive.")
+}
+
+test "a letter or a dotted word isn't always initials" {
+  expect_split(
+    "It's 20°C.|Ann likes AT&T.|Bob has 3.5.|Cy runs app.js.|Di has example.com.|Ed left."
+  )
+}
+
+test "the reason says that an abbreviation was overruled" {
+  expect reasons("Ask Acme Inc. They left the U.K. We stayed.")
+    == "abbreviation initials end_of_text"
+}
