@@ -5,6 +5,7 @@ pub module
 must only panic explicitly
 
 import unicode
+import ./src/asides { Asides }
 import ./src/endings
 import ./src/pieces
 import ./src/quotes { Quotes }
@@ -31,7 +32,7 @@ pub fn split(text: Str) -> List<Sentence> {
   claim every sentence in result { not cuts_number(text, sentence.end) }
   claim every i in 1..result.size { keeps_closer(text, result[i - 1].end, result[i].start) }
 
-  quotes = Quotes.find(text)
+  survey = Survey { quotes: Quotes.find(text), asides: Asides.find(text) }
   var found = List<Sentence>(), start = spacing.skip_space(text, 0), at = start, word_end = start
   var is_closer = false
   while at < text.size {
@@ -53,9 +54,10 @@ pub fn split(text: Str) -> List<Sentence> {
     end = if is_closer { pieces.char_end(text, at) } else { pieces.piece_end(text, at) }
     if not is_closer { word_end = end }
     at = spacing.skip_space(text, end)
-    is_closer = quotes.closes_at(text, at, is_joined: at == end)
+    is_closer = survey.quotes.closes_at(text, at, is_joined: at == end)
 
-    if reason_to_end(text, Gap { start, word_end, end, next: at, is_closer }) is some(reason) {
+    if reason_to_end(text, survey, Gap { start, word_end, end, next: at, is_closer })
+        is some(reason) {
       found.push(Sentence { text: text[start..end], start, end, reason })
       start = at
       word_end = at
@@ -66,13 +68,16 @@ pub fn split(text: Str) -> List<Sentence> {
   found
 }
 
+// What has to be found in the text as a whole, since the words around a gap don't show it.
+data Survey { quotes: Quotes, asides: Asides }
+
 // The space from `end` to `next`, which may be empty, in a sentence that began at `start`. Only
 // closing marks come between `word_end` and `end`, and `is_closer` says that another is at `next`.
 data Gap { start: Size, word_end: Size, end: Size, next: Size, is_closer: Bool }
   where start <= word_end <= end <= next
 
 // Decides whether a sentence ends at a gap. The firm rules come first, and the guesswork after.
-fn reason_to_end(text: Str, gap: Gap) -> Reason? {
+fn reason_to_end(text: Str, survey: Survey, gap: Gap) -> Reason? {
   require text.is_boundary(gap.start), text.is_boundary(gap.word_end)
   require text.is_boundary(gap.end), text.is_boundary(gap.next)
 
@@ -89,7 +94,9 @@ fn reason_to_end(text: Str, gap: Gap) -> Reason? {
   if next == text.size { return :end_of_text }
   if spacing.has_blank_line(text, end, next) { return :blank_line }
   if is_closer or pieces.is_inside_number(text, end) { return none }
-  endings.weigh(text[start..word_end], text[word_end..end], text[next..])
+
+  reason = try endings.weigh(text[start..word_end], text[word_end..end], text[next..])
+  if survey.asides.covers(end, start) { none } else { reason }
 }
 
 // The claims above are written in these terms.

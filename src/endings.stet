@@ -26,6 +26,7 @@ pub fn weigh(sentence: Str, closers: Str, rest: Str) -> Reason? {
   goes_on = next.case == :lowercase and (ending.is_quoted or not is_written_in_lowercase(sentence))
   match ending.stop {
     _ if ending.is_quoted and is_quoting_particle(rest) => none
+    :question | :exclamation | :ellipsis if ending.is_quoted and names_speaker(rest) => none
     :full_stop => :full_stop
     :ellipsis => if can_follow_ellipsis(next) { :ellipsis } else { none }
     _ if goes_on => none
@@ -102,6 +103,30 @@ fn split_trailers(text: Str) -> (Str, Str) {
     }
   }
 }
+
+// Says whether a text begins as "Ann asked" or "Mr. Lee said" does. A capital wouldn't be needed on
+// "He said" if it went with the quotation, so that begins a new sentence.
+fn names_speaker(text: Str) -> Bool {
+  var rest = text
+  for count in 0..=longest_name {
+    if not (first_char(rest) is some(c) and unicode.is_letter(c)) { return false }
+    word = words.next_word(rest)
+    if count > 0 and english.speech_verbs.has(word.text) { return true }
+    if word.case != :capital or (word.is_starter() and word.text != "I") { return false }
+
+    // A name has only spaces between its words, and no period but a title's.
+    is_title = abbreviations.kind_at_end(word.text) is not none
+    (_, after) = unicode.split_prefix_where(
+      if is_title { word.rest.trim_prefix(".") } else { word.rest },
+      spacing.is_space,
+    )
+    rest = after
+  }
+
+  false
+}
+
+const longest_name = 3  // In words.
 
 // Japanese joins a quotation to the rest of its sentence with one of these.
 fn is_quoting_particle(rest: Str) -> Bool { rest.starts_with("と") or rest.starts_with("って") }

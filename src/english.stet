@@ -38,6 +38,13 @@ pub const sentence_starters = set_of("""
   Then Now Later Soon Still Finally Today Yesterday Tomorrow Perhaps Maybe Even Only
   """)
 
+// These follow the speaker's name in "Why?" Ann asked.
+pub const speech_verbs = set_of("""
+  added adds answered answers asked asks called cried cries demanded exclaimed gasped inquired
+  murmured muttered repeated replied replies said says screamed shouted shouts snapped whispered
+  whispers wondered wonders yelled yells
+  """)
+
 // These open a phrase that can't be a sentence by itself, such as "At 5 p.m.".
 pub const prepositions = set_of("After Around At Before By For From In On Since Until")
 

@@ -1,0 +1,40 @@
+// Finds the asides: brackets that open in the middle of a sentence. A stop inside one doesn't end
+// the sentence around it.
+import ./spacing { char_at }
+
+// From just after `at`, the innermost bracket is the one that opened at `opener`.
+data Change { at: Size, opener: Size? }
+
+// `closed` holds the positions of the brackets that are closed within their paragraph.
+pub type Asides { changes: List<Change>, closed: Set<Size> }
+
+// Any closing bracket matches any opening one, as it has to in the interval [0, 1).
+pub fn Asides.find(text: Str) -> Asides {
+  var changes = List<Change>(), closed = Set<Size>(), open = List<Size>()
+  spacing.each_char(text, (at, c, is_new_paragraph) => {
+    if is_new_paragraph { open.clear() }
+
+    if c is '(' | '[' | '{' | '（' | '［' | '【' | '《' and not is_frown(text, at) {
+      open.push(at)
+      changes.push(Change { at, opener: at })
+    } else if c is ')' | ']' | '}' | '）' | '］' | '】' | '》' and open.pop() is some(opener) {
+      closed.add(opener)
+      changes.push(Change { at, opener: open.last() })
+    }
+  })
+
+  Asides { changes, closed }
+}
+
+// True of :( and :-( at the end of a word.
+fn is_frown(text: Str, at: Size) -> Bool {
+  char_at(text, at - 1) is some(':' | '-') and spacing.is_space_at(text, at + 1)
+}
+
+// Says whether a position is inside an aside of the sentence that began at `start`. A bracket
+// that's never closed isn't one, or a single slip would swallow the rest of the paragraph.
+pub fn Asides.covers(self, at: Size, start: Size) -> Bool {
+  count = @changes.partition_point(change => change.at < at)
+  opener = @changes.get(count - 1)?.opener else return false
+  opener > start and @closed.has(opener)
+}

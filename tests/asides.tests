@@ -1,0 +1,42 @@
+import ./helpers { expect_split, marked }
+
+test "a stop inside an aside doesn't end the sentence around it" {
+  expect_split(
+    each(
+      "He left (he was tired. Very tired!) and slept.|Ann stayed.",
+      "He left [really? Yes (twice. Or more). Truly] at six.|Ann stayed.",
+      "He left (he was tired. Very tired.)|Ann stayed.",
+    )
+  )
+
+  expect marked("他走了（很累。真的）就睡了。好。") == "他走了（很累。真的）就睡了。|好。"
+}
+
+test "brackets that begin a sentence can hold several" {
+  expect_split("He left.|(He was tired.|He slept (soundly. For hours) at home.)|Ann stayed.")
+}
+
+test "a bracket that isn't a pair holds nothing together" {
+  expect_split(
+    each(
+      "He left (tired.|Ann stayed (awake).|Bob slept.",
+      "Take a) this.|Take b) that.|Go.",
+      "It's in [0, 1).|Ann knew.|It's not in (1, 2].",
+      "It rained :( and froze.|Then it thawed :) at last.",
+    )
+  )
+
+  expect marked("He (left. Ann stayed.\n\nBob) slept.") == "He (left.|Ann stayed.|Bob) slept."
+}
+
+test "a quoted question stays with its speaker" {
+  expect_split(
+    each(
+      `"Why?" Ann asked.|"Go!" Mr. John Lee shouted.|"Well..." I said.`,
+      `"Why?"|Ann left.|"Go!"|He said no more.`,
+      `"Why?"|"Ann said so."`,
+      `"Who?"|Ann. said Bob.`,
+      `"Go."|Ann asked why.`,
+    )
+  )
+}
