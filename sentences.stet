@@ -7,6 +7,7 @@ must only panic explicitly
 import unicode
 import ./src/asides { Asides }
 import ./src/endings
+import ./src/lists
 import ./src/pieces
 import ./src/quotes { Quotes }
 import ./src/reasons
@@ -32,7 +33,12 @@ pub fn split(text: Str) -> List<Sentence> {
   claim every sentence in result { not cuts_number(text, sentence.end) }
   claim every i in 1..result.size { keeps_closer(text, result[i - 1].end, result[i].start) }
 
-  survey = Survey { quotes: Quotes.find(text), asides: Asides.find(text) }
+  survey = Survey {
+    quotes: Quotes.find(text),
+    asides: Asides.find(text),
+    item_starts: lists.item_starts(text),
+  }
+
   var found = List<Sentence>(), start = spacing.skip_space(text, 0), at = start, word_end = start
   var is_closer = false
   while at < text.size {
@@ -69,7 +75,7 @@ pub fn split(text: Str) -> List<Sentence> {
 }
 
 // What has to be found in the text as a whole, since the words around a gap don't show it.
-data Survey { quotes: Quotes, asides: Asides }
+data Survey { quotes: Quotes, asides: Asides, item_starts: Set<Size> }
 
 // The space from `end` to `next`, which may be empty, in a sentence that began at `start`. Only
 // closing marks come between `word_end` and `end`, and `is_closer` says that another is at `next`.
@@ -94,6 +100,7 @@ fn reason_to_end(text: Str, survey: Survey, gap: Gap) -> Reason? {
   if next == text.size { return :end_of_text }
   if spacing.has_blank_line(text, end, next) { return :blank_line }
   if is_closer or pieces.is_inside_number(text, end) { return none }
+  if survey.item_starts.has(next) { return :list_item }
 
   reason = try endings.weigh(text[start..word_end], text[word_end..end], text[next..])
   if survey.asides.covers(end, start) { none } else { reason }

@@ -2,6 +2,7 @@
 import unicode
 import ./abbreviations { Kind }
 import ./english
+import ./lists
 import ./marks { Stop }
 import ./reasons { Reason }
 import ./spacing
@@ -18,6 +19,10 @@ pub fn weigh(sentence: Str, closers: Str, rest: Str) -> Reason? {
   if begins_with_punctuation(rest) { return none }
 
   ending = try ending_of(sentence, closers)
+  if ending.stop == :period and not ending.is_quoted and lists.is_label(ending.before) {
+    return none
+  }
+
   next = words.next_word(rest)
   if ending.stop == :period and abbreviations.kind_at_end(ending.before) is some(kind) {
     if kind != :numbered or next.is_number() { return weigh_abbreviation(kind, ending, next) }

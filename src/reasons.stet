@@ -6,6 +6,7 @@ pub table Reason | description: Str {
   ellipsis       | "it trails off, and a new sentence follows"
   abbreviation   | "it ends with an abbreviation, and a new sentence follows"
   initials       | "it ends with initials, and a new sentence follows"
+  list_item      | "the next line begins an item of a list"
   blank_line     | "a blank line follows"
   end_of_text    | "the text ends"
 }

@@ -37,9 +37,11 @@ pub fn NextWord.is_starter(self) -> Bool {
   english.sentence_starters.has(@text) and not (@text.size == 1 and @rest.starts_with("."))
 }
 
-// True of 12 and XII. A lone "I" is more likely the pronoun.
-pub fn NextWord.is_number(self) -> Bool {
-  @case == :digit or (@text.size > 1 and @text.trim_chars(roman_digits).is_empty())
+pub fn NextWord.is_number(self) -> Bool { @case == :digit or is_roman_number(@text) }
+
+// One letter isn't enough, since "I" is more likely the pronoun.
+pub fn is_roman_number(word: Str) -> Bool {
+  word.size > 1 and word.trim_chars(roman_digits).is_empty()
 }
 
 const roman_digits = ascii_set("IVXLC")

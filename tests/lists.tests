@@ -1,0 +1,26 @@
+import ./helpers { expect_split, marked, reasons }
+
+test "a label stays with its item" {
+  expect_split(
+    each(
+      "1. Mix it.|2. Bake it.|2.1. Wait.|3.) Eat.",
+      "A. The first.|II. The second.",
+      "## 4. Results",
+      "When?|1999.|Bob knows.",
+    )
+  )
+}
+
+test "each item of a list begins a sentence" {
+  expect marked("Shopping\n- eggs\n- milk and\n  bread") == "Shopping|- eggs|- milk and\n  bread"
+  expect marked("1. Mix it. Wait\r\n2. Bake it") == "1. Mix it.|Wait|2. Bake it"
+  expect marked("Pick\n a) this\n b) that") == "Pick|a) this|b) that"
+  expect reasons("Bring:\n• a pen") == "list_item end_of_text"
+}
+
+test "a dash or a number that wrapping left at the start of a line isn't an item" {
+  expect marked("It was late\n- too late.") == "It was late\n- too late."
+  expect marked("See section\n7. It says so.") == "See section\n7.|It says so."
+  expect marked("- one\n\nIt was\n- late") == "- one|It was\n- late"
+  expect marked("We met\nJ. Lee and\nK. Day.") == "We met\nJ. Lee and\nK. Day."
+}
