@@ -74,6 +74,23 @@ pub fn split(text: Str) -> List<Sentence> {
   found
 }
 
+// Returns the text with one sentence on each line. With `with_reasons`, a tab and the name of the
+// reason follow each sentence.
+pub fn one_per_line(text: Str, with_reasons: Bool = false) -> Text {
+  var lines = ""
+  for sentence in split(text) {
+    lines.add(sentence.on_one_line())
+    if with_reasons { lines.add("\t{sentence.reason.name}") }
+    lines.push('\n')
+  }
+
+  lines
+}
+
+// Returns the sentence's text, with one space in place of any white space that holds a line break
+// or a tab. Other spaces, such as no-break ones, are kept.
+pub fn Sentence.on_one_line(self) -> Text { spacing.unwrap(@text) }
+
 // What has to be found in the text as a whole, since the words around a gap don't show it.
 data Survey { quotes: Quotes, asides: Asides, item_starts: Set<Size> }
 

@@ -1,0 +1,77 @@
+// Tries the rules on texts that are made of the things that the package looks for.
+import unicode
+import ../sentences
+
+const spaces = " | | | |\n|\r\n|\n\n|\t|\u{a0}|\u{2028}"
+const punctuation = `.|. |. |? |!|...|…|。|．|！|,|:|- |"|'|“|”|’|«|»|(|)|[|]|「|」`
+const words = "The|Ann|rain|said|I|J|Mr|etc|No|U.S|é|雨|と|1|3.14|３|😀"
+const fragments: List<Text> = [spaces, punctuation, words].join("|").split('|').map(it => "{it}")
+
+fn text_of(picks: [u8]) -> Text { picks.map(pick => fragments[pick % fragments.size]).join("") }
+
+fn without_space(text: Str) -> Text { unicode.words(text).join("") }
+
+test "the sentences and the gaps join to make the input" (picks: List<u8>) {
+  text = text_of(picks)
+  var joined = ""
+  for sentence in sentences.split(text) {
+    gap = text[joined.size..sentence.start]
+    expect without_space(gap) == "" and sentence.text == unicode.trim(sentence.text)
+    joined += gap + sentence.text
+  }
+
+  expect text.starts_with(joined) and without_space(text[joined.size..]) == ""
+}
+
+test "each line is one whole sentence, and only white space changes" (picks: List<u8>) {
+  text = text_of(picks)
+  found = sentences.split(text)
+  plain = sentences.one_per_line(text)
+  explained = sentences.one_per_line(text, with_reasons: true)
+  expect plain.lines().map(unicode.words) == found.map(sentence => unicode.words(sentence.text))
+  expect explained.lines().size == found.size
+  for i, line in explained.lines() {
+    expect line.split('\t').list() == [plain.lines()[i], found[i].reason.name]
+  }
+}
+
+test "a paragraph is split the same way whatever is around it" (first: List<u8>, second: List<u8>) {
+  (a, b) = (text_of(first), text_of(second))
+  expect sentences.one_per_line("{a}\n\n{b}")
+    == sentences.one_per_line(a) + sentences.one_per_line(b)
+}
+
+type Enclosure = bare | double | single | curly | round | square | french
+type Stop = period | question | exclamation
+
+test "sentences that are put together come apart again" (
+  shapes: List<(Stop, Enclosure, Enclosure)>,
+) {
+  made = shapes.map(((stop, inner, outer)) => {
+    mark = match stop {
+      :period => "."
+      :question => "?"
+      :exclamation => "!"
+    }
+
+    enclosed(
+      enclosed("Dr. J. Lee's dog ate 2.5 buns{mark}", inner),
+      if outer == inner { :bare } else { outer },
+    )
+  })
+
+  text = made.join(" ")
+  expect sentences.split(text).map(sentence => "{sentence.text}") == made
+}
+
+fn enclosed(text: Str, enclosure: Enclosure) -> Text {
+  match enclosure {
+    :bare => "{text}"
+    :double => "\"{text}\""
+    :single => "'{text}'"
+    :curly => "“{text}”"
+    :round => "({text})"
+    :square => "[{text}]"
+    :french => "« {text} »"
+  }
+}
