@@ -121,11 +121,8 @@ fn names_speaker(text: Str) -> Bool {
 
     // A name has only spaces between its words, and no period but a title's.
     is_title = abbreviations.kind_at_end(word.text) is not none
-    (_, after) = unicode.split_prefix_where(
-      if is_title { word.rest.trim_prefix(".") } else { word.rest },
-      spacing.is_space,
-    )
-    rest = after
+    after = if is_title { word.rest.trim_prefix(".") } else { word.rest }
+    rest = spacing.after_gap(after) else return false
   }
 
   false

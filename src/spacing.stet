@@ -2,6 +2,7 @@
 //
 // A character is either space or "ink", which is everything else. A position in the middle of a
 // character is neither, so a search can move a byte at a time and still stop between characters.
+import unicode
 
 // Returns the character that starts at this position, if one does.
 pub fn char_at(text: Str, at: Int) -> Char? {
@@ -65,6 +66,12 @@ pub fn has_blank_line(text: Str, start: Size, end: Size) -> Bool {
   }
 
   false
+}
+
+// Returns a text without the space that it begins with, or none if that space ends a paragraph.
+pub fn after_gap(text: Str) -> Str? {
+  (gap, rest) = unicode.split_prefix_where(text, is_space)
+  if has_blank_line(gap, 0, gap.size) { none } else { rest }
 }
 
 // Visits each character with its position, and says whether it's the first ink after a blank line.

@@ -40,3 +40,7 @@ test "a quoted question stays with its speaker" {
     )
   )
 }
+
+test "a speaker isn't looked for in the next paragraph" {
+  expect marked("\"Why?\" Ann\n\nasked") == `"Why?"|Ann|asked`
+}
