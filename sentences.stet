@@ -19,7 +19,10 @@ pub type Reason = reasons.Reason
 pub data Sentence { text: Str, start: Size, end: Size, reason: Reason }
 
 // Returns the sentences of a text, in order. All that's between them is white space.
-pub fn split(text: Str) -> List<Sentence> {
+//
+// `abbreviations` adds to the English ones that are built in. Write each with or without its last
+// period. One that's in lowercase matches in any case, and any other only as it's written.
+pub fn split(text: Str, abbreviations: Set<Text> = Set()) -> List<Sentence> {
   claim terminates
 
   // The sentences and the gaps between them are the whole text, and no ink is left in a gap.
@@ -62,8 +65,8 @@ pub fn split(text: Str) -> List<Sentence> {
     at = spacing.skip_space(text, end)
     is_closer = survey.quotes.closes_at(text, at, is_joined: at == end)
 
-    if reason_to_end(text, survey, Gap { start, word_end, end, next: at, is_closer })
-        is some(reason) {
+    gap = Gap { start, word_end, end, next: at, is_closer }
+    if reason_to_end(text, gap, survey, abbreviations) is some(reason) {
       found.push(Sentence { text: text[start..end], start, end, reason })
       start = at
       word_end = at
@@ -76,9 +79,13 @@ pub fn split(text: Str) -> List<Sentence> {
 
 // Returns the text with one sentence on each line. With `with_reasons`, a tab and the name of the
 // reason follow each sentence.
-pub fn one_per_line(text: Str, with_reasons: Bool = false) -> Text {
+pub fn one_per_line(
+  text: Str,
+  abbreviations: Set<Text> = Set(),
+  with_reasons: Bool = false,
+) -> Text {
   var lines = ""
-  for sentence in split(text) {
+  for sentence in split(text, abbreviations) {
     lines.add(sentence.on_one_line())
     if with_reasons { lines.add("\t{sentence.reason.name}") }
     lines.push('\n')
@@ -100,7 +107,7 @@ data Gap { start: Size, word_end: Size, end: Size, next: Size, is_closer: Bool }
   where start <= word_end <= end <= next
 
 // Decides whether a sentence ends at a gap. The firm rules come first, and the guesswork after.
-fn reason_to_end(text: Str, survey: Survey, gap: Gap) -> Reason? {
+fn reason_to_end(text: Str, gap: Gap, survey: Survey, abbreviations: Set<Text>) -> Reason? {
   require text.is_boundary(gap.start), text.is_boundary(gap.word_end)
   require text.is_boundary(gap.end), text.is_boundary(gap.next)
 
@@ -119,7 +126,8 @@ fn reason_to_end(text: Str, survey: Survey, gap: Gap) -> Reason? {
   if is_closer or pieces.is_inside_number(text, end) { return none }
   if survey.item_starts.has(next) { return :list_item }
 
-  reason = try endings.weigh(text[start..word_end], text[word_end..end], text[next..])
+  reason =
+    try endings.weigh(text[start..word_end], text[word_end..end], text[next..], abbreviations)
   if survey.asides.covers(end, start) { none } else { reason }
 }
 

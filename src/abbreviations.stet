@@ -8,8 +8,10 @@ import ./words
 pub type Kind = leading | trailing | plain | numbered | initials
 
 // Says what kind of abbreviation a text ends with, if any, given that a period comes next.
-pub fn kind_at_end(text: Str) -> Kind? {
+// `own` has the caller's abbreviations, each with or without its last period.
+pub fn kind_at_end(text: Str, own: Set<Text>) -> Kind? {
   (before, word) = words.split_last_word(text)
+  if word.is_empty() { return none }
   if is_capital_letter(word) {
     // The letter isn't an initial in 20°C, AT&T or I/O.
     return if words.last_char(before) is some('°' | '&' | '/') { none } else { :initials }
@@ -19,6 +21,7 @@ pub fn kind_at_end(text: Str) -> Kind? {
   if is_listed(english.leading_abbreviations, word, lowercase) { return :leading }
   if is_listed(english.trailing_abbreviations, word, lowercase) { return :trailing }
   if is_listed(english.plain_abbreviations, word, lowercase) { return :plain }
+  if is_listed(own, word, lowercase) or is_listed(own, "{word}.", "{lowercase}.") { return :plain }
   if is_listed(english.numbered_abbreviations, word, lowercase) { return :numbered }
   if is_dotted(word) { :initials } else { none }
 }

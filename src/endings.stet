@@ -14,7 +14,8 @@ data Ending { before: Str, stop: Stop, is_quoted: Bool }
 
 // Says why a sentence ends, or returns none if it goes on. `sentence` is what it has so far,
 // apart from any `closers` that follow its last word, and `rest` is the text from the next ink on.
-pub fn weigh(sentence: Str, closers: Str, rest: Str) -> Reason? {
+// `own` has the caller's abbreviations.
+pub fn weigh(sentence: Str, closers: Str, rest: Str, own: Set<Text>) -> Reason? {
   // This comes first so that a long row of marks is read back only once, from its end.
   if begins_with_punctuation(rest) { return none }
 
@@ -24,14 +25,14 @@ pub fn weigh(sentence: Str, closers: Str, rest: Str) -> Reason? {
   }
 
   next = words.next_word(rest)
-  if ending.stop == :period and abbreviations.kind_at_end(ending.before) is some(kind) {
+  if ending.stop == :period and abbreviations.kind_at_end(ending.before, own) is some(kind) {
     if kind != :numbered or next.is_number() { return weigh_abbreviation(kind, ending, next) }
   }
 
   goes_on = next.case == :lowercase and (ending.is_quoted or not is_written_in_lowercase(sentence))
   match ending.stop {
     _ if ending.is_quoted and is_quoting_particle(rest) => none
-    :question | :exclamation | :ellipsis if ending.is_quoted and names_speaker(rest) => none
+    :question | :exclamation | :ellipsis if ending.is_quoted and names_speaker(rest, own) => none
     :full_stop => :full_stop
     :ellipsis => if can_follow_ellipsis(next) { :ellipsis } else { none }
     _ if goes_on => none
@@ -111,7 +112,7 @@ fn split_trailers(text: Str) -> (Str, Str) {
 
 // Says whether a text begins as "Ann asked" or "Mr. Lee said" does. A capital wouldn't be needed on
 // "He said" if it went with the quotation, so that begins a new sentence.
-fn names_speaker(text: Str) -> Bool {
+fn names_speaker(text: Str, own: Set<Text>) -> Bool {
   var rest = text
   for count in 0..=longest_name {
     if not (first_char(rest) is some(c) and unicode.is_letter(c)) { return false }
@@ -120,7 +121,7 @@ fn names_speaker(text: Str) -> Bool {
     if word.case != :capital or (word.is_starter() and word.text != "I") { return false }
 
     // A name has only spaces between its words, and no period but a title's.
-    is_title = abbreviations.kind_at_end(word.text) is not none
+    is_title = abbreviations.kind_at_end(word.text, own) is not none
     after = if is_title { word.rest.trim_prefix(".") } else { word.rest }
     rest = spacing.after_gap(after) else return false
   }

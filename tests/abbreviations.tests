@@ -1,3 +1,4 @@
+import ../sentences
 import ./helpers { expect_split, reasons }
 
 test "a title or a Latin tag never ends a sentence" {
@@ -72,4 +73,17 @@ test "a letter or a dotted word isn't always initials" {
 test "the reason says that an abbreviation was overruled" {
   expect reasons("Ask Acme Inc. They left the U.K. We stayed.")
     == "abbreviation initials end_of_text"
+}
+
+test "a caller can add abbreviations" {
+  text = "Ask Insp. Morse or the Insp. He knows."
+  expect sentences.one_per_line(text) == "Ask Insp.\nMorse or the Insp.\nHe knows.\n"
+
+  own = Set<Text>.of([each("Insp.", "Insp", "insp.")])
+  expect sentences.one_per_line(text, own) == "Ask Insp. Morse or the Insp.\nHe knows.\n"
+}
+
+test "a caller's abbreviation with a capital leaves the ordinary word alone" {
+  lines = sentences.one_per_line("Boston, Mass. Bay has mass. Ann left.", Set<Text>.of(["Mass."]))
+  expect lines == "Boston, Mass. Bay has mass.\nAnn left.\n"
 }
