@@ -7,6 +7,7 @@ must only panic explicitly
 import unicode
 import ./src/asides { Asides }
 import ./src/endings
+import ./src/learning
 import ./src/lists
 import ./src/pieces
 import ./src/quotes { Quotes }
@@ -14,6 +15,9 @@ import ./src/reasons
 import ./src/spacing { char_at, is_ink_at, is_line_end_at }
 
 pub type Reason = reasons.Reason
+
+// Learns abbreviations from a collection, one document at a time.
+pub type Learner = learning.Learner
 
 // A sentence borrows its text from the input, where it runs from byte `start` to just before `end`.
 pub data Sentence { text: Str, start: Size, end: Size, reason: Reason }
@@ -97,6 +101,13 @@ pub fn one_per_line(
 // Returns the sentence's text, with one space in place of any white space that holds a line break
 // or a tab. Other spaces, such as no-break ones, are kept.
 pub fn Sentence.on_one_line(self) -> Text { spacing.unwrap(@text) }
+
+// Returns the words that nearly always carry a period in a sample, ready to pass to `split`.
+pub fn learn(sample: Str) -> Set<Text> {
+  var learner = Learner.new()
+  learner.read(sample)
+  learner.abbreviations()
+}
 
 // What has to be found in the text as a whole, since the words around a gap don't show it.
 data Survey { quotes: Quotes, asides: Asides, item_starts: Set<Size> }

@@ -16,7 +16,7 @@ pub fn next_word(text: Str) -> NextWord {
   NextWord { text: word, case: case_of(word), rest }
 }
 
-fn case_of(word: Str) -> Case {
+pub fn case_of(word: Str) -> Case {
   first = first_char(word) else return :symbol
   if unicode.is_digit(first) { return :digit }
   if unicode.is_upper(first) { return :capital }
@@ -49,11 +49,28 @@ const roman_digits = ascii_set("IVXLC")
 // Splits a text before its last word, which may have periods or apostrophes inside it, as "U.S" and
 // "gov't" do. The word is empty if the text ends with anything else.
 pub fn split_last_word(text: Str) -> (Str, Str) {
-  (_, run) = unicode.split_suffix_where(text, c => marks.is_word_part(c) or c is '.' | '\'' | '’')
+  (_, run) = unicode.split_suffix_where(text, can_be_inside_word)
   (_, word) =
     unicode.split_prefix_where(run.cut_last_text("..").1 else run, c => not marks.is_word_part(c))
   (text.first_bytes(text.size - word.size), word)
 }
+
+// Returns a text's first word, by the same rule as `split_last_word`, and all that follows it.
+pub fn split_first_word(text: Str) -> (Str, Str)? {
+  claim if result is some((_, rest)) { rest.size < text.size }
+
+  (_, from_word) = unicode.split_prefix_where(text, c => not marks.is_word_part(c))
+  var rest = from_word, after_word = from_word
+  while rest.next_char() is some(c) and can_be_inside_word(c) {
+    if c == '.' and rest.starts_with(".") { break }
+    if marks.is_word_part(c) { after_word = rest }
+  }
+
+  size = from_word.size - after_word.size
+  if size > 0 { (from_word.first_bytes(size), after_word) } else { none }
+}
+
+fn can_be_inside_word(c: Char) -> Bool { marks.is_word_part(c) or c is '.' | '\'' | '’' }
 
 pub fn first_char(text: Str) -> Char? {
   var rest = text

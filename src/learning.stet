@@ -1,0 +1,77 @@
+// Learns a collection's abbreviations from its own text, in which nothing has to be marked.
+import unicode
+import ./marks
+import ./spacing
+import ./words
+
+// How a word was seen. `mid_sentence` counts the periods after which its sentence seemed to go on.
+data Tally { with_period: Size = 0, without_period: Size = 0, mid_sentence: Size = 0 }
+
+// Counts words over any number of samples. Words are told apart by case, as "Mass." is from "mass".
+pub type Learner { tallies: Map<Text, Tally> }
+
+pub fn Learner.new() -> Learner { Learner { tallies: Map() } }
+
+// Counts the words of a sample. Pass whole documents or paragraphs, since a word is judged by what
+// follows it.
+pub fn Learner.read(edit self, sample: Str) {
+  var rest = sample
+  while words.split_first_word(rest) is some((word, after)) {
+    decreases rest.size
+
+    rest = after
+    if not (words.first_char(word) is some(c) and unicode.is_letter(c)) { continue }
+
+    edit tally = @tallies.get_or_insert(word, Tally {})
+    if after.strip_prefix(".") is some(after_period) and not after_period.starts_with(".") {
+      tally.with_period += 1
+      if seems_to_go_on(word, after_period) { tally.mid_sentence += 1 }
+    } else {
+      tally.without_period += 1
+    }
+  }
+}
+
+// Returns the abbreviations among the words that have been read, each with its period.
+pub fn Learner.abbreviations(self) -> Set<Text> {
+  claim every word, tally in @tallies {
+    if is_abbreviation(tally) { result.has(word + ".") }
+  }
+
+  // Nothing is learned from a word that's rare, or that often goes without a period.
+  claim every learned in result {
+    any word, tally in @tallies {
+      learned == word + "."
+        and tally.with_period >= 3
+        and 10 * tally.with_period >= 9 * (tally.with_period + tally.without_period)
+    }
+  }
+
+  var learned = Set<Text>()
+  for word, tally in @tallies {
+    if is_abbreviation(tally) { learned.add(word + ".") }
+  }
+
+  learned
+}
+
+// Carrying a period isn't enough by itself, since some words only ever come last in a sentence.
+// "Amen" does, and so do most Korean verbs. Learning one would hide every ending that it makes.
+fn is_abbreviation(tally: Tally) -> Bool {
+  tally.with_period >= 3
+    and tally.with_period >= 9 * tally.without_period
+    and 3 * tally.mid_sentence >= tally.with_period
+}
+
+fn seems_to_go_on(word: Str, after_period: Str) -> Bool {
+  if words.first_char(after_period) is some(c) and marks.is_pause(c) { return true }
+
+  next = words.next_word(spacing.after_gap(after_period) else return false)
+  match next.case {
+    :lowercase | :digit => true
+    // What goes before a name is a title with a capital, or else is very short, like "ул.".
+    :capital =>
+      not next.is_starter() and (words.case_of(word) == :capital or word.char_count() <= 3)
+    :caseless | :symbol => false
+  }
+}
