@@ -1,5 +1,5 @@
 // Learns a collection's abbreviations from its own text, in which nothing has to be marked.
-import unicode
+import ./english
 import ./marks
 import ./spacing
 import ./words
@@ -20,7 +20,7 @@ pub fn Learner.read(edit self, sample: Str) {
     decreases rest.size
 
     rest = after
-    if not (words.first_char(word) is some(c) and unicode.is_letter(c)) { continue }
+    if is_numeral(word) { continue }
 
     edit tally = @tallies.get_or_insert(word, Tally {})
     if after.strip_prefix(".") is some(after_period) and not after_period.starts_with(".") {
@@ -55,6 +55,9 @@ pub fn Learner.abbreviations(self) -> Set<Text> {
   learned
 }
 
+// A heading's number, such as "4." or "IV.", may always carry a period too.
+fn is_numeral(word: Str) -> Bool { words.case_of(word) == :digit or words.is_roman_number(word) }
+
 // Carrying a period isn't enough by itself, since some words only ever come last in a sentence.
 // "Amen" does, and so do most Korean verbs. Learning one would hide every ending that it makes.
 fn is_abbreviation(tally: Tally) -> Bool {
@@ -68,10 +71,20 @@ fn seems_to_go_on(word: Str, after_period: Str) -> Bool {
 
   next = words.next_word(spacing.after_gap(after_period) else return false)
   match next.case {
+    :capital if is_shouted_starter(next.text) => false
     :lowercase | :digit => true
     // What goes before a name is a title with a capital, or else is very short, like "ул.".
     :capital =>
       not next.is_starter() and (words.case_of(word) == :capital or word.char_count() <= 3)
     :caseless | :symbol => false
   }
+}
+
+// True of "THE", in text that's all capitals.
+fn is_shouted_starter(word: Str) -> Bool {
+  word.size > 1
+    and english.sentence_starters.has(
+      word.first_bytes(1) + word.last_bytes(word.size - 1).lower_ascii()
+    )
+    and word == word.upper_ascii()
 }

@@ -29,15 +29,18 @@ test "a word that only ever ends sentences isn't learned" {
   sentence = each(
     "We came yesterday. Bob left. ",
     "Amen. The people rose. ",
+    "FIT FOR ANY PURPOSE. THE RISK IS YOURS ",
     "Amen.\n\nand more ",
     "비가 왔습니다. ",
   )
 
-  expect not learned(sentence.repeat(5)).contains(each("yesterday", "Amen", "왔습니다"))
+  expect not learned(sentence.repeat(5)).contains(each("yesterday", "Amen", "PURPOSE", "왔습니다"))
 }
 
 test "numbers, ellipses and periods inside a word teach nothing" {
-  expect learned(each("", "On 12. may ", "Well... maybe ", "At example.com now ").repeat(5)) == ""
+  expect learned(
+    each("", "On 12. may ", "Part IV. of it ", "Well... maybe ", "At example.com now ").repeat(5)
+  ) == ""
 }
 
 test "a word is counted wherever it stands" {
