@@ -35,6 +35,7 @@ pub fn weigh(sentence: Str, closers: Str, rest: Str, own: Set<Text>) -> Reason? 
     :question | :exclamation | :ellipsis if ending.is_quoted and names_speaker(rest, own) => none
     :full_stop => :full_stop
     :ellipsis => if can_follow_ellipsis(next) { :ellipsis } else { none }
+    :period if not ending.is_quoted and is_set_off(rest) => :full_stop
     _ if goes_on => none
     :period => :full_stop
     :question => :question
@@ -130,6 +131,11 @@ fn names_speaker(text: Str, own: Set<Text>) -> Bool {
 }
 
 const longest_name = 3  // In words.
+
+// A name in quotes or italics keeps its lowercase even at the start of a sentence.
+fn is_set_off(rest: Str) -> Bool {
+  first_char(rest) is some(c) and (marks.is_quote(c) or c is '*' | '_')
+}
 
 // Japanese joins a quotation to the rest of its sentence with one of these.
 fn is_quoting_particle(rest: Str) -> Bool { rest.starts_with("と") or rest.starts_with("って") }

@@ -41,6 +41,7 @@ test "a sentence needn't begin with a capital" {
       "It sold.|iPhones do.",
       "It sold.|$5 was the price.",
       "Call it.|`open` returns a file.",
+      `Call it.|"open" returns a file.|*mode* says how.`,
       "hello there.|how are you?|fine.",
       "Hola.|¿Qué tal?|¡Bien!",
       "यह घर है।|वह पेड़ है।",
