@@ -1,0 +1,26 @@
+// Runs the package on a long book, and on texts that would take hours if any part of them were read
+// over and over.
+import error
+import sentences
+
+const paragraph = "Insp. Lee paid $3.50 (no more. Truly) at 5 p.m. “Why?” Ann asked. It rained!\n\n"
+
+const awkward =
+  ".|. |)|) |(|( |\"|\" |« |。|。」|a|a.|A. |Mr. |1.|1. |[1]| |\n|-\n|a'|(a. B |a. — |\"?\" A "
+
+fn main() {
+  book = paragraph.repeat(250_000)
+  abbreviations = sentences.learn(book)
+  if not abbreviations.has("Insp.") { fail error.other("Insp. wasn't learned") }
+
+  count = sentences.one_per_line(book, abbreviations).count("\n")
+  if count != 750_000 { fail error.other("the book has {count} sentences") }
+
+  for unit in awkward.split('|') {
+    text = "Go. {unit.repeat(500_000)} End."
+    began = Clock.monotonic()
+    found = sentences.split(text, sentences.learn(text))
+    if found.last()?.end != text.size { fail error.other("the end was lost after {unit}") }
+    if Clock.monotonic() - began > 30s { fail error.other("a row of {unit} took too long") }
+  }
+}
