@@ -14,3 +14,29 @@
 4. A closing quote or bracket stays with the sentence that it closes.
 5. A word is only learned as an abbreviation if it nearly always carries a period in my sample.
 6. With one sentence per line, each line is one whole sentence, and only white space changes.
+
+## Other rules
+- White space is Unicode's, and the byte order mark. A line ends at LF, CR LF, CR, U+0085 or U+2028.
+  U+2029 counts as a blank line, and a form feed ends no line.
+- The last sentence's reason is always `end_of_text`, and `blank_line` wins over any other.
+- A period with no space after it ends nothing, so "example.com" is whole, and so is "ended.Then".
+- A lowercase word can begin a sentence if the one before began in lowercase too, if it has a
+  capital inside it, as "iPhone" does, or if it follows a period and is in quotes or italics.
+- An ellipsis ends a sentence only before a capital other than "I", or a word that has no case.
+- "etc." and units such as "lbs." end a sentence before any capital, and so does any abbreviation
+  that's followed by a closing quote.
+- A short phrase such as "At 5 p.m." isn't ended by an "I" after it.
+- A quoted question, exclamation or ellipsis stays with its speaker, as in `"Why?" Ann asked`, and a
+  Japanese quotation stays with a と or って after it.
+- A footnote such as `[1]` or `²` stays with its sentence. `(!)` and `[...]` end nothing.
+- A bracket that isn't closed in its paragraph holds nothing together. Any closing bracket matches
+  any opening one.
+- A label such as "1." or "IV." at the start of a sentence stays with what follows it.
+- A bullet or a label at the start of a line begins a sentence if it follows a colon, or if another
+  line of its paragraph begins that way too.
+- A caller's abbreviation may be written without its last period. One that's in lowercase matches in
+  any case, and any other only as it's written.
+- Learning tells words apart by case, and never learns a number. Its result may include words that
+  are built in. In a script with no capitals, only a digit or a comma shows that a sentence goes on.
+- `one_per_line` ends every line with LF. It replaces white space that holds a line break or a tab
+  with one space, and keeps the rest.
