@@ -57,7 +57,6 @@ pub fn has_blank_line(text: Str, start: Size, end: Size) -> Bool {
   var has_line_ended = false
   for at in start..end {
     invariant has_line_ended == any first in start..at { is_line_end_at(text, first) }
-    invariant has_one_line_end_at_most(text, start, at)
 
     if is_line_end_at(text, at) {
       if has_line_ended or char_at(text, at) == '\u{2029}' { return true }
