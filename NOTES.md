@@ -25,6 +25,7 @@
 - An ellipsis ends a sentence only before a capital other than "I", or a word that has no case.
 - "etc." and units such as "lbs." end a sentence before any capital, and so does any abbreviation
   that's followed by a closing quote.
+- "Dr." can only end a sentence after a word with a capital or a digit, as in "Elm Dr.".
 - A short phrase such as "At 5 p.m." isn't ended by an "I" after it.
 - A quoted question, exclamation or ellipsis stays with its speaker, as in `"Why?" Ann asked`, and a
   Japanese quotation stays with a と or って after it.

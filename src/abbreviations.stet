@@ -2,6 +2,7 @@
 import unicode
 import ./english
 import ./marks
+import ./spacing
 import ./words
 
 // What an abbreviation allows after it. english.stet describes each kind.
@@ -18,6 +19,7 @@ pub fn kind_at_end(text: Str, own: Set<Text>) -> Kind? {
   }
 
   lowercase = unicode.lower(word)
+  if lowercase == "dr" and not ends_with_name(before) { return :leading }
   if is_listed(english.leading_abbreviations, word, lowercase) { return :leading }
   if is_listed(english.trailing_abbreviations, word, lowercase) { return :trailing }
   if is_listed(english.plain_abbreviations, word, lowercase) { return :plain }
@@ -28,6 +30,12 @@ pub fn kind_at_end(text: Str, own: Set<Text>) -> Kind? {
 
 fn is_listed(list: Set<Text>, word: Str, lowercase: Str) -> Bool {
   list.has(word) or list.has(lowercase)
+}
+
+// "Dr." is a title, as in "Dr. Who", unless it follows a street's name, as in "Elm Dr.".
+fn ends_with_name(text: Str) -> Bool {
+  (_, word) = words.split_last_word(unicode.split_suffix_where(text, spacing.is_space).0)
+  words.case_of(word) is :capital | :digit
 }
 
 // The letter may be followed by its accents.

@@ -8,6 +8,7 @@ test "a title or a Latin tag never ends a sentence" {
       "Read a classic, e.g. The Hobbit.|Cf. The Odyssey.",
       "It was Roe v. Wade, not Ali vs. The World.",
       "MR. SMITH met (Dr. Jones) and ex-Gov. Brown.",
+      "Dr. He watched Dr. Who.",
       "Well...Mr. Smith came.",
     )
   )
