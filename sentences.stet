@@ -12,7 +12,7 @@ import ./src/lists
 import ./src/pieces
 import ./src/quotes { Quotes }
 import ./src/reasons
-import ./src/spacing { char_at, is_ink_at, is_line_end_at }
+import ./src/spacing { char_at, has_ink_at, has_no_blank_line, holds_blank_line }
 
 pub type Reason = reasons.Reason
 
@@ -50,8 +50,8 @@ pub fn split(text: Str, abbreviations: Set<Text> = Set()) -> List<Sentence> {
   var is_closer = false
   while at < text.size {
     invariant start <= word_end <= at <= text.size and text.is_boundary(word_end)
-    invariant start == text.size or is_ink_at(text, start)
-    invariant at == text.size or is_ink_at(text, at)
+    invariant start == text.size or has_ink_at(text, start)
+    invariant at == text.size or has_ink_at(text, at)
     invariant at < text.size or start == at
     invariant every i, sentence in found {
       is_part_of(text, sentence) and is_gap(text, end_of_first(found, i), sentence.start)
@@ -123,7 +123,7 @@ fn reason_to_end(text: Str, gap: Gap, survey: Survey, abbreviations: Set<Text>) 
   require text.is_boundary(gap.end), text.is_boundary(gap.next)
 
   claim if result is none {
-    gap.next < text.size and spacing.has_one_line_end_at_most(text, gap.end, gap.next)
+    gap.next < text.size and not holds_blank_line(text, gap.end, gap.next)
   }
 
   claim if result is not none and is_gap(text, gap.end, gap.next) { not cuts_number(text, gap.end) }
@@ -155,18 +155,7 @@ spec fn end_of_first(found: [Sentence], count: Int) -> Int {
 }
 
 spec fn is_gap(text: Str, start: Int, end: Int) -> Bool {
-  0 <= start <= end <= text.size and every at in start..end { not is_ink_at(text, at) }
-}
-
-// There's ink between any two line ends.
-spec fn has_no_blank_line(text: Str, start: Size, end: Size) -> Bool {
-  every first in start..end {
-    every second in first + 1..end {
-      if is_line_end_at(text, first) and is_line_end_at(text, second) {
-        any at in first..second { is_ink_at(text, at) }
-      }
-    }
-  }
+  0 <= start <= end <= text.size and every at in start..end { not has_ink_at(text, at) }
 }
 
 // The position lies between a period and a digit of any script.
@@ -190,9 +179,4 @@ spec fn is_closing_mark(text: Str, end: Size, next: Size) -> Bool {
 
   unicode.category(c) == :close_punctuation
     or (unicode.category(c) == :final_punctuation and not starts_word)
-}
-
-spec fn holds_blank_line(text: Str, start: Size, end: Size) -> Bool {
-  not spacing.has_one_line_end_at_most(text, start, end)
-    or any at in start..end { char_at(text, at) == '\u{2029}' }
 }

@@ -7,6 +7,7 @@ import unicode
 // Returns the character that starts at this position, if one does.
 pub fn char_at(text: Str, at: Int) -> Char? {
   claim (result is not none) == (at < text.size and text.is_boundary(at))
+  claim if result is some(c) { utf8_whole(text, at) and Int(c) == utf8_point(text, at) }
 
   proof {
     if text.is_boundary(at) { utf8_chars_cut(text, at) }
@@ -17,19 +18,27 @@ pub fn char_at(text: Str, at: Int) -> Char? {
 }
 
 // A byte order mark counts as space, so that a file's first sentence doesn't begin with one.
-pub fn is_space(c: Char) -> Bool { c.is_space() or c == '\u{feff}' }
+pub fn is_space(c: Char) -> Bool {
+  claim result == is_white(Int(c))
+
+  c.is_space() or c == '\u{feff}'
+}
 
 pub fn is_space_at(text: Str, at: Int) -> Bool { char_at(text, at) is some(c) and is_space(c) }
 
-pub fn is_ink_at(text: Str, at: Int) -> Bool { char_at(text, at) is some(c) and not is_space(c) }
+pub fn is_ink_at(text: Str, at: Int) -> Bool {
+  claim result == has_ink_at(text, at)
+
+  char_at(text, at) is some(c) and not is_space(c)
+}
 
 // Returns the position of the next ink, or the text's size if there's no more.
 pub fn skip_space(text: Str, from: Size) -> Size {
   require from <= text.size
 
   claim from <= result <= text.size
-  claim result == text.size or is_ink_at(text, result)
-  claim every at in from..result { not is_ink_at(text, at) }
+  claim result == text.size or has_ink_at(text, result)
+  claim every at in from..result { not has_ink_at(text, at) }
 
   for at in from..text.size {
     if is_ink_at(text, at) { return at }
@@ -40,6 +49,8 @@ pub fn skip_space(text: Str, from: Size) -> Size {
 
 // CR LF ends one line, at its LF. A form feed ends none, since a page can end in mid-sentence.
 pub fn is_line_end_at(text: Str, at: Int) -> Bool {
+  claim result == ends_line_at(text, at)
+
   match char_at(text, at) {
     some('\n' | '\u{85}' | '\u{2028}' | '\u{2029}') => true
     some('\r') => char_at(text, at + 1) != '\n'
@@ -49,14 +60,11 @@ pub fn is_line_end_at(text: Str, at: Int) -> Bool {
 
 // Says whether a gap holds a blank line, or Unicode's paragraph separator, which stands for one.
 pub fn has_blank_line(text: Str, start: Size, end: Size) -> Bool {
-  claim result or has_one_line_end_at_most(text, start, end)
-  claim if result and has_one_line_end_at_most(text, start, end) {
-    any at in start..end { char_at(text, at) == '\u{2029}' }
-  }
+  claim result == holds_blank_line(text, start, end)
 
   var has_line_ended = false
   for at in start..end {
-    invariant has_line_ended == any first in start..at { is_line_end_at(text, first) }
+    invariant has_line_ended == any first in start..at { ends_line_at(text, first) }
 
     if is_line_end_at(text, at) {
       if has_line_ended or char_at(text, at) == '\u{2029}' { return true }
@@ -102,10 +110,39 @@ pub fn unwrap(text: Str) -> Text {
   line
 }
 
-pub spec fn has_one_line_end_at_most(text: Str, start: Int, end: Int) -> Bool {
-  every first in start..end {
+// Claims are written in the terms below. They restate NOTES.md, and don't call the tests above, so
+// that a slip in one of those can't change what's claimed.
+
+// Unicode's White_Space, and the byte order mark.
+pub spec fn is_white(code: Int) -> Bool {
+  code is 0x9..=0xd | 0x20 | 0x85 | 0xa0 | 0x1680 | 0x2000..=0x200a
+    or code is 0x2028 | 0x2029 | 0x202f | 0x205f | 0x3000 | 0xfeff
+}
+
+pub spec fn has_ink_at(text: Str, at: Int) -> Bool {
+  char_at(text, at) is some(c) and not is_white(Int(c))
+}
+
+pub spec fn ends_line_at(text: Str, at: Int) -> Bool {
+  char_at(text, at) is some('\n' | '\u{85}' | '\u{2028}' | '\u{2029}')
+    or (char_at(text, at) == '\r' and char_at(text, at + 1) != '\n')
+}
+
+// The gap from `start` to `end` has two line ends, or a paragraph separator.
+pub spec fn holds_blank_line(text: Str, start: Int, end: Int) -> Bool {
+  any first in start..end {
+    char_at(text, first) == '\u{2029}'
+      or (ends_line_at(text, first) and any second in first + 1..end { ends_line_at(text, second) })
+  }
+}
+
+// Part of a text has no paragraph separator, and there's ink between any two of its line ends.
+pub spec fn has_no_blank_line(text: Str, start: Int, end: Int) -> Bool {
+  (every at in start..end { char_at(text, at) != '\u{2029}' }) and every first in start..end {
     every second in first + 1..end {
-      not (is_line_end_at(text, first) and is_line_end_at(text, second))
+      if ends_line_at(text, first) and ends_line_at(text, second) {
+        any at in first..second { has_ink_at(text, at) }
+      }
     }
   }
 }

@@ -2,7 +2,7 @@
 import unicode
 import ../sentences
 
-const spaces = " | | | |\n|\r\n|\n\n|\t|\u{a0}|\u{2028}"
+const spaces = " | | | |\n|\r\n|\n\n|\t|\u{a0}|\r|\u{c}|\u{85}|\u{2028}|\u{2029}"
 const punctuation = `.|. |. |? |!|...|…|。|．|！|,|:|- |"|'|“|”|’|«|»|(|)|[|]|「|」`
 const words = "The|Ann|rain|said|I|J|Mr|etc|No|U.S|é|雨|と|1|3.14|３|😀"
 const fragments: List<Text> = [spaces, punctuation, words].join("|").split('|').map(it => "{it}")
