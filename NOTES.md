@@ -29,6 +29,9 @@
 - A short phrase such as "At 5 p.m." isn't ended by an "I" after it.
 - A quoted question, exclamation or ellipsis stays with its speaker, as in `"Why?" Ann asked`, and a
   Japanese quotation stays with a と or って after it.
+- A straight quote, or one of German's closing `“ ‘ « ‹`, closes the last quotation of its style if
+  that's still open in its paragraph, unless it begins a word. A `'` that ends a word, as in
+  "boys'", is taken to close one too.
 - A footnote such as `[1]` or `²` stays with its sentence. `(!)` and `[...]` end nothing.
 - A bracket that isn't closed in its paragraph holds nothing together. Any closing bracket matches
   any opening one.

@@ -3,53 +3,81 @@ import unicode
 import ./marks
 import ./spacing { char_at }
 
-// A straight quote looks the same at both ends, so it takes a pass over the text to tell which
-// end it is.
-pub type Quotes { straight_closers: Set<Int> }
+// A straight quote looks the same at both ends, and German closes with the marks that English and
+// French open with. So it takes a pass over the text to tell which end one of those is.
+pub type Quotes { closers: Set<Int> }
 
-pub fn Quotes.find(text: Str) -> Quotes {
-  var straight_closers = Set<Int>(), is_in_double = false, is_in_single = false, previous = ' '
-  spacing.each_char(text, (at, c, is_new_paragraph) => {
-    // A speech that runs on into the next paragraph is opened again there, and never closed here.
-    if is_new_paragraph {
-      is_in_double = false
-      is_in_single = false
-    }
+// Each style of quotation is paired up by itself. `low` is „this“, and `inward` is »this«.
+type Style = double | single | low | low_single | inward | inward_single
 
-    if c is '"' | '\'' {
-      edit is_open = if c == '"' { is_in_double } else { is_in_single }
-      match role_of(previous, c, char_at(text, at + 1) else ' ', is_open) {
-        :opens => is_open = true
-        :closes => {
-          straight_closers.add(at)
-          is_open = false
-        }
-        :apostrophe => {}
-      }
-    }
-
-    previous = c
-  })
-
-  Quotes { straight_closers }
+// Polish closes a low quote with ”.
+fn style_of(c: Char) -> Style? {
+  match c {
+    '"' => :double
+    '\'' => :single
+    '„' | '“' | '”' => :low
+    '‚' | '‘' | '’' => :low_single
+    '»' | '«' => :inward
+    '›' | '‹' => :inward_single
+    else => none
+  }
 }
 
-type Role = opens | closes | apostrophe
+pub fn Quotes.find(text: Str) -> Quotes {
+  var closers = Set<Int>(), openers: [Size?; 6] = [none; 6]
+  for at in 0..text.size {
+    quote = char_at(text, at) else continue
+    style = style_of(quote) else continue
+    if is_apostrophe(text, at, quote) { continue }
 
-// The spacing around a straight quote usually shows its role. If it doesn't, quotes take turns.
-fn role_of(before: Char, quote: Char, after: Char, is_open: Bool) -> Role {
-  if quote == '\'' and marks.is_word_part(before) and marks.is_word_part(after) {
-    return :apostrophe
+    // A speech that runs on into the next paragraph is opened again there, and never closed here.
+    is_open = openers[Int(style)] is some(opener) and spacing.is_one_paragraph(text, opener, at)
+    role = role_of(text, at, quote, is_open)
+    openers[Int(style)] = if role == :opens { at } else { none }
+    if role == :closes { closers.add(at) }
   }
 
+  Quotes { closers }
+}
+
+fn is_apostrophe(text: Str, at: Size, quote: Char) -> Bool {
+  quote is '\'' | '’'
+    and marks.is_word_part(spacing.char_before(text, at) else ' ')
+    and marks.is_word_part(char_at(text, at + quote.utf8_size()) else ' ')
+}
+
+// An English or French opening quote is `unpaired`, since its closing one is known by sight.
+type Role = opens | closes | unpaired
+
+// The spacing around a quote usually shows its role. If it doesn't, quotes take turns.
+fn role_of(text: Str, at: Size, quote: Char, is_open: Bool) -> Role {
+  before = spacing.char_before(text, at) else ' '
+  after = char_at(text, at + quote.utf8_size()) else ' '
   is_free_before = spacing.is_space(before) or marks.is_opening_bracket(before)
   is_free_after =
     spacing.is_space(after) or marks.is_closing_bracket(after) or marks.is_pause(after)
-  if is_free_before != is_free_after {
-    return if is_free_before { :opens } else { :closes }
+
+  match quote {
+    '„' | '‚' => :opens
+    '”' | '’' => :closes
+    '»' | '›' => if is_free_before and marks.is_letter_or_digit(after) { :opens } else { :closes }
+    _ if is_free_after and not is_free_before => :closes
+    _ if not is_open => if quote is '"' | '\'' { :opens } else { :unpaired }
+    _ if is_free_after or not is_free_before => :closes
+    // With only more marks after it, as in "He said, 'Go. '", it has nothing to open.
+    _ if spacing.is_space(before) and not has_word_before_space(text, at) => :closes
+    else => :opens
+  }
+}
+
+fn has_word_before_space(text: Str, from: Size) -> Bool {
+  for at in from..text.size {
+    c = char_at(text, at) else continue
+    if spacing.is_space(c) { return false }
+    if marks.is_letter_or_digit(c) { return true }
   }
 
-  if is_open { :closes } else { :opens }
+  false
 }
 
 // Says whether the character at this position is a closing quote or bracket. `is_joined` means that
@@ -61,8 +89,6 @@ pub fn Quotes.closes_at(self, text: Str, at: Size, is_joined: Bool) -> Bool {
     :close_punctuation => true
     // These also begin a word, as in ’Tis, or in German's »Hallo«.
     :final_punctuation => is_joined or not marks.is_letter_or_digit(after)
-    // German closes with the marks that English opens with.
-    :initial_punctuation => is_joined and spacing.is_space(after)
-    else => @straight_closers.has(at)
+    else => marks.is_quote(c) and @closers.has(at)
   }
 }

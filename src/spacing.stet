@@ -17,6 +17,14 @@ pub fn char_at(text: Str, at: Int) -> Char? {
   c
 }
 
+// Returns the character that ends at this position, which has to lie between two characters.
+pub fn char_before(text: Str, at: Size) -> Char? {
+  char_at(text, at - 1)
+    else char_at(text, at - 2)
+    else char_at(text, at - 3)
+    else char_at(text, at - 4)
+}
+
 // A byte order mark counts as space, so that a file's first sentence doesn't begin with one.
 pub fn is_space(c: Char) -> Bool {
   claim result == is_white(Int(c))
@@ -73,6 +81,21 @@ pub fn has_blank_line(text: Str, start: Size, end: Size) -> Bool {
   }
 
   false
+}
+
+// Says whether part of a text, which may have ink in it, is free of blank lines.
+pub fn is_one_paragraph(text: Str, start: Size, end: Size) -> Bool {
+  var has_line_ended = false
+  for at in start..end {
+    if is_line_end_at(text, at) {
+      if has_line_ended or char_at(text, at) == '\u{2029}' { return false }
+      has_line_ended = true
+    } else if has_line_ended and is_ink_at(text, at) {
+      has_line_ended = false
+    }
+  }
+
+  true
 }
 
 // Returns a text without the space that it begins with, or none if that space ends a paragraph.

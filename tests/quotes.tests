@@ -25,6 +25,47 @@ test "a closing mark stays even if there's a space before it" {
   )
 }
 
+test "a straight quote after a space closes its quotation if only more marks follow it" {
+  expect_split(
+    each(
+      `"He said, 'Go. '"|They went.`,
+      `He said "Go. ".|They went.`,
+      `Did he say "Go. "?|He did.`,
+      `'It's Ann's dog. '"|It ran.`,
+    )
+  )
+}
+
+test "a German quote closes its quotation whatever is around it" {
+  expect_split(
+    each(
+      "„Geh.\n“|Sie ging.",
+      "„Er sagte: ‚So geht’s. ‘“|Sie ging.",
+      "(„Er (ging. )“)|Sie ging.",
+      "»Er sagte: ›Geh. ‹ «|Sie ging.",
+    )
+  )
+
+  expect marked("„好。“他笑了。") == "„好。“|他笑了。"
+}
+
+test "the same marks open an English or a French quotation once that one is closed" {
+  expect_split(
+    each(
+      "„Geh.“|“ Go. ”|»Geh.«|« Va. »|« Oui. »",
+      "„Idź.”|“ Go. ”|‚Idź.’|‘ Go. ’",
+      "„Er sagte es.|“Go,” he said.",
+    )
+  )
+
+  expect marked("„Geh.\n\nEr ging. “ Go. ”") == "„Geh.|Er ging.|“ Go. ”"
+}
+
+test "a speech is opened again on a new line, even before another mark" {
+  again = each(`"Go."`, `"'Go,' I said."`, `"(Go.)"`, `"$5 is all."`)
+  expect marked("\"It rained.\n{again}") == "\"It rained.|{again}"
+}
+
 test "a mark that opens a word begins the next sentence" {
   expect_split(
     each("It rained.|’Tis over.", "It rained.|'Twas cold.", `It rained.|"Good," I said.`)
