@@ -139,7 +139,7 @@ fn reason_to_end(text: Str, gap: Gap, survey: Survey, abbreviations: Set<Text>) 
 
   reason =
     try endings.weigh(text[start..word_end], text[word_end..end], text[next..], abbreviations)
-  if survey.asides.covers(end, start) { none } else { reason }
+  if survey.asides.covers(text, end, start) { none } else { reason }
 }
 
 // The claims above are written in these terms.

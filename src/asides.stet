@@ -1,5 +1,6 @@
 // Finds the asides: brackets that open in the middle of a sentence. A stop inside one doesn't end
 // the sentence around it.
+import ./marks
 import ./spacing { char_at }
 
 // From just after `at`, the innermost bracket is the one that opened at `opener`.
@@ -33,8 +34,20 @@ fn is_frown(text: Str, at: Size) -> Bool {
 
 // Says whether a position is inside an aside of the sentence that began at `start`. A bracket
 // that's never closed isn't one, or a single slip would swallow the rest of the paragraph.
-pub fn Asides.covers(self, at: Size, start: Size) -> Bool {
+pub fn Asides.covers(self, text: Str, at: Size, start: Size) -> Bool {
   count = @changes.partition_point(change => change.at < at)
   opener = @changes.get(count - 1)?.opener else return false
-  opener > start and @closed.has(opener)
+  @closed.has(opener) and is_mid_sentence(text, start, opener)
 }
+
+// The marks that lead into a sentence, such as an opening quote, don't count as its beginning.
+fn is_mid_sentence(text: Str, start: Size, at: Size) -> Bool {
+  if at - start > longest_lead_in { return true }
+  for earlier in start..at {
+    if char_at(text, earlier) is some(c) and not marks.is_lead_in(c) { return true }
+  }
+
+  false
+}
+
+const longest_lead_in = 64  // In bytes. This keeps a row of marks from being read over and over.

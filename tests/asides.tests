@@ -14,6 +14,9 @@ test "a stop inside an aside doesn't end the sentence around it" {
 
 test "brackets that begin a sentence can hold several" {
   expect_split("He left.|(He was tired.|He slept (soundly. For hours) at home.)|Ann stayed.")
+  expect_split(
+    each(`"(He left.|He slept.)"`, "« [(He left.|He slept.)] »", "*(He left.|He slept.)*")
+  )
 }
 
 test "a bracket that isn't a pair holds nothing together" {

@@ -1,0 +1,97 @@
+// Writes passages in which quotations and brackets nest, open in mid-sentence and run over several
+// sentences. The writer knows which sentence each mark belongs to, so it knows the right split.
+import ../sentences
+
+// Two styles of one `family` share a mark, so a writer doesn't put one inside the other.
+table Style     | opener: Str | closer: Str | family: Str {
+  double        | `"`         | `"`         | "double"
+  single        | "'"         | "'"         | "single"
+  curly         | "“"         | "”"         | "curly"
+  german        | "„"         | "“"         | "curly"
+  polish        | "„"         | "”"         | "curly"
+  curly_single  | "‘"         | "’"         | "curly single"
+  low_single    | "‚"         | "‘"         | "curly single"
+  corner        | "「"        | "」"        | "corner"
+  round         | "("         | ")"         | "round"
+  square        | "["         | "]"         | "square"
+  french        | "« "        | " »"        | "angle"
+  inward        | "»"         | "«"         | "angle"
+  inward_single | "›"         | "‹"         | "angle single"
+}
+
+table Stop    | narrow: Str | wide: Str {
+  period      | "."         | "。"
+  question    | "?"         | "？"
+  exclamation | "!"         | "！"
+}
+
+table Clause | text: Str {
+  plain      | "It rained"
+  dotted     | "Dr. J. Lee's dog ate 2.5 buns"
+  curly      | "We’re late (very late) again"
+  number     | "1999 was wet"
+  quoting    | "Émile hummed ⟨it⟩ twice"
+}
+
+table Space | text: Str {
+  joined    | ""
+  space     | " "
+  no_break  | "\u{a0}"
+  new_line  | "\r\n"
+}
+
+// One sentence. It opens some marks, before or after its speaker, and each of `closes` closes the
+// innermost mark that's open, after that space.
+data Plan { opens: List<Style>, has_speaker: Bool, clause: Clause, stop: Stop, closes: List<Space> }
+
+// Opens those of the styles that can be opened here, and returns their marks.
+fn open_all(edit open: List<Style>, styles: [Style]) -> Text {
+  var written = ""
+  for i, style in styles {
+    // These two only open a quotation when they're directly between a space and a word.
+    if style is :inward | :inward_single and (i > 0 or styles.size > 1) { continue }
+    if open.any(outer => outer.family == style.family) { continue }
+    open.push(style)
+    written.add(style.opener)
+  }
+
+  written
+}
+
+fn close_all(edit open: List<Style>, spaces: [Space]) -> Text {
+  var written = ""
+  for space in spaces {
+    if open.pop() is some(style) { written.add("{space.text}{style.closer}") }
+  }
+
+  written
+}
+
+test "nested and long quotations come apart at their sentences" (plans: List<Plan>) {
+  var open = List<Style>(), made = List<Text>()
+  for plan in plans {
+    // A bracket that opens in mid-sentence is an aside, which holds its sentences together.
+    has_speaker = plan.has_speaker and not plan.opens.any(style => style is :round | :square)
+    speaker = if has_speaker { "He said, " } else { "" }
+    openers = open_all(edit open, plan.opens)
+    closers = close_all(edit open, plan.closes)
+    made.push("{speaker}{openers}{plan.clause.text}{plan.stop.narrow}{closers}")
+  }
+
+  text = made.join(each(" ", "\n"))
+  expect sentences.split(text).map(sentence => "{sentence.text}") == made
+}
+
+test "so do those in a text with no spaces" (plans: List<Plan>) {
+  var open = List<Style>(), made = List<Text>()
+  for plan in plans {
+    has_speaker = plan.has_speaker and not plan.opens.any(style => style is :round | :square)
+    speaker = if has_speaker { "他说：" } else { "" }
+    openers = open_all(edit open, plan.opens.filter(style => not style.family.starts_with("angle")))
+    closers = close_all(edit open, plan.closes.map(_ => Space.joined))
+    made.push("{speaker}{openers}下雨了{plan.stop.wide}{closers}")
+  }
+
+  text = made.join("")
+  expect sentences.split(text).map(sentence => "{sentence.text}") == made
+}
