@@ -9,6 +9,7 @@ import ./src/asides { Asides }
 import ./src/endings
 import ./src/learning
 import ./src/lists
+import ./src/marks
 import ./src/pieces
 import ./src/quotes { Quotes }
 import ./src/reasons
@@ -68,6 +69,8 @@ pub fn split(text: Str, abbreviations: Set<Text> = Set()) -> List<Sentence> {
     if not is_closer { word_end = end }
     at = spacing.skip_space(text, end)
     is_closer = survey.quotes.closes_at(text, at, is_joined: at == end)
+
+    prove if is_closing_mark(text, end, at) { is_closer }
 
     gap = Gap { start, word_end, end, next: at, is_closer }
     if reason_to_end(text, gap, survey, abbreviations) is some(reason) {
@@ -170,13 +173,15 @@ spec fn keeps_closer(text: Str, end: Size, next: Size) -> Bool {
   not is_closing_mark(text, end, next) or holds_blank_line(text, end, next)
 }
 
-// A closing bracket, or a closing quote that isn't the start of a word, as it is in ’Tis.
+// A closing bracket, or a closing quote that isn't the start of a word, as it is in ’Tis. Straight
+// and German quotes take more telling, which quotes.stet describes.
 spec fn is_closing_mark(text: Str, end: Size, next: Size) -> Bool {
   c = char_at(text, next) else return false
   starts_word = end < next
     and char_at(text, next + c.utf8_size()) is some(after)
-    and (unicode.is_letter(after) or unicode.is_digit(after))
+    and marks.is_letter_or_digit(after)
 
   unicode.category(c) == :close_punctuation
     or (unicode.category(c) == :final_punctuation and not starts_word)
+    or quotes.is_closing_quote(text, next)
 }

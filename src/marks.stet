@@ -40,7 +40,11 @@ pub fn is_trailer(c: Char) -> Bool {
   is_quote(c) or is_closing_bracket(c) or c is '*' | '_' | '⁰' | '¹' | '²' | '³' | '⁴'..='⁹'
 }
 
-pub fn is_letter_or_digit(c: Char) -> Bool { unicode.is_letter(c) or unicode.is_digit(c) }
+// This asks for the category, as the other tests do, so that a proof can tell them apart.
+pub fn is_letter_or_digit(c: Char) -> Bool {
+  unicode.category(c) is :uppercase_letter | :lowercase_letter | :titlecase_letter
+    | :modifier_letter | :other_letter | :decimal_number
+}
 
 // An accent may be a character of its own, after its letter.
 pub fn is_accent(c: Char) -> Bool { unicode.category(c) is :nonspacing_mark | :spacing_mark }

@@ -1,11 +1,11 @@
 // Tells the marks that close a quotation or a bracket from those that open one.
 import unicode
 import ./marks
-import ./spacing { char_at }
+import ./spacing { char_at, char_before, has_no_blank_line, is_white }
 
 // A straight quote looks the same at both ends, and German closes with the marks that English and
 // French open with. So it takes a pass over the text to tell which end one of those is.
-pub type Quotes { closers: Set<Int> }
+pub type Quotes { pub readonly closers: Set<Int> }
 
 // Each style of quotation is paired up by itself. `low` is „this“, and `inward` is »this«.
 type Style = double | single | low | low_single | inward | inward_single
@@ -24,8 +24,22 @@ fn style_of(c: Char) -> Style? {
 }
 
 pub fn Quotes.find(text: Str) -> Quotes {
+  claim every at in 0..text.size {
+    if is_closing_quote(text, at) { result.closers.has(at) }
+  }
+
   var closers = Set<Int>(), openers: [Size?; 6] = [none; 6]
   for at in 0..text.size {
+    invariant every done in 0..at {
+      if is_closing_quote(text, done) { closers.has(done) }
+    }
+
+    invariant every opener in 0..at {
+      if opens_until(text, opener, at) and style_of(char_at(text, opener) else ' ') is some(style) {
+        openers[Int(style)] == opener
+      }
+    }
+
     quote = char_at(text, at) else continue
     style = style_of(quote) else continue
     if is_apostrophe(text, at, quote) { continue }
@@ -41,8 +55,10 @@ pub fn Quotes.find(text: Str) -> Quotes {
 }
 
 fn is_apostrophe(text: Str, at: Size, quote: Char) -> Bool {
+  claim if char_at(text, at) == quote { result == is_inside_word(text, at) }
+
   quote is '\'' | '’'
-    and marks.is_word_part(spacing.char_before(text, at) else ' ')
+    and marks.is_word_part(char_before(text, at) else ' ')
     and marks.is_word_part(char_at(text, at + quote.utf8_size()) else ' ')
 }
 
@@ -51,7 +67,15 @@ type Role = opens | closes | unpaired
 
 // The spacing around a quote usually shows its role. If it doesn't, quotes take turns.
 fn role_of(text: Str, at: Size, quote: Char, is_open: Bool) -> Role {
-  before = spacing.char_before(text, at) else ' '
+  proved require char_at(text, at) == quote
+
+  claim if plainly_opens(text, at) { result == :opens }
+  claim if can_open_too(quote)
+      and (ends_word(text, at) or (is_open and not begins_word(text, at))) {
+    result == :closes
+  }
+
+  before = char_before(text, at) else ' '
   after = char_at(text, at + quote.utf8_size()) else ' '
   is_free_before = spacing.is_space(before) or marks.is_opening_bracket(before)
   is_free_after =
@@ -71,6 +95,8 @@ fn role_of(text: Str, at: Size, quote: Char, is_open: Bool) -> Role {
 }
 
 fn has_word_before_space(text: Str, from: Size) -> Bool {
+  claim result == leads_to_word(text, from)
+
   for at in from..text.size {
     c = char_at(text, at) else continue
     if spacing.is_space(c) { return false }
@@ -91,4 +117,94 @@ pub fn Quotes.closes_at(self, text: Str, at: Size, is_joined: Bool) -> Bool {
     :final_punctuation => is_joined or not marks.is_letter_or_digit(after)
     else => marks.is_quote(c) and @closers.has(at)
   }
+}
+
+// The claims about quotes are written in these terms.
+
+// A straight or German quote that any reader would take for a closing one. It either has ink before
+// it and a space after, or it's the partner of an opening quote and doesn't begin a word.
+pub spec fn is_closing_quote(text: Str, at: Size) -> Bool {
+  char_at(text, at) is some(quote)
+    and can_open_too(quote)
+    and not is_inside_word(text, at)
+    and (ends_word(text, at) or (has_partner(text, at) and not begins_word(text, at)))
+}
+
+spec fn can_open_too(closer: Char) -> Bool { closer is '"' | '\'' | '“' | '‘' | '«' | '‹' }
+
+spec fn has_partner(text: Str, at: Size) -> Bool {
+  any opener in 0..at {
+    opens_until(text, opener, at)
+      and char_at(text, at) == partner_at(text, opener)
+      and has_no_blank_line(text, opener, at)
+  }
+}
+
+// The quote that closes the one at this position, if that one can open a quotation.
+spec fn partner_at(text: Str, at: Size) -> Char? {
+  match try char_at(text, at) {
+    '"' => '"'
+    '\'' => '\''
+    '„' => '“'
+    '‚' => '‘'
+    '»' => '«'
+    '›' => '‹'
+    else => none
+  }
+}
+
+// A quotation plainly opens at `opener`, and no other quote of its style comes before `end`.
+spec fn opens_until(text: Str, opener: Size, end: Size) -> Bool {
+  plainly_opens(text, opener) and every at in opener + 1..end {
+    not is_of_style(text, at, opener) or is_inside_word(text, at)
+  }
+}
+
+// A low quote, or another that stands free before a letter or a digit.
+spec fn plainly_opens(text: Str, at: Size) -> Bool {
+  char_at(text, at) is some('„' | '‚')
+    or (partner_at(text, at) is not none
+      and not is_attached(text, at)
+      and marks.is_letter_or_digit(char_after(text, at)))
+}
+
+spec fn is_of_style(text: Str, at: Size, opener: Size) -> Bool {
+  c = char_at(text, at) else return false
+  c == char_at(text, opener)
+    or c == partner_at(text, opener)
+    or (char_at(text, opener), c) is (some('„'), '”') | (some('‚'), '’')
+}
+
+// An apostrophe between two letters.
+spec fn is_inside_word(text: Str, at: Size) -> Bool {
+  char_at(text, at) is some('\'' | '’')
+    and marks.is_word_part(char_before(text, at) else ' ')
+    and marks.is_word_part(char_after(text, at))
+}
+
+spec fn ends_word(text: Str, at: Size) -> Bool {
+  is_attached(text, at) and is_white(Int(char_after(text, at)))
+}
+
+// It isn't attached to what's before it, and a letter or a digit comes before the next space.
+spec fn begins_word(text: Str, at: Size) -> Bool {
+  (char_before(text, at) is some(c) and marks.is_opening_bracket(c))
+    or (not is_attached(text, at) and leads_to_word(text, at))
+}
+
+spec fn leads_to_word(text: Str, from: Size) -> Bool {
+  any at in from..text.size {
+    marks.is_letter_or_digit(char_at(text, at) else ' ')
+      and every between in from..at { not (char_at(text, between) is some(c) and is_white(Int(c))) }
+  }
+}
+
+// Ink comes directly before it, and that isn't an opening bracket.
+spec fn is_attached(text: Str, at: Size) -> Bool {
+  char_before(text, at) is some(c) and not is_white(Int(c)) and not marks.is_opening_bracket(c)
+}
+
+// The end of the text counts as a space.
+spec fn char_after(text: Str, at: Size) -> Char {
+  char_at(text, at + (char_at(text, at) else ' ').utf8_size()) else ' '
 }

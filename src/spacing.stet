@@ -19,6 +19,12 @@ pub fn char_at(text: Str, at: Int) -> Char? {
 
 // Returns the character that ends at this position, which has to lie between two characters.
 pub fn char_before(text: Str, at: Size) -> Char? {
+  claim if result is some(c) {
+    any start in 0..at {
+      char_at(text, start) == c and every inside in start + 1..at { char_at(text, inside) is none }
+    }
+  }
+
   char_at(text, at - 1)
     else char_at(text, at - 2)
     else char_at(text, at - 3)
@@ -85,8 +91,16 @@ pub fn has_blank_line(text: Str, start: Size, end: Size) -> Bool {
 
 // Says whether part of a text, which may have ink in it, is free of blank lines.
 pub fn is_one_paragraph(text: Str, start: Size, end: Size) -> Bool {
+  claim if has_no_blank_line(text, start, end) { result }
+
   var has_line_ended = false
   for at in start..end {
+    invariant if has_line_ended {
+      any first in start..at {
+        ends_line_at(text, first) and every later in first..at { not has_ink_at(text, later) }
+      }
+    }
+
     if is_line_end_at(text, at) {
       if has_line_ended or char_at(text, at) == '\u{2029}' { return false }
       has_line_ended = true
