@@ -4,12 +4,10 @@ pub module
 
 must only panic explicitly
 
-import unicode
 import ./src/asides { Asides }
 import ./src/endings
 import ./src/learning
 import ./src/lists
-import ./src/marks
 import ./src/pieces
 import ./src/quotes { Quotes }
 import ./src/reasons
@@ -54,6 +52,7 @@ pub fn split(text: Str, abbreviations: Set<Text> = Set()) -> List<Sentence> {
     invariant start == text.size or has_ink_at(text, start)
     invariant at == text.size or has_ink_at(text, at)
     invariant at < text.size or start == at
+    invariant not (is_closer and pieces.is_digit(char_at(text, at)))
     invariant every i, sentence in found {
       is_part_of(text, sentence) and is_gap(text, end_of_first(found, i), sentence.start)
     }
@@ -66,11 +65,11 @@ pub fn split(text: Str, abbreviations: Set<Text> = Set()) -> List<Sentence> {
     invariant found.is_empty() or keeps_closer(text, end_of_first(found, found.size), start)
 
     end = if is_closer { pieces.char_end(text, at) } else { pieces.piece_end(text, at) }
+    prove not pieces.parts_digit_from_ink(text, end)
+
     if not is_closer { word_end = end }
     at = spacing.skip_space(text, end)
     is_closer = survey.quotes.closes_at(text, at, is_joined: at == end)
-
-    prove if is_closing_mark(text, end, at) { is_closer }
 
     gap = Gap { start, word_end, end, next: at, is_closer }
     if reason_to_end(text, gap, survey, abbreviations) is some(reason) {
@@ -129,7 +128,10 @@ fn reason_to_end(text: Str, gap: Gap, survey: Survey, abbreviations: Set<Text>) 
     gap.next < text.size and not holds_blank_line(text, gap.end, gap.next)
   }
 
-  claim if result is not none and is_gap(text, gap.end, gap.next) { not cuts_number(text, gap.end) }
+  claim if result is not none and is_gap(text, gap.end, gap.next) {
+    not pieces.parts_period_from_digit(text, gap.end)
+  }
+
   claim if result is not none and gap.is_closer {
     gap.next == text.size or holds_blank_line(text, gap.end, gap.next)
   }
@@ -161,27 +163,12 @@ spec fn is_gap(text: Str, start: Int, end: Int) -> Bool {
   0 <= start <= end <= text.size and every at in start..end { not has_ink_at(text, at) }
 }
 
-// The position lies between a period and a digit of any script.
+// True on each side of the period in 3.14.
 spec fn cuts_number(text: Str, at: Size) -> Bool {
-  char_at(text, at) is some(digit)
-    and unicode.is_digit(digit)
-    and (char_at(text, at - 1) == '.' or char_at(text, at - 3) == '．')
+  pieces.parts_digit_from_ink(text, at) or pieces.parts_period_from_digit(text, at)
 }
 
 // If what follows a gap is a closing mark, then the gap holds a blank line.
 spec fn keeps_closer(text: Str, end: Size, next: Size) -> Bool {
-  not is_closing_mark(text, end, next) or holds_blank_line(text, end, next)
-}
-
-// A closing bracket, or a closing quote that isn't the start of a word, as it is in ’Tis. Straight
-// and German quotes take more telling, which quotes.stet describes.
-spec fn is_closing_mark(text: Str, end: Size, next: Size) -> Bool {
-  c = char_at(text, next) else return false
-  starts_word = end < next
-    and char_at(text, next + c.utf8_size()) is some(after)
-    and marks.is_letter_or_digit(after)
-
-  unicode.category(c) == :close_punctuation
-    or (unicode.category(c) == :final_punctuation and not starts_word)
-    or quotes.is_closing_quote(text, next)
+  not quotes.is_closing_mark(text, next, end == next) or holds_blank_line(text, end, next)
 }

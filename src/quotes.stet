@@ -1,11 +1,12 @@
 // Tells the marks that close a quotation or a bracket from those that open one.
 import unicode
 import ./marks
+import ./pieces
 import ./spacing { char_at, char_before, has_no_blank_line, is_white }
 
 // A straight quote looks the same at both ends, and German closes with the marks that English and
 // French open with. So it takes a pass over the text to tell which end one of those is.
-pub type Quotes { pub readonly closers: Set<Int> }
+pub type Quotes { closers: Set<Int> }
 
 // Each style of quotation is paired up by itself. `low` is „this“, and `inward` is »this«.
 type Style = double | single | low | low_single | inward | inward_single
@@ -24,9 +25,7 @@ fn style_of(c: Char) -> Style? {
 }
 
 pub fn Quotes.find(text: Str) -> Quotes {
-  claim every at in 0..text.size {
-    if is_closing_quote(text, at) { result.closers.has(at) }
-  }
+  claim result.are_found_in(text)
 
   var closers = Set<Int>(), openers: [Size?; 6] = [none; 6]
   for at in 0..text.size {
@@ -109,7 +108,16 @@ fn has_word_before_space(text: Str, from: Size) -> Bool {
 // Says whether the character at this position is a closing quote or bracket. `is_joined` means that
 // no space comes before it.
 pub fn Quotes.closes_at(self, text: Str, at: Size, is_joined: Bool) -> Bool {
+  proved require @are_found_in(text)
+
+  claim if is_closing_mark(text, at, is_joined) { result }
+  claim if result { not pieces.is_digit(char_at(text, at)) }
+
   c = char_at(text, at) else return false
+  prove if can_open_too(c) {
+    unicode.category(c) is :other_punctuation | :initial_punctuation
+  }
+
   after = char_at(text, at + c.utf8_size()) else ' '
   match unicode.category(c) {
     :close_punctuation => true
@@ -121,9 +129,28 @@ pub fn Quotes.closes_at(self, text: Str, at: Size, is_joined: Bool) -> Bool {
 
 // The claims about quotes are written in these terms.
 
+// A closing bracket, or a closing quote that isn't the start of a word, as it is in ’Tis.
+pub spec fn is_closing_mark(text: Str, at: Size, is_joined: Bool) -> Bool {
+  opaque
+
+  c = char_at(text, at) else return false
+  starts_word = not is_joined and marks.is_letter_or_digit(char_after(text, at))
+  unicode.category(c) == :close_punctuation
+    or (unicode.category(c) == :final_punctuation and not starts_word)
+    or is_closing_quote(text, at)
+}
+
+pub spec fn Quotes.are_found_in(self, text: Str) -> Bool {
+  opaque
+
+  every at in 0..text.size {
+    if is_closing_quote(text, at) { @closers.has(at) }
+  }
+}
+
 // A straight or German quote that any reader would take for a closing one. It either has ink before
 // it and a space after, or it's the partner of an opening quote and doesn't begin a word.
-pub spec fn is_closing_quote(text: Str, at: Size) -> Bool {
+spec fn is_closing_quote(text: Str, at: Size) -> Bool {
   char_at(text, at) is some(quote)
     and can_open_too(quote)
     and not is_inside_word(text, at)

@@ -41,6 +41,13 @@ test "a paragraph is split the same way whatever is around it" (first: List<u8>,
     == sentences.one_per_line(a) + sentences.one_per_line(b)
 }
 
+test "a number stays whole wherever it stands" (before: List<u8>, after: List<u8>) {
+  number = each("3.14", "３．１４", "٣.١٤", "10.0.0.1")
+  (start, text) = (text_of(before).size, "{text_of(before)}{number}{text_of(after)}")
+  expect sentences.split(text)
+    .any(found => found.start <= start and start + number.size <= found.end)
+}
+
 type Enclosure = bare | double | single | curly | round | square | french
 type Stop = period | question | exclamation
 
