@@ -39,6 +39,12 @@ pub fn split(text: Str, abbreviations: Set<Text> = Set()) -> List<Sentence> {
   claim every sentence in result { not cuts_number(text, sentence.end) }
   claim every i in 1..result.size { keeps_closer(text, result[i - 1].end, result[i].start) }
 
+  // A reason that's about the layout of the text is true of it.
+  claim every i, sentence in result { (sentence.reason == :end_of_text) == (i == result.size - 1) }
+  claim every i in 1..result.size {
+    fits_gap(result[i - 1].reason, text, result[i - 1].end, result[i].start)
+  }
+
   survey = Survey {
     quotes: Quotes.find(text),
     asides: Asides.find(text),
@@ -63,6 +69,17 @@ pub fn split(text: Str, abbreviations: Set<Text> = Set()) -> List<Sentence> {
     invariant every sentence in found { not cuts_number(text, sentence.end) }
     invariant every i in 1..found.size { keeps_closer(text, found[i - 1].end, found[i].start) }
     invariant found.is_empty() or keeps_closer(text, end_of_first(found, found.size), start)
+    invariant every i, sentence in found {
+      (sentence.reason == :end_of_text) == (i == found.size - 1 and start == text.size)
+    }
+
+    invariant every i in 1..found.size {
+      fits_gap(found[i - 1].reason, text, found[i - 1].end, found[i].start)
+    }
+
+    invariant if start < text.size and found.last() is some(last) {
+      fits_gap(last.reason, text, last.end, start)
+    }
 
     end = if is_closer { pieces.char_end(text, at) } else { pieces.piece_end(text, at) }
     prove not pieces.parts_digit_from_ink(text, end)
@@ -124,6 +141,11 @@ fn reason_to_end(text: Str, gap: Gap, survey: Survey, abbreviations: Set<Text>) 
   require text.is_boundary(gap.start), text.is_boundary(gap.word_end)
   require text.is_boundary(gap.end), text.is_boundary(gap.next)
 
+  claim (result == :end_of_text) == (gap.next == text.size)
+  claim if result is some(reason) and gap.next < text.size {
+    fits_gap(reason, text, gap.end, gap.next)
+  }
+
   claim if result is none {
     gap.next < text.size and not holds_blank_line(text, gap.end, gap.next)
   }
@@ -166,6 +188,11 @@ spec fn is_gap(text: Str, start: Int, end: Int) -> Bool {
 // True on each side of the period in 3.14.
 spec fn cuts_number(text: Str, at: Size) -> Bool {
   pieces.parts_digit_from_ink(text, at) or pieces.parts_period_from_digit(text, at)
+}
+
+// `blank_line` is given exactly when the gap holds one.
+spec fn fits_gap(reason: Reason, text: Str, end: Size, next: Size) -> Bool {
+  (reason == :blank_line) == holds_blank_line(text, end, next)
 }
 
 // If what follows a gap is a closing mark, then the gap holds a blank line.

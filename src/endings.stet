@@ -16,6 +16,8 @@ data Ending { before: Str, stop: Stop, is_quoted: Bool }
 // apart from any `closers` that follow its last word, and `rest` is the text from the next ink on.
 // `own` has the caller's abbreviations.
 pub fn weigh(sentence: Str, closers: Str, rest: Str, own: Set<Text>) -> Reason? {
+  claim result is not some(:list_item | :blank_line | :end_of_text)
+
   // This comes first so that a long row of marks is read back only once, from its end.
   if begins_with_punctuation(rest) { return none }
 

@@ -1,11 +1,17 @@
 // Tries the rules on texts that are made of the things that the package looks for.
 import unicode
-import ../sentences
+import ../sentences { Reason }
 
 const spaces = " | | | |\n|\r\n|\n\n|\t|\u{a0}|\r|\u{c}|\u{85}|\u{2028}|\u{2029}"
-const punctuation = `.|. |. |? |!|...|…|。|．|！|,|:|- |"|'|“|”|’|«|»|(|)|[|]|「|」`
+
+const punctuation =
+  `.|. |. |? |!|...|…|。|．|！|？|,|:|- |"|'|“|”|’|«|»|(|)|[|]|「|」|„|‚|‘|[1]|²|*`
+
+const items = "\n- |:\n1. "
 const words = "The|Ann|rain|said|I|J|Mr|etc|No|U.S|é|雨|と|1|3.14|３|😀"
-const fragments: List<Text> = [spaces, punctuation, words].join("|").split('|').map(it => "{it}")
+
+const fragments: List<Text> =
+  [spaces, punctuation, items, words].join("|").split('|').map(it => "{it}")
 
 fn text_of(picks: [u8]) -> Text { picks.map(pick => fragments[pick % fragments.size]).join("") }
 
@@ -80,5 +86,38 @@ fn enclosed(text: Str, enclosure: Enclosure) -> Text {
     :round => "({text})"
     :square => "[{text}]"
     :french => "« {text} »"
+  }
+}
+
+// The marks that each reason can stand for. A spaced or doubled period is an ellipsis.
+fn marks_for(reason: Reason) -> Str {
+  match reason {
+    :full_stop => ".。．"
+    :question => "?？"
+    :exclamation => "!！"
+    :ellipsis => ".…"
+    :abbreviation | :initials => "."
+    :list_item | :blank_line | :end_of_text => ""
+  }
+}
+
+test "a reason names the sentence's last stop, or the item on the next line" (picks: List<u8>) {
+  text = text_of(picks)
+  found = sentences.split(text)
+  for i, sentence in found {
+    match sentence.reason {
+      :blank_line | :end_of_text => {}
+      :list_item => {
+        gap = text[sentence.end..found[i + 1].start]
+        expect gap.char_list().any(c => c is '\n' | '\r' | '\u{85}' | '\u{2028}')
+        expect text[found[i + 1].start] is '-' | '*' | '0'..='9'
+      }
+      else => {
+        (through_stop, after) =
+          unicode.split_suffix_where(sentence.text, c => not ".。．?？!！…".contains("{c}"))
+        expect marks_for(sentence.reason).char_list().any(c => through_stop.ends_with("{c}"))
+        expect not after.char_list().any(unicode.is_letter)
+      }
+    }
   }
 }
