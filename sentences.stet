@@ -7,6 +7,7 @@ must only panic explicitly
 import ./src/asides { Asides }
 import ./src/endings
 import ./src/learning
+import ./src/lines
 import ./src/lists
 import ./src/pieces
 import ./src/quotes { Quotes }
@@ -107,19 +108,33 @@ pub fn one_per_line(
   abbreviations: Set<Text> = Set(),
   with_reasons: Bool = false,
 ) -> Text {
-  var lines = ""
-  for sentence in split(text, abbreviations) {
-    lines.add(sentence.on_one_line())
-    if with_reasons { lines.add("\t{sentence.reason.name}") }
-    lines.push('\n')
+  claim terminates
+  claim has_lines_for(result, split(text, abbreviations), with_reasons)
+
+  found = split(text, abbreviations)
+  var output = ""
+  for i, sentence in found {
+    invariant has_lines_for(output, found[..i], with_reasons)
+
+    var line = sentence.on_one_line()
+    proof lines.has_no_line_feed(line, sentence.text)
+    if with_reasons { line.add("\t{sentence.reason.name}") }
+    prove is_line_for(line, sentence, with_reasons)
+    proof lines.adds_one_line(output, line)
+    output.add(line)
+    output.push('\n')
   }
 
-  lines
+  output
 }
 
 // Returns the sentence's text, with one space in place of any white space that holds a line break
 // or a tab. Other spaces, such as no-break ones, are kept.
-pub fn Sentence.on_one_line(self) -> Text { spacing.unwrap(@text) }
+pub fn Sentence.on_one_line(self) -> Text {
+  claim lines.is_unwrapped(result, @text)
+
+  lines.unwrap(@text)
+}
 
 // Returns the words that nearly always carry a period in a sample, ready to pass to `split`.
 pub fn learn(sample: Str) -> Set<Text> {
@@ -198,4 +213,20 @@ spec fn fits_gap(reason: Reason, text: Str, end: Size, next: Size) -> Bool {
 // If what follows a gap is a closing mark, then the gap holds a blank line.
 spec fn keeps_closer(text: Str, end: Size, next: Size) -> Bool {
   not quotes.is_closing_mark(text, next, end == next) or holds_blank_line(text, end, next)
+}
+
+// The output is a line for each sentence, in order, and each line ends with LF.
+spec fn has_lines_for(output: [u8], found: [Sentence], with_reasons: Bool) -> Bool {
+  rows = output.parts('\n')
+  (output.size == 0 or output.last() == '\n')
+    and rows.size == found.size + 1
+    and every i, sentence in found { is_line_for(rows[i], sentence, with_reasons) }
+}
+
+spec fn is_line_for(line: [u8], sentence: Sentence, with_reasons: Bool) -> Bool {
+  opaque
+
+  if not with_reasons { return lines.is_unwrapped(line, sentence.text) }
+  label = "\t".bytes + sentence.reason.name.bytes
+  line.ends_with(label) and lines.is_unwrapped(line[..line.size - label.size], sentence.text)
 }

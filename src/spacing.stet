@@ -128,25 +128,6 @@ pub fn each_char(text: Str, visit: fn(Size, Char, Bool)) {
   }
 }
 
-// Replaces each run of space that holds a line break or a tab with one space.
-pub fn unwrap(text: Str) -> Text {
-  var line = "", run = "", is_wrapped = false
-  for c in text.chars {
-    if is_space(c) {
-      run.push_char(c)
-      if c is '\t'..='\r' | '\u{85}' | '\u{2028}' | '\u{2029}' { is_wrapped = true }
-    } else {
-      line.add(if is_wrapped { " " } else { run })
-      line.push_char(c)
-      run.clear()
-      is_wrapped = false
-    }
-  }
-
-  line.add(if is_wrapped { " " } else { run })
-  line
-}
-
 // Claims are written in the terms below. They restate NOTES.md, and don't call the tests above, so
 // that a slip in one of those can't change what's claimed.
 
