@@ -1,6 +1,7 @@
 // Learns a collection's abbreviations from its own text, in which nothing has to be marked.
 import ./english
 import ./marks
+import ./scanning
 import ./spacing
 import ./words
 
@@ -15,11 +16,13 @@ pub fn Learner.new() -> Learner { Learner { tallies: Map() } }
 // Counts the words of a sample. Pass whole documents or paragraphs, since a word is judged by what
 // follows it.
 pub fn Learner.read(edit self, sample: Str) {
-  var rest = sample
-  while words.split_first_word(rest) is some((word, after)) {
-    decreases rest.size
+  var from: Size = 0
+  while scanning.find_word(sample, from) is some((start, end)) {
+    invariant from <= sample.size and scanning.is_between_words(sample, from)
+    decreases sample.size - from
 
-    rest = after
+    (word, after) = (sample[start..end], sample[end..])
+    from = end
     if is_numeral(word) { continue }
 
     edit tally = @tallies.get_or_insert(word, Tally {})

@@ -55,21 +55,6 @@ pub fn split_last_word(text: Str) -> (Str, Str) {
   (text.first_bytes(text.size - word.size), word)
 }
 
-// Returns a text's first word, by the same rule as `split_last_word`, and all that follows it.
-pub fn split_first_word(text: Str) -> (Str, Str)? {
-  claim if result is some((_, rest)) { rest.size < text.size }
-
-  (_, from_word) = unicode.split_prefix_where(text, c => not marks.is_word_part(c))
-  var rest = from_word, after_word = from_word
-  while rest.next_char() is some(c) and can_be_inside_word(c) {
-    if c == '.' and rest.starts_with(".") { break }
-    if marks.is_word_part(c) { after_word = rest }
-  }
-
-  size = from_word.size - after_word.size
-  if size > 0 { (from_word.first_bytes(size), after_word) } else { none }
-}
-
 fn can_be_inside_word(c: Char) -> Bool { marks.is_word_part(c) or c is '.' | '\'' | '’' }
 
 pub fn first_char(text: Str) -> Char? {
