@@ -8,24 +8,52 @@ import ./words
 // How a word was seen. `mid_sentence` counts the periods after which its sentence seemed to go on.
 data Tally { with_period: Size = 0, without_period: Size = 0, mid_sentence: Size = 0 }
 
-// Counts words over any number of samples. Words are told apart by case, as "Mass." is from "mass".
-pub type Learner { tallies: Map<Text, Tally> }
+// A text that a learner has read. Only proofs keep it.
+data Sample { text: Text }
 
-pub fn Learner.new() -> Learner { Learner { tallies: Map() } }
+// Counts words over any number of samples. Words are told apart by case, as "Mass." is from "mass".
+pub type Learner { tallies: Map<Text, Tally>, samples: ProofOnly<List<Sample>> }
+  // The tallies are true counts of all that has been read. Only numerals are left out.
+  claim every word: Text {
+    if is_numeral(word) {
+      not @tallies.has(word)
+    } else {
+      tally_of(@tallies, word).with_period == times_in_all(@samples, word, true)
+        and tally_of(@tallies, word).without_period == times_in_all(@samples, word, false)
+    }
+  }
+
+pub fn Learner.new() -> Learner {
+  claim result.samples == []
+
+  Learner { tallies: Map(), samples: proof_only([]) }
+}
 
 // Counts the words of a sample. Pass whole documents or paragraphs, since a word is judged by what
 // follows it.
 pub fn Learner.read(edit self, sample: Str) {
+  claim terminates
+  claim @samples == old @samples + [Sample { text: sample }]
+
+  count_words(edit @tallies, sample)
+  @samples = proof_only(@samples + [Sample { text: sample }])
+}
+
+fn count_words(edit tallies: Map<Text, Tally>, sample: Str) {
+  claim every word: Text { is_counted(word, old tallies, tallies, sample, sample.size) }
+
   var from: Size = 0
   while scanning.find_word(sample, from) is some((start, end)) {
     invariant from <= sample.size and scanning.is_between_words(sample, from)
+    invariant every word: Text { is_counted(word, old tallies, tallies, sample, from) }
     decreases sample.size - from
 
+    proof counts_one_word(sample, from, start, end)
     (word, after) = (sample[start..end], sample[end..])
     from = end
     if is_numeral(word) { continue }
 
-    edit tally = @tallies.get_or_insert(word, Tally {})
+    edit tally = tallies.get_or_insert(word, Tally {})
     if after.strip_prefix(".") is some(after_period) and not after_period.starts_with(".") {
       tally.with_period += 1
       if seems_to_go_on(word, after_period) { tally.mid_sentence += 1 }
@@ -33,6 +61,8 @@ pub fn Learner.read(edit self, sample: Str) {
       tally.without_period += 1
     }
   }
+
+  proof counts_no_more(sample, from)
 }
 
 // Returns the abbreviations among the words that have been read, each with its period.
@@ -42,13 +72,7 @@ pub fn Learner.abbreviations(self) -> Set<Text> {
   }
 
   // Nothing is learned from a word that's rare, or that often goes without a period.
-  claim every learned in result {
-    any word, tally in @tallies {
-      learned == word + "."
-        and tally.with_period >= 3
-        and 10 * tally.with_period >= 9 * (tally.with_period + tally.without_period)
-    }
-  }
+  claim every learned in result { nearly_always_has_period(learned, @samples) }
 
   var learned = Set<Text>()
   for word, tally in @tallies {
@@ -90,4 +114,113 @@ fn is_shouted_starter(word: Str) -> Bool {
       word.first_bytes(1) + word.last_bytes(word.size - 1).lower_ascii()
     )
     and word == word.upper_ascii()
+}
+
+// The claims about learning are written in these terms.
+
+pub spec fn is_borne_out_by(learned: [u8], sample: Str) -> Bool {
+  nearly_always_has_period(learned, [Sample { text: sample }])
+}
+
+// `learned` is a word and a period. In the samples, that word has its period at least three times,
+// and at least nine times in ten.
+spec fn nearly_always_has_period(learned: [u8], samples: [Sample]) -> Bool {
+  if learned.last() != '.' { return false }
+
+  word = learned[..learned.size - 1]
+  with_period = times_in_all(samples, word, true)
+  with_period >= 3 and 10 * with_period >= 9 * (with_period + times_in_all(samples, word, false))
+}
+
+spec fn times_in_all(samples: [Sample], word: [u8], has_period: Bool) -> Int {
+  samples.sum(sample => times(sample.text, word, has_period, sample.text.size))
+}
+
+// How many uses of the word start before `limit`.
+spec fn times(sample: Str, word: [u8], has_period: Bool, limit: Int) -> Int {
+  range_list(0, limit).count(start => is_use(sample, word, has_period, start))
+}
+
+// The word stands here whole, and not as part of a longer one.
+spec fn is_use(sample: Str, word: [u8], has_period: Bool, start: Int) -> Bool {
+  end = start + word.size
+  scanning.is_word(sample, start, end)
+    and sample.bytes[start..end] == word
+    and has_period == has_period_at(sample, end)
+}
+
+// An ellipsis isn't a period.
+spec fn has_period_at(sample: Str, at: Int) -> Bool {
+  sample.bytes.get(at) == '.' and sample.bytes.get(at + 1) != '.'
+}
+
+spec fn tally_of(tallies: Map<Text, Tally>, word: Text) -> Tally { tallies.get(word) else Tally {} }
+
+// The word's tally has grown by its uses before `limit`.
+spec fn is_counted(
+  word: Text,
+  before: Map<Text, Tally>,
+  after: Map<Text, Tally>,
+  sample: Str,
+  limit: Int,
+) -> Bool {
+  if is_numeral(word) { return after.has(word) == before.has(word) }
+
+  (was, now) = (tally_of(before, word), tally_of(after, word))
+  now.with_period == was.with_period + times(sample, word, true, limit)
+    and now.without_period == was.without_period + times(sample, word, false, limit)
+}
+
+proof fn counts_one_word(sample: Str, from: Size, start: Size, end: Size) {
+  require scanning.is_only_word(sample, from, start, end)
+
+  claim every word: Text {
+    every has_period: Bool {
+      times(sample, word, has_period, end)
+        == times(sample, word, has_period, from)
+          + if word == sample.bytes[start..end] and has_period == has_period_at(sample, end) {
+            1
+          } else {
+            0
+          }
+    }
+  } by {
+    counts_only_at(sample, word, true, from, start, end)
+    counts_only_at(sample, word, false, from, start, end)
+  }
+}
+
+proof fn counts_only_at(
+  sample: Str,
+  word: [u8],
+  has_period: Bool,
+  from: Size,
+  start: Size,
+  end: Size,
+) {
+  require from <= start < end
+  require every at in from..end { at == start or not is_use(sample, word, has_period, at) }
+
+  claim times(sample, word, has_period, end)
+    == times(sample, word, has_period, from)
+      + if is_use(sample, word, has_period, start) { 1 } else { 0 }
+
+  prove every at in from..start + 1 {
+    times(sample, word, has_period, at) == times(sample, word, has_period, from)
+  }
+
+  prove every at in start + 1..end + 1 {
+    times(sample, word, has_period, at) == times(sample, word, has_period, start + 1)
+  }
+}
+
+proof fn counts_no_more(sample: Str, from: Size) {
+  require from <= sample.size
+  require every at in from..sample.size { not scanning.is_word_part_at(sample, at) }
+
+  claim every word: Text {
+    every has_period: Bool {
+      times(sample, word, has_period, sample.size) == times(sample, word, has_period, from)
+    }
+  }
 }
