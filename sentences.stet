@@ -139,6 +139,7 @@ pub fn Sentence.on_one_line(self) -> Text {
 // Returns the words that nearly always carry a period in a sample, ready to pass to `split`.
 pub fn learn(sample: Str) -> Set<Text> {
   claim terminates
+  claim never panics
   claim every learned in result { learning.is_borne_out_by(learned, sample) }
 
   var learner = Learner.new()

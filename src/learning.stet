@@ -12,7 +12,9 @@ data Tally { with_period: Size = 0, without_period: Size = 0, mid_sentence: Size
 data Sample { text: Text }
 
 // Counts words over any number of samples. Words are told apart by case, as "Mass." is from "mass".
-pub type Learner { tallies: Map<Text, Tally>, samples: ProofOnly<List<Sample>> }
+pub type Learner { tallies: Map<Text, Tally>, bytes_read: Size, samples: ProofOnly<List<Sample>> }
+  claim are_within(@tallies, @bytes_read)
+
   // The tallies are true counts of all that has been read. Only numerals are left out.
   claim every word: Text {
     if is_numeral(word) {
@@ -24,46 +26,82 @@ pub type Learner { tallies: Map<Text, Tally>, samples: ProofOnly<List<Sample>> }
   }
 
 pub fn Learner.new() -> Learner {
-  claim result.samples == []
+  claim result.samples == [] and result.bytes_read == 0
 
-  Learner { tallies: Map(), samples: proof_only([]) }
+  Learner { tallies: Map(), bytes_read: 0, samples: proof_only([]) }
 }
 
 // Counts the words of a sample. Pass whole documents or paragraphs, since a word is judged by what
 // follows it.
 pub fn Learner.read(edit self, sample: Str) {
   claim terminates
+  claim never panics except [read_too_much]
   claim @samples == old @samples + [Sample { text: sample }]
 
-  count_words(edit @tallies, sample)
+  bytes_read = Size.of(@bytes_read + sample.size) else read_too_much()
+  count_words(edit @tallies, sample, proof_only(@bytes_read))
+  @bytes_read = bytes_read
   @samples = proof_only(@samples + [Sample { text: sample }])
 }
 
-fn count_words(edit tallies: Map<Text, Tally>, sample: Str) {
+// Each word takes at least a byte, so this one limit keeps every count from overflowing.
+fn read_too_much() -> never { panic("a learner can't read more than 2^56 bytes") }
+
+fn count_words(edit tallies: Map<Text, Tally>, sample: Str, bytes_read: ProofOnly<Size>) {
+  proved require are_within(tallies, bytes_read) and bytes_read + sample.size <= 1 << 56
+
+  claim never panics
+  claim are_within(tallies, bytes_read + sample.size)
   claim every word: Text { is_counted(word, old tallies, tallies, sample, sample.size) }
 
   var from: Size = 0
   while scanning.find_word(sample, from) is some((start, end)) {
-    invariant from <= sample.size and scanning.is_between_words(sample, from)
+    invariant from <= sample.size
+    invariant scanning.is_between_words(sample, from)
     invariant every word: Text { is_counted(word, old tallies, tallies, sample, from) }
+    invariant are_within(tallies, bytes_read + from)
     decreases sample.size - from
 
     proof counts_one_word(sample, from, start, end)
-    (word, after) = (sample[start..end], sample[end..])
-    from = end
-    if is_numeral(word) { continue }
+    prove has_period_at(sample[end..], 0) == has_period_at(sample, end)
 
-    edit tally = tallies.get_or_insert(word, Tally {})
-    if after.strip_prefix(".") is some(after_period) and not after_period.starts_with(".") {
-      tally.with_period += 1
-      if seems_to_go_on(word, after_period) { tally.mid_sentence += 1 }
-    } else {
-      tally.without_period += 1
+    word = sample[start..end]
+    if not is_numeral(word) {
+      count_use(edit tallies, word, sample[end..], proof_only(bytes_read + from))
     }
+
+    from = end
   }
 
   proof counts_no_more(sample, from)
 }
+
+fn count_use(edit tallies: Map<Text, Tally>, word: Str, after: Str, limit: ProofOnly<Int>) {
+  proved require are_within(tallies, limit) and 0 <= limit < 1 << 56
+
+  spec was = tally_of(old tallies, word)
+  spec periods = if has_period_at(after, 0) { 1 } else { 0 }
+  claim tally_of(tallies, word).with_period == was.with_period + periods
+  claim tally_of(tallies, word).without_period == was.without_period + 1 - periods
+  claim every other: Text {
+    other == word or tallies.get(other) == (old tallies).get(other)
+  }
+
+  claim are_within(tallies, limit + 1)
+  claim never panics
+
+  edit tally = tallies.get_or_insert(word, Tally {})
+  if after.strip_prefix(".") is some(after_period) and not after_period.starts_with(".") {
+    count_one(edit tally.with_period)
+    if seems_to_go_on(word, after_period) { count_one(edit tally.mid_sentence) }
+  } else {
+    count_one(edit tally.without_period)
+  }
+}
+
+// `count_use` is proved never to reach this panic. A plain `+= 1` would do as well, but
+// `stet add` reads no claims, and would report it to users as an unproved guard.
+fn count_one(edit count: Size) { count = Size.of(count + 1) else read_too_much() }
 
 // Returns the abbreviations among the words that have been read, each with its period.
 pub fn Learner.abbreviations(self) -> Set<Text> {
@@ -138,6 +176,8 @@ spec fn times_in_all(samples: [Sample], word: [u8], has_period: Bool) -> Int {
 
 // How many uses of the word start before `limit`.
 spec fn times(sample: Str, word: [u8], has_period: Bool, limit: Int) -> Int {
+  opaque
+
   range_list(0, limit).count(start => is_use(sample, word, has_period, start))
 }
 
@@ -155,6 +195,12 @@ spec fn has_period_at(sample: Str, at: Int) -> Bool {
 }
 
 spec fn tally_of(tallies: Map<Text, Tally>, word: Text) -> Tally { tallies.get(word) else Tally {} }
+
+spec fn are_within(tallies: Map<Text, Tally>, limit: Int) -> Bool {
+  every _, tally in tallies {
+    tally.mid_sentence <= tally.with_period and tally.with_period + tally.without_period <= limit
+  }
+}
 
 // The word's tally has grown by its uses before `limit`.
 spec fn is_counted(

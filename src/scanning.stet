@@ -1,29 +1,31 @@
 // Finds each word of a sample, by the same rule as `words.split_last_word`.
 import ./marks
+import ./pieces
 import ./spacing { char_at, char_before }
 
 // Returns where the first word from this position on starts and ends.
 pub fn find_word(text: Str, from: Size) -> (Size, Size)? {
   proved require is_between_words(text, from)
 
+  claim if result is some((start, end)) { from <= start < end <= text.size }
+  claim if result is some((start, end)) { text.is_boundary(start) and text.is_boundary(end) }
   claim match result {
     some((start, end)) => is_only_word(text, from, start, end) and is_between_words(text, end)
     none => every at in from..text.size { not is_word_part_at(text, at) }
   }
 
   start = try find_word_part(text, from)
-  var end = start
-  for at in start..text.size {
-    invariant start <= end <= text.size and text.is_boundary(end)
-    invariant at == start or (start < end and is_word_part_before(text, end))
+  var end = pieces.char_end(text, start)
+  for at in end..text.size {
+    invariant start < end <= text.size and text.is_boundary(end)
+    invariant is_word_part_before(text, end)
     invariant every done in start..max(at, end) { not parts_words(text, done) }
     invariant every done in end..at { not is_word_part_at(text, done) }
     invariant every inside in at..end { char_at(text, inside) is none }
 
     c = char_at(text, at) else continue
     if marks.is_word_part(c) {
-      proof spacing.char_has_its_size(text, at)
-      end = at + c.utf8_size()
+      end = pieces.char_end(text, at)
     } else if not (c is '\'' | '’' or (c == '.' and text.get(at + 1) != '.')) {
       prove parts_words(text, at)
       break
@@ -37,7 +39,8 @@ pub fn find_word(text: Str, from: Size) -> (Size, Size)? {
 }
 
 fn find_word_part(text: Str, from: Size) -> Size? {
-  claim if result is some(start) { from <= start and is_word_part_at(text, start) }
+  claim if result is some(start) { from <= start < text.size and text.is_boundary(start) }
+  claim if result is some(start) { is_word_part_at(text, start) }
   claim every at in from..(result else text.size) { not is_word_part_at(text, at) }
 
   for at in from..text.size {

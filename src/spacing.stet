@@ -164,14 +164,3 @@ pub spec fn has_no_blank_line(text: Str, start: Int, end: Int) -> Bool {
     }
   }
 }
-
-pub proof fn char_has_its_size(text: Str, at: Int) {
-  require char_at(text, at) is not none
-
-  spec end = at + (char_at(text, at) else ' ').utf8_size()
-  claim text.is_boundary(end) and char_before(text, end) == char_at(text, at)
-  claim every inside in at + 1..end { char_at(text, inside) is none }
-
-  utf8_chars_cut(text, at)
-  utf8_rest(text.bytes[at..])
-}
