@@ -82,7 +82,8 @@ pub fn split(text: Str, abbreviations: Set<Text> = Set()) -> List<Sentence> {
       fits_gap(last.reason, text, last.end, start)
     }
 
-    end = if is_closer { pieces.char_end(text, at) } else { pieces.piece_end(text, at) }
+    piece_end = if is_closer { pieces.char_end(text, at) } else { pieces.piece_end(text, at) }
+    end = pieces.past_footnotes(text, piece_end)
     prove not pieces.parts_digit_from_ink(text, end)
 
     if not is_closer { word_end = end }
@@ -151,7 +152,8 @@ pub fn learn(sample: Str) -> Set<Text> {
 data Survey { quotes: Quotes, asides: Asides, item_starts: Set<Size> }
 
 // The space from `end` to `next`, which may be empty, in a sentence that began at `start`. Only
-// closing marks come between `word_end` and `end`, and `is_closer` says that another is at `next`.
+// closing marks and footnotes come between `word_end` and `end`, and `is_closer` says that another
+// is at `next`.
 data Gap { start: Size, word_end: Size, end: Size, next: Size, is_closer: Bool }
   where start <= word_end <= end <= next
 

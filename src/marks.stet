@@ -37,8 +37,10 @@ pub fn is_quote(c: Char) -> Bool {
 // What may stand after a stop without hiding it: a closing mark, the end of some emphasis in
 // Markdown, or a footnote's raised number.
 pub fn is_trailer(c: Char) -> Bool {
-  is_quote(c) or is_closing_bracket(c) or c is '*' | '_' | '⁰' | '¹' | '²' | '³' | '⁴'..='⁹'
+  is_quote(c) or is_closing_bracket(c) or c is '*' | '_' or is_raised_digit(c)
 }
+
+pub fn is_raised_digit(c: Char) -> Bool { c is '⁰' | '¹' | '²' | '³' | '⁴'..='⁹' }
 
 // This asks for the category, as the other tests do, so that a proof can tell them apart.
 pub fn is_letter_or_digit(c: Char) -> Bool {

@@ -35,6 +35,45 @@ pub fn char_end(text: Str, start: Size) -> Size {
   text.size
 }
 
+// Returns the end of any footnotes, such as [12] or ², that are joined to the end of a piece.
+pub fn past_footnotes(text: Str, from: Size) -> Size {
+  require text.is_boundary(from)
+
+  claim from <= result <= text.size and text.is_boundary(result)
+  claim every at in from..result { not is_space_at(text, at) }
+  claim result == from or not is_digit(char_before(text, result))
+
+  var end = from
+  while footnote_end(text, end) is some(next) {
+    invariant from <= end <= text.size and text.is_boundary(end)
+    invariant every at in from..end { not is_space_at(text, at) }
+    invariant end == from or not is_digit(char_before(text, end))
+    decreases text.size - end
+
+    end = next
+  }
+
+  end
+}
+
+fn footnote_end(text: Str, start: Size) -> Size? {
+  claim if result is some(end) { start < end <= text.size and text.is_boundary(end) }
+  claim if result is some(end) {
+    not is_digit(char_before(text, end)) and every at in start..end { not is_space_at(text, at) }
+  }
+
+  first = try char_at(text, start)
+  if marks.is_raised_digit(first) { return char_end(text, start) }
+  if first != '[' { return none }
+
+  for at in start + 1..text.size {
+    if text[at] == ']' and at > start + 1 { return char_end(text, at) }
+    if not text[at].is_digit() { break }
+  }
+
+  none
+}
+
 // Every wide stop takes three bytes.
 fn follows_wide_stop(text: Str, at: Size) -> Bool {
   claim if result { not is_digit(char_before(text, at)) }

@@ -8,6 +8,9 @@ const paragraph = "Insp. Lee paid $3.50 (no more. Truly) at 5 p.m. “Why?” An
 const awkward =
   ".|. |)|) |(|( |\"|\" |« |。|。」|a|a.|A. |Mr. |1.|1. |[1]| |\n|-\n|a'|(a. B |a. — |\"?\" A "
 
+// These are aimed at the searches for a quote's partner, a footnote and the start of an aside.
+const awkward_pairs = "„|„\"'‚»a|(\"| '\"|“ |。[1]|。[1|²|—(a. B"
+
 fn main() {
   book = paragraph.repeat(250_000)
   abbreviations = sentences.learn(book)
@@ -16,7 +19,7 @@ fn main() {
   count = sentences.one_per_line(book, abbreviations).count("\n")
   if count != 750_000 { fail error.other("the book has {count} sentences") }
 
-  for unit in awkward.split('|') {
+  for unit in "{awkward}|{awkward_pairs}".split('|') {
     text = "Go. {unit.repeat(500_000)} End."
     began = Clock.monotonic()
     found = sentences.split(text, sentences.learn(text))

@@ -95,6 +95,12 @@ test "a footnote stays with its sentence" {
   expect_split("It rained.[1][23]|It stopped.²|“It froze.”[4]|See a[1] Then.")
 }
 
+test "a footnote stays after a wide stop or a spaced closer, and so does a closer after it" {
+  expect marked("下雨了。[1][23]雨停了。²（天晴了。[4]）好。[注]好。")
+    == "下雨了。[1][23]|雨停了。²|（天晴了。[4]）|好。|[注]好。"
+  expect_split("« Il pleut. »[1]|Il part.|« Il neige. »²|[3] est un livre.")
+}
+
 test "closing marks stay where there are no spaces" {
   expect marked("「はい。」「いいえ。」彼は笑った。") == "「はい。」|「いいえ。」|彼は笑った。"
   expect marked("「はい。」と言った。次。") == "「はい。」と言った。|次。"
