@@ -28,6 +28,7 @@ pub data Sentence { text: Str, start: Size, end: Size, reason: Reason }
 // period. One that's in lowercase matches in any case, and any other only as it's written.
 pub fn split(text: Str, abbreviations: Set<Text> = Set()) -> List<Sentence> {
   claim terminates
+  claim never panics
 
   // The sentences and the gaps between them are the whole text, and no ink is left in a gap.
   claim every i, sentence in result {
@@ -110,6 +111,7 @@ pub fn one_per_line(
   with_reasons: Bool = false,
 ) -> Text {
   claim terminates
+  claim never panics
   claim has_lines_for(result, split(text, abbreviations), with_reasons)
 
   found = split(text, abbreviations)

@@ -19,10 +19,15 @@ pub fn char_at(text: Str, at: Int) -> Char? {
 
 // Returns the character that ends at this position, which has to lie between two characters.
 pub fn char_before(text: Str, at: Size) -> Char? {
+  claim if 0 < at and text.is_boundary(at) { result is not none }
   claim if result is some(c) {
     any start in 0..at {
       char_at(text, start) == c and every inside in start + 1..at { char_at(text, inside) is none }
     }
+  }
+
+  proof {
+    if 0 < at and text.is_boundary(at) { prove text.is_boundary(text.first_bytes(at - 1).size) }
   }
 
   char_at(text, at - 1)
