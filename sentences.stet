@@ -122,7 +122,6 @@ pub fn one_per_line(
     var line = sentence.on_one_line()
     proof lines.has_no_line_feed(line, sentence.text)
     if with_reasons { line.add("\t{sentence.reason.name}") }
-    prove is_line_for(line, sentence, with_reasons)
     proof lines.adds_one_line(output, line)
     output.add(line)
     output.push('\n')

@@ -56,10 +56,10 @@ fn count_words(edit tallies: Map<Text, Tally>, sample: Str, bytes_read: ProofOnl
 
   var from: Size = 0
   while scanning.find_word(sample, from) is some((start, end)) {
-    invariant from <= sample.size
+    // No word straddles `from`, so each is counted once, and each has taken at least a byte.
     invariant scanning.is_between_words(sample, from)
-    invariant every word: Text { is_counted(word, old tallies, tallies, sample, from) }
     invariant are_within(tallies, bytes_read + from)
+    invariant every word: Text { is_counted(word, old tallies, tallies, sample, from) }
     decreases sample.size - from
 
     proof counts_one_word(sample, from, start, end)

@@ -14,13 +14,11 @@ pub fn unwrap(text: Str) -> Text {
       is_white(code) and (is_wrapped or not breaks_line(code))
     }
 
-    invariant not is_wrapped or not run.is_empty()
     invariant squeezed(done)
       == squeezed(utf8_chars(line) + if run.is_empty() { [] } else { [0x20] })
 
     spec done = done + [Int(c)]
     if is_space(c) {
-      proof utf8_push(run, Int(c))
       run.push_char(c)
       if c is '\t'..='\r' | '\u{85}' | '\u{2028}' | '\u{2029}' { is_wrapped = true }
     } else {
@@ -99,6 +97,4 @@ pub proof fn has_no_line_feed(line: [u8], text: [u8]) {
   require is_unwrapped(line, text)
 
   claim not line.has('\n')
-
-  if line.find('\n') is some(at) { utf8_chars_cut(line, at) }
 }

@@ -45,9 +45,6 @@ pub fn past_footnotes(text: Str, from: Size) -> Size {
 
   var end = from
   while footnote_end(text, end) is some(next) {
-    invariant from <= end <= text.size and text.is_boundary(end)
-    invariant every at in from..end { not is_space_at(text, at) }
-    invariant end == from or not is_digit(char_before(text, end))
     decreases text.size - end
 
     end = next

@@ -17,23 +17,18 @@ pub fn find_word(text: Str, from: Size) -> (Size, Size)? {
   start = try find_word_part(text, from)
   var end = pieces.char_end(text, start)
   for at in end..text.size {
-    invariant start < end <= text.size and text.is_boundary(end)
     invariant is_word_part_before(text, end)
     invariant every done in start..max(at, end) { not parts_words(text, done) }
     invariant every done in end..at { not is_word_part_at(text, done) }
-    invariant every inside in at..end { char_at(text, inside) is none }
 
     c = char_at(text, at) else continue
     if marks.is_word_part(c) {
       end = pieces.char_end(text, at)
     } else if not (c is '\'' | '’' or (c == '.' and text.get(at + 1) != '.')) {
-      prove parts_words(text, at)
       break
     }
   }
 
-  prove is_between_words(text, start) and is_between_words(text, end)
-  prove is_word(text, start, end)
   proof words_do_not_overlap(text, from, start, end)
   (start, end)
 }
