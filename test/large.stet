@@ -26,4 +26,10 @@ fn main() {
     if found.last()?.end != text.size { fail error.other("the end was lost after {unit}") }
     if Clock.monotonic() - began > 30s { fail error.other("a row of {unit} took too long") }
   }
+
+  // Each stop in the aside asks what came before its bracket.
+  aside = "{"*".repeat(500_000)}Go ({"No. Stop. ".repeat(500_000)}) on."
+  aside_began = Clock.monotonic()
+  if sentences.split(aside).size != 1 { fail error.other("a long aside was split") }
+  if Clock.monotonic() - aside_began > 30s { fail error.other("a long aside took too long") }
 }

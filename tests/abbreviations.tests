@@ -27,6 +27,7 @@ test "other abbreviations end one only before a word that usually starts one" {
 
 test "an abbreviation that finishes a phrase ends one before any capital" {
   expect_split("Buy pens, ink, etc. at the shop.|It weighs 5 lbs.|Bob has nuts, etc.|Ann has none.")
+  expect reasons("It weighs 5 lbs. 3 oz. Bob knows.") == "abbreviation end_of_text"
 }
 
 test "an ordinary word is only an abbreviation before a number" {
@@ -63,6 +64,7 @@ test "initials can end a sentence" {
 
 test "a phrase that opens a sentence isn't one" {
   expect_split("At 5 p.m. I left.|In the U.S. I drive.")
+  expect_split("It's 5 p.m.|I left.|At noon or 5 p.m.|I don't mind.")
 }
 
 test "a letter or a dotted word isn't always initials" {

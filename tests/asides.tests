@@ -6,6 +6,7 @@ test "a stop inside an aside doesn't end the sentence around it" {
       "He left (he was tired. Very tired!) and slept.|Ann stayed.",
       "He left [really? Yes (twice. Or more). Truly] at six.|Ann stayed.",
       "He left (he was tired. Very tired.)|Ann stayed.",
+      "He said:(no. Not yet) and left.",
     )
   )
 
@@ -38,6 +39,7 @@ test "a quoted question stays with its speaker" {
       `"Why?" Ann asked.|"Go!" Mr. John Lee shouted.|"Well..." I said.`,
       `"Why?"|Ann left.|"Go!"|He said no more.`,
       `"Why?"|"Ann said so."`,
+      `"Why?" I asked.`,
       `"Who?"|Ann. said Bob.`,
       `"Go."|Ann asked why.`,
     )

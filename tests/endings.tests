@@ -35,6 +35,10 @@ test "a sentence goes on if the next word is in lowercase" {
   expect_split(each("It weighs 5 kilogr. or so.", "She works at Yahoo! in town.", "Why? é tarde."))
 }
 
+test "no sentence begins with a comma or its like" {
+  expect_split(each("Ask Yahoo! , Bob said.", "Quoi ? ; Rien."))
+}
+
 test "a sentence needn't begin with a capital" {
   expect_split(
     each(
@@ -47,6 +51,7 @@ test "a sentence needn't begin with a capital" {
       "यह घर है।|वह पेड़ है।",
       "هل أنت هنا؟|نعم.|جيد.",
       "გამარჯობა.|როგორ ხარ?",
+      "It rained.|გამარჯობა.",
     )
   )
 }
@@ -61,6 +66,7 @@ test "an ellipsis ends a sentence only before a capital" {
       "It ended. . . .|Then came more.",
       "It ended…|Then came more.",
       "... And so on.",
+      "It ended .|2 were left .",
     )
   )
 }

@@ -7,6 +7,7 @@ test "a label stays with its item" {
       "A. The first.|II. The second.",
       "## 4. Results",
       "When?|1999.|Bob knows.",
+      `"Which?|B."|Bob knew.`,
     )
   )
 }
@@ -22,5 +23,6 @@ test "a dash or a number that wrapping left at the start of a line isn't an item
   expect marked("It was late\n- too late.") == "It was late\n- too late."
   expect marked("See section\n7. It says so.") == "See section\n7.|It says so."
   expect marked("- one\n\nIt was\n- late") == "- one|It was\n- late"
+  expect marked("It was:\n-\nlate") == "It was:\n-\nlate"
   expect marked("We met\nJ. Lee and\nK. Day.") == "We met\nJ. Lee and\nK. Day."
 }

@@ -61,6 +61,16 @@ test "the same marks open an English or a French quotation once that one is clos
   expect marked("„Geh.\n\nEr ging. “ Go. ”") == "„Geh.|Er ging.|“ Go. ”"
 }
 
+test "a straight quote at the end of a word opens nothing" {
+  expect_split(
+    each(
+      `He is 6", they say.|" Go . "|Bye.`,
+      `He is tall (6").|" Go . "|Bye.`,
+      "He said 'go' twice.|' Go . '|Bye.",
+    )
+  )
+}
+
 test "a speech is opened again on a new line, even before another mark" {
   again = each(`"Go."`, `"'Go,' I said."`, `"(Go.)"`, `"$5 is all."`)
   expect marked("\"It rained.\n{again}") == "\"It rained.|{again}"
