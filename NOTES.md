@@ -5,6 +5,9 @@
   since the spec says "always". The mark then begins the next sentence.
 - **Is a quotation of several sentences one sentence or several?** Several, since a speech can run
   for a page. Its closing quote stays with the last of them.
+- **Does a closing mark stay with its sentence if a dash or a symbol comes between it and the stop?**
+  It stays with that symbol, which may have begun the next sentence, as in `“好！——”` or
+  `(It rained. 😀)`. Only footnotes are known to belong to the stop before them.
 
 ## Rules that must always hold
 1. I get all of my text back: the sentences and the gaps between them join to make the input, and
@@ -30,9 +33,13 @@
 - A quoted question, exclamation or ellipsis stays with its speaker, as in `"Why?" Ann asked`, and a
   Japanese quotation stays with a と or って after it.
 - A straight quote, or one of German's closing `“ ‘ « ‹`, closes the last quotation of its style if
-  that's still open in its paragraph, unless it begins a word. A `'` that ends a word, as in
-  "boys'", is taken to close one too.
-- A footnote such as `[1]` or `²` stays with its sentence. `(!)` and `[...]` end nothing.
+  that's still open in its paragraph, unless it begins a word. It begins one if it has a space
+  before it, and a letter or a digit before the next space. The marks in `boys'` and `5"` are taken
+  to close a quotation too.
+- `»` and `›` only open a German quotation directly before a letter or a digit.
+- A footnote such as `[1]` or `²` stays with the stop or the closing mark that it's joined to. `(!)`
+  and `[...]` end nothing.
+- A bracket isn't in mid-sentence if only a few opening quotes, dashes or the like come before it.
 - A bracket that isn't closed in its paragraph holds nothing together. Any closing bracket matches
   any opening one.
 - A label such as "1." or "IV." at the start of a sentence stays with what follows it.
