@@ -36,7 +36,8 @@
   that's still open in its paragraph, unless it begins a word. It begins one if it has a space
   before it, and a letter or a digit before the next space. The marks in `boys'` and `5"` are taken
   to close a quotation too.
-- `»` and `›` only open a German quotation directly before a letter or a digit.
+- `»` and `›` only open a German quotation directly before a letter or a digit. Anywhere else
+  they're taken for French closing quotes, so in `Er ging. »›Geh‹ …«` they go with "Er ging.".
 - A footnote such as `[1]` or `²` stays with the stop or the closing mark that it's joined to. `(!)`
   and `[...]` end nothing.
 - A bracket isn't in mid-sentence if only a few opening quotes, dashes or the like come before it.
