@@ -25,6 +25,12 @@ test "a closing mark stays even if there's a space before it" {
   )
 }
 
+test "a closing mark stays even if a dash or a symbol comes before it" {
+  expect_split("(It rained. 😀)|It stopped.|“Stop! —”|She left.")
+  expect marked("“好！——”他笑了。「はい！♪」彼は笑った。")
+    == "“好！——”|他笑了。|「はい！♪」|彼は笑った。"
+}
+
 test "a straight quote after a space closes its quotation if only more marks follow it" {
   expect_split(
     each(
