@@ -40,9 +40,21 @@ table Space | text: Str {
   new_line  | "\r\n"
 }
 
+// What may come between a stop and a closing mark, or between two closing marks.
+table Tail | text: Str {
+  nothing  | ""
+  dash     | "——"
+  emoji    | "👍🏽"
+  joined   | "❤\u{fe0f}\u{200d}🔥"
+  notes    | "～♪"
+  emphasis | "**"
+}
+
+data Close { tail: Tail, space: Space }
+
 // One sentence. It opens some marks, before or after its speaker, and each of `closes` closes the
-// innermost mark that's open, after that space.
-data Plan { opens: List<Style>, has_speaker: Bool, clause: Clause, stop: Stop, closes: List<Space> }
+// innermost mark that's open, after that tail and space.
+data Plan { opens: List<Style>, has_speaker: Bool, clause: Clause, stop: Stop, closes: List<Close> }
 
 // Opens those of the styles that can be opened here, and returns their marks.
 fn open_all(edit open: List<Style>, styles: [Style]) -> Text {
@@ -58,10 +70,13 @@ fn open_all(edit open: List<Style>, styles: [Style]) -> Text {
   written
 }
 
-fn close_all(edit open: List<Style>, spaces: [Space]) -> Text {
+// `word_space` is what the language puts between words, and so before a tail.
+fn close_all(edit open: List<Style>, closes: [Close], word_space: Str) -> Text {
   var written = ""
-  for space in spaces {
-    if open.pop() is some(style) { written.add("{space.text}{style.closer}") }
+  for close in closes {
+    style = open.pop() else break
+    if close.tail != :nothing { written.add("{word_space}{close.tail.text}") }
+    written.add("{close.space.text}{style.closer}")
   }
 
   written
@@ -74,7 +89,7 @@ test "nested and long quotations come apart at their sentences" (plans: List<Pla
     has_speaker = plan.has_speaker and not plan.opens.any(style => style is :round | :square)
     speaker = if has_speaker { "He said, " } else { "" }
     openers = open_all(edit open, plan.opens)
-    closers = close_all(edit open, plan.closes)
+    closers = close_all(edit open, plan.closes, " ")
     made.push("{speaker}{openers}{plan.clause.text}{plan.stop.narrow}{closers}")
   }
 
@@ -88,7 +103,7 @@ test "so do those in a text with no spaces" (plans: List<Plan>) {
     has_speaker = plan.has_speaker and not plan.opens.any(style => style is :round | :square)
     speaker = if has_speaker { "他说：" } else { "" }
     openers = open_all(edit open, plan.opens.filter(style => not style.family.starts_with("angle")))
-    closers = close_all(edit open, plan.closes.map(_ => Space.joined))
+    closers = close_all(edit open, plan.closes.map(close => Close { ..close, space: :joined }), "")
     made.push("{speaker}{openers}下雨了{plan.stop.wide}{closers}")
   }
 
