@@ -5,9 +5,6 @@
   since the spec says "always". The mark then begins the next sentence.
 - **Is a quotation of several sentences one sentence or several?** Several, since a speech can run
   for a page. Its closing quote stays with the last of them.
-- **Does a closing mark stay with its sentence if a dash or a symbol comes between it and the stop?**
-  It stays with that symbol, which may have begun the next sentence, as in `“好！——”` or
-  `(It rained. 😀)`. Only footnotes are known to belong to the stop before them.
 
 ## Rules that must always hold
 1. I get all of my text back: the sentences and the gaps between them join to make the input, and
@@ -40,6 +37,8 @@
   they're taken for French closing quotes, so in `Er ging. »›Geh‹ …«` they go with "Er ging.".
 - A footnote such as `[1]` or `²` stays with the stop or the closing mark that it's joined to. `(!)`
   and `[...]` end nothing.
+- Dashes and symbols between a stop and a closing mark stay with them both, as in `“好！——”` and
+  `(It rained. 😀)`. With no closing mark after them, they begin the next sentence.
 - A bracket isn't in mid-sentence if only a few opening quotes, dashes or the like come before it.
 - A bracket that isn't closed in its paragraph holds nothing together. Any closing bracket matches
   any opening one.

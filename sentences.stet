@@ -9,10 +9,12 @@ import ./src/endings
 import ./src/learning
 import ./src/lines
 import ./src/lists
+import ./src/marks
 import ./src/pieces
 import ./src/quotes { Quotes }
 import ./src/reasons
 import ./src/spacing { char_at, has_ink_at, has_no_blank_line, holds_blank_line }
+import ./src/tails
 
 pub type Reason = reasons.Reason
 
@@ -47,12 +49,7 @@ pub fn split(text: Str, abbreviations: Set<Text> = Set()) -> List<Sentence> {
     fits_gap(result[i - 1].reason, text, result[i - 1].end, result[i].start)
   }
 
-  survey = Survey {
-    quotes: Quotes.find(text),
-    asides: Asides.find(text),
-    item_starts: lists.item_starts(text),
-  }
-
+  survey = Survey.of(text)
   var found = List<Sentence>(), start = spacing.skip_space(text, 0), at = start, word_end = start
   var is_closer = false
   while at < text.size {
@@ -89,7 +86,7 @@ pub fn split(text: Str, abbreviations: Set<Text> = Set()) -> List<Sentence> {
 
     if not is_closer { word_end = end }
     at = spacing.skip_space(text, end)
-    is_closer = survey.quotes.closes_at(text, at, is_joined: at == end)
+    is_closer = survey.quotes.closes_at(text, at, is_joined: at == end) or survey.is_tail(text, at)
 
     gap = Gap { start, word_end, end, next: at, is_closer }
     if reason_to_end(text, gap, survey, abbreviations) is some(reason) {
@@ -150,11 +147,27 @@ pub fn learn(sample: Str) -> Set<Text> {
 }
 
 // What has to be found in the text as a whole, since the words around a gap don't show it.
-data Survey { quotes: Quotes, asides: Asides, item_starts: Set<Size> }
+data Survey { quotes: Quotes, asides: Asides, item_starts: Set<Size>, tails: Set<Size> }
+
+fn Survey.of(text: Str) -> Survey {
+  claim result.quotes.are_found_in(text)
+
+  (found, item_starts) = (Quotes.find(text), lists.item_starts(text))
+  Survey {
+    tails: tails.find(text, found, item_starts),
+    quotes: found,
+    asides: Asides.find(text),
+    item_starts,
+  }
+}
+
+fn Survey.is_tail(self, text: Str, at: Size) -> Bool {
+  char_at(text, at) is some(c) and marks.is_symbol(c) and @tails.has(at)
+}
 
 // The space from `end` to `next`, which may be empty, in a sentence that began at `start`. Only
-// closing marks and footnotes come between `word_end` and `end`, and `is_closer` says that another
-// is at `next`.
+// closing marks, their tails and footnotes come between `word_end` and `end`, and `is_closer` says
+// that a closing mark or its tail is at `next`.
 data Gap { start: Size, word_end: Size, end: Size, next: Size, is_closer: Bool }
   where start <= word_end <= end <= next
 

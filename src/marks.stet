@@ -42,6 +42,17 @@ pub fn is_trailer(c: Char) -> Bool {
 
 pub fn is_raised_digit(c: Char) -> Bool { c is '⁰' | '¹' | '²' | '³' | '⁴'..='⁹' }
 
+// A dash, an emoji or any part of one, Markdown's emphasis, or the like. A backtick isn't one,
+// since it quotes what follows it.
+pub fn is_symbol(c: Char) -> Bool {
+  match unicode.category(c) {
+    :dash_punctuation | :math_symbol | :other_symbol => true
+    :nonspacing_mark | :enclosing_mark | :format => true
+    :modifier_symbol => c != '`'
+    else => c is '*' | '_' | '†' | '‡' | '・'
+  }
+}
+
 // This asks for the category, as the other tests do, so that a proof can tell them apart.
 pub fn is_letter_or_digit(c: Char) -> Bool {
   unicode.category(c) is :uppercase_letter | :lowercase_letter | :titlecase_letter

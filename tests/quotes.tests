@@ -31,6 +31,19 @@ test "a closing mark stays even if a dash or a symbol comes before it" {
     == "“好！——”|他笑了。|「はい！♪」|彼は笑った。"
 }
 
+test "a symbol begins the next sentence if no closing mark comes straight after it" {
+  expect_split(
+    each(
+      "(It rained.|😀 It stopped.)",
+      "It rained.|—’Tis over.|*»Geh.«*|—“…”",
+      "It ends the call.|`)` comes last.",
+    )
+  )
+
+  expect marked("(It rained. 😀\n\n) Go.") == "(It rained.|😀|) Go."
+  expect marked("These close:\n- ) and\n- ] too") == "These close:|- ) and|- ] too"
+}
+
 test "a straight quote after a space closes its quotation if only more marks follow it" {
   expect_split(
     each(

@@ -1,0 +1,27 @@
+// Finds the tails: dashes and symbols that stand just before a closing mark, as in “好！——”. A tail
+// is inside what that mark closes, so it can't begin the next sentence.
+import ./marks
+import ./quotes { Quotes }
+import ./spacing
+
+// Returns the position of each symbol that's in a tail. A list's bullet never is.
+pub fn find(text: Str, quotes: Quotes, item_starts: Set<Size>) -> Set<Size> {
+  proved require quotes.are_found_in(text)
+
+  var found = Set<Size>(), symbols = List<Size>(), is_joined = true
+  spacing.each_char(text, (at, c, is_new_paragraph) => {
+    if is_new_paragraph { symbols.clear() }
+
+    if spacing.is_space(c) {
+      is_joined = false
+    } else if marks.is_symbol(c) and not item_starts.has(at) {
+      symbols.push(at)
+    } else {
+      if not symbols.is_empty() and quotes.closes_at(text, at, is_joined) { found.extend(symbols) }
+      symbols.clear()
+      is_joined = true
+    }
+  })
+
+  found
+}
