@@ -13,6 +13,10 @@ test "a stop inside an aside doesn't end the sentence around it" {
   expect marked("他走了（很累。真的）就睡了。好。") == "他走了（很累。真的）就睡了。|好。"
 }
 
+test "the rarer brackets make asides too" {
+  expect marked("他〔很累。真的〕就睡了。好。") == "他〔很累。真的〕就睡了。|好。"
+}
+
 test "brackets that begin a sentence can hold several" {
   expect_split("He left.|(He was tired.|He slept (soundly. For hours) at home.)|Ann stayed.")
   expect_split(
