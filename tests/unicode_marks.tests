@@ -1,0 +1,44 @@
+// Tries every quote and bracket in Unicode's tables, so that none depends on a list of ours.
+import unicode
+import ./helpers { expect_split, marked }
+
+fn chars_with(property: Str) -> List<Char> {
+  ranges = unicode.property_ranges(property) else panic("Unicode has no {property}")
+  var found = List<Char>()
+  for i in 0..ranges.size by 2 {
+    for code in ranges[i]..=ranges[i + 1] {
+      found.push(Char.of(u32(code)) else panic("{property} has a surrogate"))
+    }
+  }
+
+  found
+}
+
+// Any closing bracket matches any opening one, so each is tried with a round one.
+test "every bracket that isn't a quote makes an aside" {
+  quotes = chars_with("Quotation_Mark")
+  for opener in chars_with("Ps") {
+    gap = if quotes.has(opener) { "|" } else { " " }
+    expect_split("He left {opener}at six.{gap}Or so) and slept.|Ann stayed.")
+  }
+
+  for closer in chars_with("Pe") {
+    gap = if quotes.has(closer) { "|" } else { " " }
+    expect_split("He left (at six.{gap}Or so{closer} and slept.|Ann stayed.")
+  }
+}
+
+test "every quote that can close keeps a quotation with its speaker" {
+  for quote in chars_with("Quotation_Mark") {
+    if unicode.category(quote) == :open_punctuation { continue }
+    expect_split("Why?{quote} Ann asked.|Go.{quote}|Bob went.")
+  }
+}
+
+test "every quote that's the same at both ends is paired up" {
+  for quote in chars_with("Quotation_Mark") {
+    if unicode.category(quote) != :other_punctuation { continue }
+    expect marked("他说：{quote}走。{quote}她笑了。{quote}好。{quote}")
+      == "他说：{quote}走。{quote}|她笑了。|{quote}好。{quote}"
+  }
+}
