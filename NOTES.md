@@ -29,6 +29,7 @@
 - A short phrase such as "At 5 p.m." isn't ended by an "I" after it.
 - A quoted question, exclamation or ellipsis stays with its speaker, as in `"Why?" Ann asked`, and a
   Japanese quotation stays with a と or って after it.
+- Quotes and brackets are Unicode's. The full-width `＂` and `＇` count as straight quotes.
 - A straight quote, or one of German's closing `“ ‘ « ‹`, closes the last quotation of its style if
   that's still open in its paragraph, unless it begins a word. It begins one if it has a space
   before it, and a letter or a digit before the next space. The marks in `boys'` and `5"` are taken

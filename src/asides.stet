@@ -15,10 +15,14 @@ pub fn Asides.find(text: Str) -> Asides {
   spacing.each_char(text, (at, c, is_new_paragraph) => {
     if is_new_paragraph { open.clear() }
 
-    if c is '(' | '[' | '{' | '（' | '［' | '【' | '《' and not is_frown(text, at) {
+    is_opener = marks.is_opening_bracket(c)
+    if not (is_opener or marks.is_closing_bracket(c)) or marks.is_quote(c) { return }
+
+    if is_opener {
+      if is_frown(text, at) { return }
       open.push(at)
       changes.push(Change { at, opener: at })
-    } else if c is ')' | ']' | '}' | '）' | '］' | '】' | '》' and open.pop() is some(opener) {
+    } else if open.pop() is some(opener) {
       closed.add(opener)
       changes.push(Change { at, opener: open.last() })
     }

@@ -93,9 +93,7 @@ fn ending_of(sentence: Str, closers: Str) -> Ending? {
   Ending { before, stop, is_quoted }
 }
 
-fn has_quote(text: Str) -> Bool {
-  text.char_list().any(c => marks.is_quote(c) or c is '」' | '』')
-}
+fn has_quote(text: Str) -> Bool { text.char_list().any(marks.is_quote) }
 
 // Splits off the closing marks and the footnotes, such as [12], that a text ends with.
 fn split_trailers(text: Str) -> (Str, Str) {

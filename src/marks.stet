@@ -31,7 +31,14 @@ pub fn is_opening_bracket(c: Char) -> Bool { unicode.category(c) == :open_punctu
 pub fn is_closing_bracket(c: Char) -> Bool { unicode.category(c) == :close_punctuation }
 
 pub fn is_quote(c: Char) -> Bool {
-  c is '"' | '\'' or unicode.category(c) is :initial_punctuation | :final_punctuation
+  c is '"' | '\'' | '\u{ff02}' | '＇'
+    or unicode.category(c) is :initial_punctuation | :final_punctuation
+    or is_bracket_quote(c)
+}
+
+// The quotes that Unicode classes as brackets.
+fn is_bracket_quote(c: Char) -> Bool {
+  c is '„' | '‚' | '⹂' | '「'..='』' | '\u{301d}'..='\u{301f}' | '﹁'..='﹄' | '｢' | '｣'
 }
 
 // What may stand after a stop without hiding it: a closing mark, the end of some emphasis in

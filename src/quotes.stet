@@ -9,13 +9,15 @@ import ./spacing { char_at, char_before, has_no_blank_line, is_white }
 pub type Quotes { closers: Set<Int> }
 
 // Each style of quotation is paired up by itself. `low` is „this“, and `inward` is »this«.
-type Style = double | single | low | low_single | inward | inward_single
+type Style = double | single | wide_double | wide_single | low | low_single | inward | inward_single
 
 // Polish closes a low quote with ”.
 fn style_of(c: Char) -> Style? {
   match c {
     '"' => :double
     '\'' => :single
+    '\u{ff02}' => :wide_double
+    '＇' => :wide_single
     '„' | '“' | '”' => :low
     '‚' | '‘' | '’' => :low_single
     '»' | '«' => :inward
@@ -27,7 +29,7 @@ fn style_of(c: Char) -> Style? {
 pub fn Quotes.find(text: Str) -> Quotes {
   claim result.are_found_in(text)
 
-  var closers = Set<Int>(), openers: [Size?; 6] = [none; 6]
+  var closers = Set<Int>(), openers: [Size?; 8] = [none; 8]
   for at in 0..text.size {
     invariant every done in 0..at {
       if is_closing_quote(text, done) { closers.has(done) }
@@ -56,7 +58,7 @@ pub fn Quotes.find(text: Str) -> Quotes {
 fn is_apostrophe(text: Str, at: Size, quote: Char) -> Bool {
   claim if char_at(text, at) == quote { result == is_inside_word(text, at) }
 
-  quote is '\'' | '’'
+  quote is '\'' | '’' | '＇'
     and marks.is_word_part(char_before(text, at) else ' ')
     and marks.is_word_part(char_at(text, at + quote.utf8_size()) else ' ')
 }
@@ -85,7 +87,7 @@ fn role_of(text: Str, at: Size, quote: Char, is_open: Bool) -> Role {
     '”' | '’' => :closes
     '»' | '›' => if is_free_before and marks.is_letter_or_digit(after) { :opens } else { :closes }
     _ if is_free_after and not is_free_before => :closes
-    _ if not is_open => if quote is '"' | '\'' { :opens } else { :unpaired }
+    _ if not is_open => if quote is '"' | '\'' | '\u{ff02}' | '＇' { :opens } else { :unpaired }
     _ if is_free_after or not is_free_before => :closes
     // With only more marks after it, as in "He said, 'Go. '", it has nothing to open.
     _ if spacing.is_space(before) and not has_word_before_space(text, at) => :closes
@@ -157,7 +159,9 @@ spec fn is_closing_quote(text: Str, at: Size) -> Bool {
     and (ends_word(text, at) or (has_partner(text, at) and not begins_word(text, at)))
 }
 
-spec fn can_open_too(closer: Char) -> Bool { closer is '"' | '\'' | '“' | '‘' | '«' | '‹' }
+spec fn can_open_too(closer: Char) -> Bool {
+  closer is '"' | '\'' | '\u{ff02}' | '＇' | '“' | '‘' | '«' | '‹'
+}
 
 spec fn has_partner(text: Str, at: Size) -> Bool {
   any opener in 0..at {
@@ -172,6 +176,8 @@ spec fn partner_at(text: Str, at: Size) -> Char? {
   match try char_at(text, at) {
     '"' => '"'
     '\'' => '\''
+    '\u{ff02}' => '\u{ff02}'
+    '＇' => '＇'
     '„' => '“'
     '‚' => '‘'
     '»' => '«'
@@ -204,7 +210,7 @@ spec fn is_of_style(text: Str, at: Size, opener: Size) -> Bool {
 
 // An apostrophe between two letters.
 spec fn is_inside_word(text: Str, at: Size) -> Bool {
-  char_at(text, at) is some('\'' | '’')
+  char_at(text, at) is some('\'' | '’' | '＇')
     and marks.is_word_part(char_before(text, at) else ' ')
     and marks.is_word_part(char_after(text, at))
 }

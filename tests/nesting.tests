@@ -6,6 +6,8 @@ import ../sentences
 table Style     | opener: Str | closer: Str | family: Str {
   double        | `"`         | `"`         | "double"
   single        | "'"         | "'"         | "single"
+  wide_double   | "\u{ff02}"  | "\u{ff02}"  | "wide double"
+  wide_single   | "＇"        | "＇"        | "wide single"
   curly         | "“"         | "”"         | "curly"
   german        | "„"         | "“"         | "curly"
   polish        | "„"         | "”"         | "curly"
