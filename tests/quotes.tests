@@ -137,6 +137,10 @@ test "closing marks stay where there are no spaces" {
     == `他走了。|"你好。"|她笑了。|“再见！”|好。`
 }
 
+test "a straight quote between Chinese characters isn't an apostrophe" {
+  expect marked("他说'走。'她笑了。") == "他说'走。'|她笑了。"
+}
+
 test "a quote of full or half width is a quote too" {
   expect marked("他说：\u{ff02}走。\u{ff02}她笑了。") == "他说：\u{ff02}走。\u{ff02}|她笑了。"
   expect marked("｢はい｡｣と言った｡") == "｢はい｡｣と言った｡"
