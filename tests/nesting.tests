@@ -99,11 +99,13 @@ test "nested and long quotations come apart at their sentences" (plans: List<Pla
   expect sentences.split(text).map(sentence => "{sentence.text}") == made
 }
 
+// With no spaces, a quote may have a letter on each side of it.
 test "so do those in a text with no spaces" (plans: List<Plan>) {
+  lead_in = each("他说：", "他说", "彼は", "Tom's狗说")
   var open = List<Style>(), made = List<Text>()
   for plan in plans {
     has_speaker = plan.has_speaker and not plan.opens.any(style => style is :round | :square)
-    speaker = if has_speaker { "他说：" } else { "" }
+    speaker = if has_speaker { lead_in } else { "" }
     openers = open_all(edit open, plan.opens.filter(style => not style.family.starts_with("angle")))
     closers = close_all(edit open, plan.closes.map(close => Close { ..close, space: :joined }), "")
     made.push("{speaker}{openers}下雨了{plan.stop.wide}{closers}")
