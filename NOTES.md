@@ -34,6 +34,7 @@
   that's still open in its paragraph, unless it begins a word. It begins one if it has a space
   before it, and a letter or a digit before the next space. The marks in `boys'` and `5"` are taken
   to close a quotation too.
+- A `'` between two letters is an apostrophe, unless one of them is Chinese, Japanese or Korean.
 - `»` and `›` only open a German quotation directly before a letter or a digit. Anywhere else
   they're taken for French closing quotes, so in `Er ging. »›Geh‹ …«` they go with "Er ging.".
 - A footnote such as `[1]` or `²` stays with the stop or the closing mark that it's joined to. `(!)`

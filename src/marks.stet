@@ -71,6 +71,11 @@ pub fn is_accent(c: Char) -> Bool { unicode.category(c) is :nonspacing_mark | :s
 
 pub fn is_word_part(c: Char) -> Bool { is_letter_or_digit(c) or is_accent(c) }
 
+// Chinese, Japanese and Korean have no apostrophes, and their quotes often stand between letters.
+pub fn takes_apostrophe(c: Char) -> Bool {
+  is_word_part(c) and unicode.script(c) is not :han | :hiragana | :katakana | :hangul
+}
+
 // What may stand before a sentence's first word without being any part of it.
 pub fn is_lead_in(c: Char) -> Bool {
   c is '¿' | '¡' | '*' | '_' | '…'

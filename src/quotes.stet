@@ -59,8 +59,8 @@ fn is_apostrophe(text: Str, at: Size, quote: Char) -> Bool {
   claim if char_at(text, at) == quote { result == is_inside_word(text, at) }
 
   quote is '\'' | '’' | '＇'
-    and marks.is_word_part(char_before(text, at) else ' ')
-    and marks.is_word_part(char_at(text, at + quote.utf8_size()) else ' ')
+    and marks.takes_apostrophe(char_before(text, at) else ' ')
+    and marks.takes_apostrophe(char_at(text, at + quote.utf8_size()) else ' ')
 }
 
 // An English or French opening quote is `unpaired`, since its closing one is known by sight.
@@ -208,11 +208,11 @@ spec fn is_of_style(text: Str, at: Size, opener: Size) -> Bool {
     or (char_at(text, opener), c) is (some('„'), '”') | (some('‚'), '’')
 }
 
-// An apostrophe between two letters.
+// An apostrophe between two letters of a script that has apostrophes.
 spec fn is_inside_word(text: Str, at: Size) -> Bool {
   char_at(text, at) is some('\'' | '’' | '＇')
-    and marks.is_word_part(char_before(text, at) else ' ')
-    and marks.is_word_part(char_after(text, at))
+    and marks.takes_apostrophe(char_before(text, at) else ' ')
+    and marks.takes_apostrophe(char_after(text, at))
 }
 
 spec fn ends_word(text: Str, at: Size) -> Bool {
