@@ -68,6 +68,10 @@ test "a German quote closes its quotation whatever is around it" {
   expect marked("„好。“他笑了。") == "„好。“|他笑了。"
 }
 
+test "a German quote opens a quotation that begins with another mark" {
+  expect_split("Er ging.|»›Geh‹, sagte er.«|»(Geh) doch.«|»… und dann?«|Sie ging.")
+}
+
 test "the same marks open an English or a French quotation once that one is closed" {
   expect_split(
     each(
