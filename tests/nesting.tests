@@ -114,3 +114,39 @@ test "so do those in a text with no spaces" (plans: List<Plan>) {
   text = made.join("")
   expect sentences.split(text).map(sentence => "{sentence.text}") == made
 }
+
+// German opens with the mark that French closes with, and either may have other marks joined to it.
+table Opening | text: Str {
+  word        | "Geh"
+  inner       | "›Geh‹ doch"
+  low         | "„Geh“ doch"
+  straight    | "'Geh' doch"
+  bracket     | "(Geh) doch"
+  omission    | "[…] Geh"
+  edited      | "[G]eh"
+  emphasis    | "*Geh*"
+  dash        | "– Geh"
+  ellipsis    | "…Geh"
+  periods     | "...Geh"
+}
+
+table Footnote | text: Str {
+  nothing      | ""
+  number       | "[1]"
+  raised       | "²"
+}
+
+type Quotation = german(Opening, Stop) | french(Stop, Footnote) | elided
+
+test "German and French quotations come apart, whatever is joined to their marks" (
+  quotations: List<Quotation>,
+) {
+  made = quotations.map(quotation => match quotation {
+    :german(opening, stop) => "»{opening.text}{stop.narrow}«"
+    :french(stop, footnote) => "« Va{stop.narrow} »{footnote.text}"
+    :elided => "Il parle d’« amour »."
+  })
+
+  text = "Er ging. {made.join(" ")}"
+  expect sentences.split(text).map(sentence => "{sentence.text}") == ["Er ging."] + made
+}
