@@ -35,8 +35,9 @@
   before it, and a letter or a digit before the next space. The marks in `boys'` and `5"` are taken
   to close a quotation too.
 - A `'` between two letters is an apostrophe, unless one of them is Chinese, Japanese or Korean.
-- `»` and `›` only open a German quotation directly before a letter or a digit. Anywhere else
-  they're taken for French closing quotes, so in `Er ging. »›Geh‹ …«` they go with "Er ging.".
+- After a space, `»` and `›` open a German quotation if a letter or a digit comes next. Before another
+  mark, as in `»›Geh‹ …«`, they open one if its `«` or `‹` comes later in the paragraph, directly
+  after the quoted text. Anywhere else they're taken for French closing quotes.
 - A footnote such as `[1]` or `²` stays with the stop or the closing mark that it's joined to. `(!)`
   and `[...]` end nothing.
 - Dashes and symbols between a stop and a closing mark stay with them both, as in `“好！——”` and

@@ -3,6 +3,7 @@ import unicode
 import ./marks
 import ./pieces
 import ./spacing { char_at, char_before, has_no_blank_line, is_white }
+import ./words
 
 // A straight quote looks the same at both ends, and German closes with the marks that English and
 // French open with. So it takes a pass over the text to tell which end one of those is.
@@ -85,7 +86,7 @@ fn role_of(text: Str, at: Size, quote: Char, is_open: Bool) -> Role {
   match quote {
     '„' | '‚' => :opens
     '”' | '’' => :closes
-    '»' | '›' => if is_free_before and marks.is_letter_or_digit(after) { :opens } else { :closes }
+    '»' | '›' => if is_free_before and is_opening_end(text, at, quote) { :opens } else { :closes }
     _ if is_free_after and not is_free_before => :closes
     _ if not is_open => if quote is '"' | '\'' | '\u{ff02}' | '＇' { :opens } else { :unpaired }
     _ if is_free_after or not is_free_before => :closes
@@ -93,6 +94,54 @@ fn role_of(text: Str, at: Size, quote: Char, is_open: Bool) -> Role {
     _ if spacing.is_space(before) and not has_word_before_space(text, at) => :closes
     else => :opens
   }
+}
+
+// Says whether a mark that usually closes, and has a space before it, begins something here. It
+// does before a word, as in ’Tis or »Hallo«. Before another mark, as in »›Geh‹ …« or French's »[1],
+// only its partner can show that it does.
+fn is_opening_end(text: Str, at: Size, quote: Char) -> Bool {
+  proved require char_at(text, at) == quote
+
+  claim if marks.is_letter_or_digit(char_after(text, at)) { result }
+  claim if result {
+    marks.is_letter_or_digit(char_after(text, at)) or may_open_german(text, at)
+  }
+
+  after = char_at(text, at + quote.utf8_size()) else ' '
+  if marks.is_letter_or_digit(after) { return true }
+  if quote is not '»' | '›' or not can_begin_quotation(after) { return false }
+
+  partner = if quote == '»' { '«' } else { '‹' }
+  for later in at + 1..text.size {
+    invariant every between in at + 1..later { char_at(text, between) != quote }
+
+    c = char_at(text, later) else continue
+    if c == quote { return false }
+    if c == partner {
+      return follows_quoted_text(text, at, later) and spacing.is_one_paragraph(text, at, later)
+    }
+  }
+
+  false
+}
+
+fn can_begin_quotation(c: Char) -> Bool {
+  (c == '.' or marks.is_lead_in(c)) and not spacing.is_space(c)
+}
+
+// Says whether the text from `opener` to `at` ends with a word or a stop, and any closing marks.
+// That's never so before a French opening quote, except for an apostrophe, as in d’« amour ».
+fn follows_quoted_text(text: Str, opener: Size, at: Size) -> Bool {
+  require opener <= at, text.is_boundary(opener), text.is_boundary(at)
+
+  claim if result { is_attached(text, at) }
+
+  last = char_before(text, at) else return false
+  if spacing.is_space(last) or marks.is_opening_bracket(last) { return false }
+
+  (quoted, _) = unicode.split_suffix_where(text[opener..at], marks.is_trailer)
+  end = words.last_char(quoted) else return false
+  marks.is_stop(end) or (marks.is_word_part(end) and last is not '\'' | '’')
 }
 
 fn has_word_before_space(text: Str, from: Size) -> Bool {
@@ -120,26 +169,36 @@ pub fn Quotes.closes_at(self, text: Str, at: Size, is_joined: Bool) -> Bool {
     unicode.category(c) is :other_punctuation | :initial_punctuation
   }
 
-  after = char_at(text, at + c.utf8_size()) else ' '
   match unicode.category(c) {
     :close_punctuation => true
-    // These also begin a word, as in ’Tis, or in German's »Hallo«.
-    :final_punctuation => is_joined or not marks.is_letter_or_digit(after)
+    :final_punctuation => is_joined or not is_opening_end(text, at, c)
     else => marks.is_quote(c) and @closers.has(at)
   }
 }
 
 // The claims about quotes are written in these terms.
 
-// A closing bracket, or a closing quote that isn't the start of a word, as it is in ’Tis.
+// A closing bracket, or a closing quote that doesn't begin a word or a German quotation.
 pub spec fn is_closing_mark(text: Str, at: Size, is_joined: Bool) -> Bool {
   opaque
 
   c = char_at(text, at) else return false
-  starts_word = not is_joined and marks.is_letter_or_digit(char_after(text, at))
+  starts_word =
+    not is_joined and (marks.is_letter_or_digit(char_after(text, at)) or may_open_german(text, at))
   unicode.category(c) == :close_punctuation
     or (unicode.category(c) == :final_punctuation and not starts_word)
     or is_closing_quote(text, at)
+}
+
+// It's a » or › with ink directly after it, and before the next one comes a « or ‹ that's attached.
+spec fn may_open_german(text: Str, at: Size) -> Bool {
+  char_at(text, at) is some('»' | '›')
+    and not is_white(Int(char_after(text, at)))
+    and any later in at + 1..text.size {
+      char_at(text, later) == partner_at(text, at)
+        and is_attached(text, later)
+        and every between in at + 1..later { char_at(text, between) != char_at(text, at) }
+    }
 }
 
 pub spec fn Quotes.are_found_in(self, text: Str) -> Bool {

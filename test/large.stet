@@ -9,7 +9,7 @@ const awkward =
   ".|. |)|) |(|( |\"|\" |« |。|。」|a|a.|A. |Mr. |1.|1. |[1]| |\n|-\n|a'|(a. B |a. — |\"?\" A "
 
 // These are aimed at the searches for a quote's partner, a footnote and the start of an aside.
-const awkward_pairs = "„|„\"'‚»a|(\"| '\"|“ |。[1]|。[1|²|—(a. B|😀 |😀) |—”"
+const awkward_pairs = "„|„\"'‚»a|(\"| '\"|“ |。[1]|。[1|²|—(a. B|😀 |😀) |—”| »(| ›»(|„»“«"
 
 fn main() {
   book = paragraph.repeat(250_000)

@@ -143,7 +143,7 @@ test "German and French quotations come apart, whatever is joined to their marks
 ) {
   made = quotations.map(quotation => match quotation {
     :german(opening, stop) => "»{opening.text}{stop.narrow}«"
-    :french(stop, footnote) => "« Va{stop.narrow} »{footnote.text}"
+    :french(stop, footnote) => "« Viens{stop.narrow} »{footnote.text}"
     :elided => "Il parle d’« amour »."
   })
 

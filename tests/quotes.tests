@@ -69,7 +69,7 @@ test "a German quote closes its quotation whatever is around it" {
 }
 
 test "a German quote opens a quotation that begins with another mark" {
-  expect_split("Er ging.|»›Geh‹, sagte er.«|»(Geh) doch.«|»… und dann?«|Sie ging.")
+  expect_split("Er ging.|»›Geh‹, sagte er.«|»(Geh) doch.«|Sie ging.|»… und dann?«")
 }
 
 test "the same marks open an English or a French quotation once that one is closed" {
