@@ -31,6 +31,11 @@ test "a closing mark stays even if a dash or a symbol comes before it" {
     == "“好！——”|他笑了。|「はい！♪」|彼は笑った。"
 }
 
+test "a symbol that's joined to the end of a sentence stays with it" {
+  expect_split("*« Il pleut. »*|Il part.")
+  expect marked("**好。**\n\n好！😀") == "**好。**|好！😀"
+}
+
 test "a symbol begins the next sentence if no closing mark comes straight after it" {
   expect_split(
     each(
