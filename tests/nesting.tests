@@ -150,3 +150,10 @@ test "German and French quotations come apart, whatever is joined to their marks
   text = "Er ging. {made.join(" ")}"
   expect sentences.split(text).map(sentence => "{sentence.text}") == ["Er ging."] + made
 }
+
+test "no sentence ends among the marks that end a word" {
+  ending = each("好。", "好！？", "“好。”", "好。[1]", "« Viens. »", "( Go. )", "« Viens ! »²")
+  word_end = "{ending}{each(Tail.all).text}{each(Tail.all).text}"
+  found = sentences.split("{word_end}{each("", " Next.", "\n\nNext.")}")
+  expect found[0].end >= word_end.size
+}
