@@ -41,7 +41,8 @@
 - A footnote such as `[1]` or `²` stays with the stop or the closing mark that it's joined to. `(!)`
   and `[...]` end nothing.
 - Dashes and symbols between a stop and a closing mark stay with them both, as in `“好！——”` and
-  `(It rained. 😀)`. With no closing mark after them, they begin the next sentence.
+  `(It rained. 😀)`. So do those that are joined to a sentence's end and have white space after them,
+  as in `*« Oui. »*`. Any others begin the next sentence.
 - A bracket isn't in mid-sentence if only a few opening quotes, dashes or the like come before it.
 - A bracket that isn't closed in its paragraph holds nothing together. Any closing bracket matches
   any opening one.

@@ -166,8 +166,8 @@ fn Survey.is_tail(self, text: Str, at: Size) -> Bool {
 }
 
 // The space from `end` to `next`, which may be empty, in a sentence that began at `start`. Only
-// closing marks, their tails and footnotes come between `word_end` and `end`, and `is_closer` says
-// that a closing mark or its tail is at `next`.
+// closing marks, tails and footnotes come between `word_end` and `end`, and `is_closer` says that a
+// closing mark or a tail is at `next`.
 data Gap { start: Size, word_end: Size, end: Size, next: Size, is_closer: Bool }
   where start <= word_end <= end <= next
 

@@ -1,5 +1,5 @@
-// Finds the tails: dashes and symbols that stand just before a closing mark, as in “好！——”. A tail
-// is inside what that mark closes, so it can't begin the next sentence.
+// Finds the tails: dashes and symbols that belong with what's before them, and so can't begin a
+// sentence. A tail either leads up to a closing mark, as in “好！——”, or ends a word, as in 好！😀.
 import ./marks
 import ./quotes { Quotes }
 import ./spacing
@@ -8,11 +8,13 @@ import ./spacing
 pub fn find(text: Str, quotes: Quotes, item_starts: Set<Size>) -> Set<Size> {
   proved require quotes.are_found_in(text)
 
+  // `is_joined` says that no space has come since the last ink that wasn't one of `symbols`.
   var found = Set<Size>(), symbols = List<Size>(), is_joined = true
   spacing.each_char(text, (at, c, is_new_paragraph) => {
     if is_new_paragraph { symbols.clear() }
 
     if spacing.is_space(c) {
+      if is_joined { found.extend(symbols) }
       is_joined = false
     } else if marks.is_symbol(c) and not item_starts.has(at) {
       symbols.push(at)
@@ -23,5 +25,6 @@ pub fn find(text: Str, quotes: Quotes, item_starts: Set<Size>) -> Set<Size> {
     }
   })
 
+  if is_joined { found.extend(symbols) }
   found
 }
