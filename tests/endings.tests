@@ -74,3 +74,7 @@ test "an ellipsis ends a sentence only before a capital" {
 test "Chinese and Japanese need no space after a stop" {
   expect marked("今天下雨。你去吗？我不去！2020。3人") == "今天下雨。|你去吗？|我不去！|2020。|3人"
 }
+
+test "a long row of silent answers is read only once" {
+  expect reasons("“…” ".repeat(100_000)) == "end_of_text"
+}
