@@ -43,7 +43,8 @@
 - Dashes and symbols between a stop and a closing mark stay with them both, as in `“好！——”` and
   `(It rained. 😀)`. So do those that are joined to a sentence's end and have white space after them,
   as in `*« Oui. »*`. Any others begin the next sentence.
-- A bracket isn't in mid-sentence if only a few opening quotes, dashes or the like come before it.
+- Up to 64 bytes of opening quotes, dashes and the like can lead into a sentence. The word after them
+  is its first word, and a bracket after them isn't in mid-sentence.
 - A bracket that isn't closed in its paragraph holds nothing together. Any closing bracket matches
   any opening one.
 - A label such as "1." or "IV." at the start of a sentence stays with what follows it.

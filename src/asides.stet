@@ -46,12 +46,10 @@ pub fn Asides.covers(self, text: Str, at: Size, start: Size) -> Bool {
 
 // The marks that lead into a sentence, such as an opening quote, don't count as its beginning.
 fn is_mid_sentence(text: Str, start: Size, at: Size) -> Bool {
-  if at - start > longest_lead_in { return true }
+  if at - start > marks.longest_lead_in { return true }
   for earlier in start..at {
     if char_at(text, earlier) is some(c) and not marks.is_lead_in(c) { return true }
   }
 
   false
 }
-
-const longest_lead_in = 64  // In bytes. This keeps a row of marks from being read over and over.

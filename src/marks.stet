@@ -83,3 +83,6 @@ pub fn is_lead_in(c: Char) -> Bool {
     or is_opening_bracket(c)
     or unicode.category(c) is :space_separator | :dash_punctuation
 }
+
+// In bytes. This keeps a row of marks from being read over and over.
+pub const longest_lead_in = 64

@@ -11,7 +11,10 @@ pub data NextWord { text: Str, case: Case, rest: Str }
 
 // Reads the word that a text begins with, apart from any marks that lead into it.
 pub fn next_word(text: Str) -> NextWord {
-  (_, from_word) = unicode.split_prefix_where(text.trim_start_chars("."), marks.is_lead_in)
+  start = text.trim_start_chars(".")
+  (lead_in, _) =
+    unicode.split_prefix_where(start.first_bytes(marks.longest_lead_in), marks.is_lead_in)
+  from_word = start.last_bytes(start.size - lead_in.size)
   (word, rest) = unicode.split_prefix_where(from_word, marks.is_word_part)
   NextWord { text: word, case: case_of(word), rest }
 }
