@@ -90,3 +90,9 @@ test "a caller's abbreviation with a capital leaves the ordinary word alone" {
   lines = sentences.one_per_line("Boston, Mass. Bay has mass. Ann left.", Set<Text>.of(["Mass."]))
   expect lines == "Boston, Mass. Bay has mass.\nAnn left.\n"
 }
+
+test "a caller's abbreviation may have a hyphen or a slash in it" {
+  own = Set<Text>.of(["Dipl.-Ing.", "w/o."])
+  expect sentences.one_per_line("Ask Dipl.-Ing. Weber. Go w/o. Ann.", own)
+    == "Ask Dipl.-Ing. Weber.\nGo w/o. Ann.\n"
+}
