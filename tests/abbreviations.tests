@@ -96,3 +96,13 @@ test "a caller's abbreviation may have a hyphen or a slash in it" {
   expect sentences.one_per_line("Ask Dipl.-Ing. Weber. Go w/o. Ann.", own)
     == "Ask Dipl.-Ing. Weber.\nGo w/o. Ann.\n"
 }
+
+test "a caller's abbreviation matches however it's spelled, but not as part of a word" {
+  inner = each("", ".", "-", ".-", "/", "&", "'", "·", "°", "\u{ad}", "2")
+  written = "{each("Qz", "qz", "щ")}{inner}{each("Ing", "T", "m²", "º", "%")}"
+  own = Set<Text>.of([each(written, "{written}.")])
+  expect sentences.split("Ask {each("", "(", "ex-", "“")}{written}. Weber now.", own).size == 1
+
+  longer = "Ask a{written}. Weber now."
+  expect sentences.split(longer, own) == sentences.split(longer)
+}
