@@ -51,7 +51,8 @@
 - A bullet or a label at the start of a line begins a sentence if it follows a colon, or if another
   line of its paragraph begins that way too.
 - A caller's abbreviation may be written without its last period. One that's in lowercase matches in
-  any case, and any other only as it's written.
+  any case, and any other only as it's written. One with a mark in it, as "Dipl.-Ing." has, can be up
+  to 64 bytes long.
 - Learning tells words apart by case, and never learns a number. Its result may include words that
   are built in. In a script with no capitals, only a digit or a comma shows that a sentence goes on.
 - `one_per_line` ends every line with LF. It replaces white space that holds a line break or a tab

@@ -27,7 +27,8 @@ pub data Sentence { text: Str, start: Size, end: Size, reason: Reason }
 // Returns the sentences of a text, in order. All that's between them is white space.
 //
 // `abbreviations` adds to the English ones that are built in. Write each with or without its last
-// period. One that's in lowercase matches in any case, and any other only as it's written.
+// period, and with no space in it. One that's in lowercase matches in any case, and any other only
+// as it's written.
 pub fn split(text: Str, abbreviations: Set<Text> = Set()) -> List<Sentence> {
   claim terminates
   claim never panics

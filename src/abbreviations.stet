@@ -12,6 +12,7 @@ pub type Kind = leading | trailing | plain | numbered | initials
 // `own` has the caller's abbreviations, each with or without its last period.
 pub fn kind_at_end(text: Str, own: Set<Text>) -> Kind? {
   (before, word) = words.split_last_word(text)
+  if ends_with_own_compound(text, word, own) { return :plain }
   if word.is_empty() { return none }
   if is_capital_letter(word) {
     // The letter isn't an initial in 20°C, AT&T or I/O.
@@ -23,7 +24,7 @@ pub fn kind_at_end(text: Str, own: Set<Text>) -> Kind? {
   if is_listed(english.leading_abbreviations, word, lowercase) { return :leading }
   if is_listed(english.trailing_abbreviations, word, lowercase) { return :trailing }
   if is_listed(english.plain_abbreviations, word, lowercase) { return :plain }
-  if is_listed(own, word, lowercase) or is_listed(own, "{word}.", "{lowercase}.") { return :plain }
+  if is_own(word, own) { return :plain }
   if is_listed(english.numbered_abbreviations, word, lowercase) { return :numbered }
   if is_dotted(word) { :initials } else { none }
 }
@@ -31,6 +32,30 @@ pub fn kind_at_end(text: Str, own: Set<Text>) -> Kind? {
 fn is_listed(list: Set<Text>, word: Str, lowercase: Str) -> Bool {
   list.has(word) or list.has(lowercase)
 }
+
+fn is_own(written: Str, own: Set<Text>) -> Bool {
+  if own.is_empty() { return false }
+
+  lowercase = unicode.lower(written)
+  is_listed(own, written, lowercase) or is_listed(own, "{written}.", "{lowercase}.")
+}
+
+// A caller's abbreviation may take in more than the last word, as "Dipl.-Ing" and "w/o" do.
+fn ends_with_own_compound(text: Str, last_word: Str, own: Set<Text>) -> Bool {
+  (_, ink) =
+    unicode.split_suffix_where(text.last_bytes(longest_compound), c => not spacing.is_space(c))
+  var rest = ink, previous = words.last_char(text.first_bytes(text.size - ink.size))
+  while rest.size > last_word.size {
+    decreases rest.size
+
+    if not marks.is_word_part(previous else ' ') and is_own(rest, own) { return true }
+    previous = rest.next_char() else break
+  }
+
+  false
+}
+
+const longest_compound = 64  // In bytes. Each of its endings is looked up, so it needs a limit.
 
 // "Dr." is a title, as in "Dr. Who", unless it follows a street's name, as in "Elm Dr.".
 fn ends_with_name(text: Str) -> Bool {
