@@ -75,6 +75,10 @@ test "Chinese and Japanese need no space after a stop" {
   expect marked("今天下雨。你去吗？我不去！2020。3人") == "今天下雨。|你去吗？|我不去！|2020。|3人"
 }
 
+test "an invisible mark doesn't hide a stop" {
+  expect_split("שלום.\u{200f}|מה שלומך?\u{200f}|Wow‼\u{fe0f}|It rained.\u{200b}|It stopped.")
+}
+
 test "a long row of silent answers is read only once" {
   expect reasons("“…” ".repeat(100_000)) == "end_of_text"
 }
