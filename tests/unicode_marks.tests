@@ -1,4 +1,4 @@
-// Tries every quote and bracket in Unicode's tables, so that none depends on a list of ours.
+// Tries every quote, bracket and invisible mark in Unicode's tables, and not a list of ours.
 import unicode
 import ./helpers { expect_split, marked }
 
@@ -40,5 +40,14 @@ test "every quote that's the same at both ends is paired up" {
     if unicode.category(quote) != :other_punctuation { continue }
     expect marked("他说：{quote}走。{quote}她笑了。{quote}好。{quote}")
       == "他说：{quote}走。{quote}|她笑了。|{quote}好。{quote}"
+  }
+}
+
+test "no invisible mark around the space after a stop changes whether a sentence ends" {
+  example = "It rained.|“Did it?”|Ask Dr.^Lee on Elm St.|He has 5 kilogr.^or so.[1]|Good…|Bye."
+  for mark in chars_with("Default_Ignorable_Code_Point") {
+    // The byte order mark is white space, Hangul's fillers are letters, and most codes are spare.
+    if mark == '\u{feff}' or unicode.category(mark) is :other_letter | :unassigned { continue }
+    expect_split(example.replace("|", "{mark}|{mark}").replace("^", "{mark} {mark}"))
   }
 }
