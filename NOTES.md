@@ -20,6 +20,8 @@
   U+2029 counts as a blank line, and a form feed ends no line.
 - The last sentence's reason is always `end_of_text`, and `blank_line` wins over any other.
 - A period with no space after it ends nothing, so "example.com" is whole, and so is "ended.Then".
+- Invisible marks, such as U+200F and U+200B, are passed over after a stop and before the next word.
+  They aren't white space.
 - A lowercase word can begin a sentence if the one before began in lowercase too, if it has a
   capital inside it, as "iPhone" does, or if it follows a period and is in quotes or italics.
 - An ellipsis ends a sentence only before a capital other than "I", or a word that has no case.

@@ -42,10 +42,13 @@ fn is_bracket_quote(c: Char) -> Bool {
 }
 
 // What may stand after a stop without hiding it: a closing mark, the end of some emphasis in
-// Markdown, or a footnote's raised number.
+// Markdown, a footnote's raised number, or something invisible.
 pub fn is_trailer(c: Char) -> Bool {
-  is_quote(c) or is_closing_bracket(c) or c is '*' | '_' or is_raised_digit(c)
+  is_quote(c) or is_closing_bracket(c) or c is '*' | '_' or is_raised_digit(c) or is_invisible(c)
 }
+
+// A direction mark, a zero-width space or the like. The byte order mark is white space instead.
+fn is_invisible(c: Char) -> Bool { unicode.is_default_ignorable(c) and c != '\u{feff}' }
 
 pub fn is_raised_digit(c: Char) -> Bool { c is '⁰' | '¹' | '²' | '³' | '⁴'..='⁹' }
 
@@ -81,6 +84,7 @@ pub fn is_lead_in(c: Char) -> Bool {
   c is '¿' | '¡' | '*' | '_' | '…'
     or is_quote(c)
     or is_opening_bracket(c)
+    or is_invisible(c)
     or unicode.category(c) is :space_separator | :dash_punctuation
 }
 
