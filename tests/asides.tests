@@ -53,3 +53,7 @@ test "a quoted question stays with its speaker" {
 test "a speaker isn't looked for in the next paragraph" {
   expect marked("\"Why?\" Ann\n\nasked") == `"Why?"|Ann|asked`
 }
+
+test "a speaker's name may have a hyphen or an apostrophe in it" {
+  expect_split(`"Why?" Ann O'Brien asked.|"Go!" Mary-Jane shouted.`)
+}
