@@ -57,3 +57,11 @@ test "a speaker isn't looked for in the next paragraph" {
 test "a speaker's name may have a hyphen or an apostrophe in it" {
   expect_split(`"Why?" Ann O'Brien asked.|"Go!" Mary-Jane shouted.`)
 }
+
+test "a speaker's name may be made of any three parts of a name" {
+  title = each("", "Dr. ", "J. ", "J.-P. ", "Lt.-Col. ")
+  given = each("", "Ann ", "Mary-Jane ", "Ki-moon ")
+  family = each("Lee", "O'Brien", "D’Arcy", "Lloyd-O'Hara", "Ørsted")
+  expect_split("“Why?” {title}{given}{family} asked.|“Go!”|{title}{given}{family} left.")
+  expect_split("“Why?”|{family}'s called it off.|“Why?”|No-one answered.")
+}
