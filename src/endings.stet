@@ -121,16 +121,37 @@ fn names_speaker(text: Str, own: Set<Text>) -> Bool {
     if count > 0 and english.speech_verbs.has(word.text) { return true }
     if word.case != :capital or (word.is_starter() and word.text != "I") { return false }
 
-    // A name has only spaces between its words, and no period but a title's.
-    is_title = abbreviations.kind_at_end(word.text, own) is not none
-    after = if is_title { word.rest.trim_prefix(".") } else { word.rest }
-    rest = spacing.after_gap(after) else return false
+    rest = spacing.after_gap(after_name(word, own)) else return false
   }
 
   false
 }
 
-const longest_name = 3  // In words.
+const longest_name = 3  // In words, and in the parts of one word.
+
+// Returns what follows one word of a name, which may have several parts, as "J.-P." and "O'Brien"
+// do. It has no period but a title's or an initial's.
+fn after_name(first: NextWord, own: Set<Text>) -> Str {
+  var part = first
+  for _ in 1..longest_name { part = joined_part(after_part(part, own)) else break }
+
+  after_part(part, own)
+}
+
+fn after_part(part: NextWord, own: Set<Text>) -> Str {
+  is_title = abbreviations.kind_at_end(part.text, own) is not none
+  if is_title { part.rest.trim_prefix(".") } else { part.rest }
+}
+
+// The "s" of "Ann's" is no part of her name.
+fn joined_part(text: Str) -> NextWord? {
+  var rest = text
+  mark = try rest.next_char()
+  if not unicode.is_letter(try first_char(rest)) { return none }
+
+  part = words.next_word(rest)
+  if mark == '-' or (mark is '\'' | '’' and part.case == :capital) { part } else { none }
+}
 
 // A name in quotes or italics keeps its lowercase even at the start of a sentence.
 fn is_set_off(rest: Str) -> Bool {
