@@ -19,6 +19,13 @@ test "each item of a list begins a sentence" {
   expect reasons("Bring:\n• a pen") == "list_item end_of_text"
 }
 
+test "a label may be a small Roman numeral, be of full width, or follow an opening mark" {
+  expect marked("i. to copy a Work;\nii. moral rights;\niii. other rights.")
+    == "i. to copy a Work;|ii. moral rights;|iii. other rights."
+  expect marked("１．はじめに\n２．方法") == "１．はじめに|２．方法"
+  expect_split("“1. Mix it.”|(2. Bake it.)")
+}
+
 test "a dash or a number that wrapping left at the start of a line isn't an item" {
   expect marked("It was late\n- too late.") == "It was late\n- too late."
   expect marked("See section\n7. It says so.") == "See section\n7.|It says so."
