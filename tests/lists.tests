@@ -33,3 +33,33 @@ test "a dash or a number that wrapping left at the start of a line isn't an item
   expect marked("It was:\n-\nlate") == "It was:\n-\nlate"
   expect marked("We met\nJ. Lee and\nK. Day.") == "We met\nJ. Lee and\nK. Day."
 }
+
+// Each has its labels, and what goes between a label and its item.
+table Numbering | labels: Str               | separator: Str {
+  digits        | "1 2 3 10"                | ". "
+  bracketed     | "8 9 10"                  | ") "
+  sections      | "2.1 2.2 3"               | ".\t"
+  letters       | "a b c"                   | ". "
+  late_letters  | "o p q"                   | ". "
+  roman         | "i ii iii iv v vi ix xiv" | ". "
+  roman_bracket | "iii iv v"                | ") "
+  wide          | "１ ２ １０"              | "．"
+  wide_period   | "1 2 3"                   | "．"
+  arabic        | "١ ٢ ٣"                   | ". "
+}
+
+fn items_of(numbering: Numbering, item: Str) -> List<Text> {
+  numbering.labels.words().map(label => "{label}{numbering.separator}{item}")
+}
+
+test "a list comes apart into its items, however they're numbered" {
+  items = items_of(each(Numbering.all), each("Mix it.", "mix it;", "Mix\n  it", "方法"))
+  expect marked(items.join(each("\n", "\r\n  ", "\n\n"))) == items.join("|")
+}
+
+test "a label stays with its item after any marks that lead into a sentence" {
+  lead_in = each("“", "(", "- ", "• ", "## ", "> ", "**", "« ")
+  for item in items_of(each(Numbering.all), "Mix it.") {
+    expect marked("{lead_in}{item}") == "{lead_in}{item}"
+  }
+}
