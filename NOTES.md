@@ -49,7 +49,8 @@
   is its first word, and a bracket after them isn't in mid-sentence.
 - A bracket that isn't closed in its paragraph holds nothing together. Any closing bracket matches
   any opening one.
-- A label such as "1." or "IV." at the start of a sentence stays with what follows it.
+- A label such as "1.", "IV.", "ii." or "１．" stays with what follows it, if only opening marks or a
+  bullet come before it in its sentence.
 - A bullet or a label at the start of a line begins a sentence if it follows a colon, or if another
   line of its paragraph begins that way too.
 - A caller's abbreviation may be written without its last period. One that's in lowercase matches in

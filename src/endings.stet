@@ -22,9 +22,8 @@ pub fn weigh(sentence: Str, closers: Str, rest: Str, own: Set<Text>) -> Reason? 
   if begins_with_punctuation(rest) { return none }
 
   ending = try ending_of(sentence, closers)
-  if ending.stop == :period and not ending.is_quoted and lists.is_label(ending.before) {
-    return none
-  }
+  has_period = ending.stop == :period or sentence.strip_suffix("．") == ending.before
+  if has_period and not ending.is_quoted and lists.is_label(ending.before) { return none }
 
   next = words.next_word(rest)
   if ending.stop == :period and abbreviations.kind_at_end(ending.before, own) is some(kind) {

@@ -1,5 +1,6 @@
 // Finds the items of a list, which often have no stop to end them, and a period in their labels.
 import unicode
+import ./marks
 import ./spacing
 import ./words
 
@@ -33,28 +34,47 @@ pub fn item_starts(text: Str) -> Set<Size> {
 // out, since a line of prose often begins with an initial.
 fn begins_with_marker(line: Str) -> Bool {
   (marker, rest) = unicode.split_prefix_where(line, c => not spacing.is_space(c))
+
+  // A wide period needs no space after it, but ３．１４ is a number.
+  (number, after_period) = marker.cut_text("．")
+  if after_period is some(item) and is_number_label(number) {
+    return not unicode.is_digit(words.first_char(item) else ' ')
+  }
+
   if not (words.first_char(rest) is some(' ' | '\t')) { return false }
-  if marker is "-" | "*" | "+" | "•" | "◦" | "‣" { return true }
+  if marker.char_list() is [c] and is_bullet(c) { return true }
 
   label = marker.strip_suffix(".") else marker.strip_suffix(")") else return false
-  is_number_label(label) or (label.size == 1 and label[0] is 'a'..='z')
+  is_number_label(label) or is_lowercase_label(label)
 }
 
+fn is_bullet(c: Char) -> Bool { c is '-' | '*' | '+' | '•' | '◦' | '‣' }
+
 // Says whether all that a sentence has so far is a label, such as "2", "3.1", "b" or "IV", perhaps
-// after the marks of a Markdown heading.
+// after opening marks, a bullet or the marks of a Markdown heading or quotation.
 pub fn is_label(sentence: Str) -> Bool {
   if sentence.size > longest_label { return false }
 
-  label = sentence.trim_start_chars(heading_marks)
+  (_, label) =
+    unicode.split_prefix_where(sentence, c => marks.is_lead_in(c) or is_bullet(c) or c is '#' | '>')
   is_number_label(label)
+    or is_lowercase_label(label)
     or (label.size == 1 and label[0].is_letter())
     or words.is_roman_number(label)
 }
 
-const heading_marks = ascii_set("#*_ ")
 const longest_label = 24  // In bytes.
 
 // A number with four digits is more likely a year.
 fn is_number_label(label: Str) -> Bool {
-  label.split('.').all(part => 1 <= part.size <= 3 and part.bytes.all(b => b.is_digit()))
+  label.split('.')
+    .all(part => 1 <= part.char_count() <= 3 and part.char_list().all(unicode.is_digit))
 }
+
+// A letter or a Roman numeral. With l and c, "ill" and "civil" would be numerals too.
+fn is_lowercase_label(label: Str) -> Bool {
+  (label.size == 1 and label[0] is 'a'..='z')
+    or (not label.is_empty() and label.trim_chars(small_roman_digits).is_empty())
+}
+
+const small_roman_digits = ascii_set("ivx")
