@@ -34,6 +34,13 @@ test "a dash or a number that wrapping left at the start of a line isn't an item
   expect marked("We met\nJ. Lee and\nK. Day.") == "We met\nJ. Lee and\nK. Day."
 }
 
+test "a lone number or abbreviation that wrapping left inside an item doesn't begin another" {
+  expect marked("b) Obey the terms added under section\n7. This one counts.")
+    == "b) Obey the terms added under section\n7.|This one counts."
+  expect marked("- See Smith,\n  p. 12, for more.") == "- See Smith,\n  p. 12, for more."
+  expect marked("Roe\nv. Wade and Brown\nv. Board") == "Roe\nv. Wade and Brown\nv. Board"
+}
+
 // Each has its labels, and what goes between a label and its item.
 table Numbering | labels: Str               | separator: Str {
   digits        | "1 2 3 10"                | ". "
