@@ -1,3 +1,4 @@
+import ../sentences
 import ./helpers { expect_split, marked, reasons }
 
 test "a label stays with its item" {
@@ -69,4 +70,27 @@ test "a label stays with its item after any marks that lead into a sentence" {
   for item in items_of(each(Numbering.all), "Mix it.") {
     expect marked("{lead_in}{item}") == "{lead_in}{item}"
   }
+}
+
+// The numbers and letters in each item are of a kind that its list doesn't use.
+test "where an item's line is wrapped makes no difference" {
+  (first, second, item) = each(
+    ("-", "-", "See p. 12 of Roe v. Wade, in section 7. It says (in 3) to go."),
+    ("a)", "b)", "Obey section 7. It says (in 3) to go."),
+    ("iv.", "v.", "Obey section 7. It says (in 3) to go."),
+    ("1.", "2.", "See p. 12 of Roe v. Wade (or plan b) now."),
+  )
+
+  text = "{first} {item}\n{second} {item}"
+  for at in first.size + 1..first.size + 1 + item.size {
+    if text[at] != ' ' { continue }
+    wrapped = "{text[..at]}\n  {text[at + 1..]}"
+    expect sentences.one_per_line(wrapped) == sentences.one_per_line(text)
+  }
+}
+
+test "a list inside another may have just one item" {
+  inner = each("- salt", "a) salt", "i. salt")
+  expect marked("1. Mix\n{inner}\n2. Bake") == "1. Mix|{inner}|2. Bake"
+  expect marked("- Mix\n1. salt\n1. flour") == "- Mix|1. salt|1. flour"
 }
