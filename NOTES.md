@@ -51,8 +51,9 @@
   any opening one.
 - A label such as "1.", "IV.", "ii." or "１．" stays with what follows it, if only opening marks or a
   bullet come before it in its sentence.
-- A bullet or a label at the start of a line begins a sentence if it follows a colon, or if another
-  line of its paragraph begins that way too.
+- A bullet or a label at the start of a line begins a sentence if it follows a colon. Otherwise it
+  needs another such line in its paragraph. For a bullet, "1", "a" or "i", any will do. Any other
+  number needs a different number, and any other letter a different letter.
 - A caller's abbreviation may be written without its last period. One that's in lowercase matches in
   any case, and any other only as it's written. One with a mark in it, as "Dipl.-Ing." has, can be up
   to 64 bytes long.

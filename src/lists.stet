@@ -4,48 +4,81 @@ import ./marks
 import ./spacing
 import ./words
 
+type Kind = bullet | number | letters
+
+// What a line begins with, if that may begin an item. A bullet has no label.
+data Marker { kind: Kind, label: Text = "" }
+
+data MarkedLine { at: Size, marker: Marker, follows_colon: Bool }
+
 // Returns the positions at which a list's items begin.
-//
-// Wrapping can leave a dash or a number at the start of a line by chance. So it only counts if it
-// follows a colon, or if another line of its paragraph begins that way too.
 pub fn item_starts(text: Str) -> Set<Size> {
-  var starts = Set<Size>(), earlier_item: Size? = none, is_line_start = true, last_ink = ' '
+  var starts = Set<Size>(), lines = List<MarkedLine>(), is_line_start = true, last_ink = ' '
   spacing.each_char(text, (at, c, is_new_paragraph) => {
-    if is_new_paragraph { earlier_item = none }
+    if is_new_paragraph {
+      starts.extend(items_among(lines))
+      lines.clear()
+    }
+
     if spacing.is_space(c) {
       if spacing.is_line_end_at(text, at) { is_line_start = true }
       return
     }
 
-    if is_line_start and text.slice(at, text.size) is some(line) and begins_with_marker(line) {
-      if earlier_item is some(earlier) { starts.add(earlier) }
-      if earlier_item is not none or last_ink is ':' | '：' { starts.add(at) }
-      earlier_item = at
+    if is_line_start
+        and text.slice(at, text.size) is some(line)
+        and marker_of(line) is some(marker) {
+      lines.push(MarkedLine { at, marker, follows_colon: last_ink is ':' | '：' })
     }
 
     is_line_start = false
     last_ink = c
   })
 
+  starts.extend(items_among(lines))
   starts
+}
+
+// Wrapping can leave a dash, a number or a "p." at the start of a line by chance. So one that
+// doesn't follow a colon needs support from the other marked lines of its paragraph.
+fn items_among(lines: [MarkedLine]) -> List<Size> {
+  (has_numbers, has_letters) = (has_series(lines, :number), has_series(lines, :letters))
+  lines.filter_map(line => {
+    is_supported = match line.marker.kind {
+      _ if line.marker.label is "1" | "a" | "i" => lines.size > 1
+      :bullet => lines.size > 1
+      :number => has_numbers
+      :letters => has_letters
+    }
+
+    if line.follows_colon or is_supported { line.at } else { none }
+  })
+}
+
+// Says whether there are two different labels of one kind.
+fn has_series(lines: [MarkedLine], kind: Kind) -> Bool {
+  first = lines.first_where(line => line.marker.kind == kind) else return false
+  lines.any(line => line.marker.kind == kind and line.marker != first.marker)
 }
 
 // A marker is a bullet, or a label with a period or a bracket after it. Capital letters are left
 // out, since a line of prose often begins with an initial.
-fn begins_with_marker(line: Str) -> Bool {
-  (marker, rest) = unicode.split_prefix_where(line, c => not spacing.is_space(c))
+fn marker_of(line: Str) -> Marker? {
+  (word, rest) = unicode.split_prefix_where(line, c => not spacing.is_space(c))
 
   // A wide period needs no space after it, but ３．１４ is a number.
-  (number, after_period) = marker.cut_text("．")
+  (number, after_period) = word.cut_text("．")
   if after_period is some(item) and is_number_label(number) {
-    return not unicode.is_digit(words.first_char(item) else ' ')
+    if unicode.is_digit(words.first_char(item) else ' ') { return none }
+    return Marker { kind: :number, label: number }
   }
 
-  if not (words.first_char(rest) is some(' ' | '\t')) { return false }
-  if marker.char_list() is [c] and is_bullet(c) { return true }
+  if not (words.first_char(rest) is some(' ' | '\t')) { return none }
+  if word.char_list() is [c] and is_bullet(c) { return Marker { kind: :bullet } }
 
-  label = marker.strip_suffix(".") else marker.strip_suffix(")") else return false
-  is_number_label(label) or is_lowercase_label(label)
+  label = word.strip_suffix(".") else word.strip_suffix(")") else return none
+  if is_number_label(label) { return Marker { kind: :number, label } }
+  if is_lowercase_label(label) { Marker { kind: :letters, label } } else { none }
 }
 
 fn is_bullet(c: Char) -> Bool { c is '-' | '*' | '+' | '•' | '◦' | '‣' }
