@@ -5,6 +5,23 @@
   since the spec says "always". The mark then begins the next sentence.
 - **Is a quotation of several sentences one sentence or several?** Several, since a speech can run
   for a page. Its closing quote stays with the last of them.
+- **Does the mark in `boys'` or `5"` close a quotation?** It's taken to, since it's spaced as a
+  closing quote is. The real one then begins the next sentence if it has a space before it or the
+  text has no spaces, as in `'The boys' dog ran. ' It…` or `"这是5"的。"她…`. Guessing the other way
+  would do that to the opening quote in `He said 'go'. ' Go . '`.
+- **Which other marks should be known as closing ones?** None are. So the spaced `''` of tokenized
+  text begins the next sentence, and so does the second `**` of `**好。**他`. The `ー` of
+  `「はい！ー」` is a letter, so it begins one too, and takes its `」` along.
+- **Should a sentence end where other marks come between its stop and the space?** It doesn't, since
+  code and addresses look like that too. So there's no break after `It rained.[a]`, `.[1, 2]`,
+  `.[citation needed]`, `.†`, `.😀`, `.</p>` or `“Stop!—”`.
+- **Can a bracket after an abbreviation begin a sentence?** Yes, by the word inside it. That's right
+  for `Acme Inc. (See below.)`, and wrong for `Acme Inc. (The Company) is here.`
+- **Can `．` be an abbreviation's period?** No. Outside a number or a label it's a full stop, so
+  `Ｕ．Ｓ．Ａ．` is cut up.
+- **Should a sample be able to teach an ordinary word?** It can, if the word nearly always has its
+  period there. Three of "Thanks. Bob" teach "Thanks.", which then hides that ending. A higher
+  minimum would miss the rare abbreviations of a small sample.
 
 ## Rules that must always hold
 1. I get all of my text back: the sentences and the gaps between them join to make the input, and
@@ -34,12 +51,12 @@
 - Quotes and brackets are Unicode's. The full-width `＂` and `＇` count as straight quotes.
 - A straight quote, or one of German's closing `“ ‘ « ‹`, closes the last quotation of its style if
   that's still open in its paragraph, unless it begins a word. It begins one if it has a space
-  before it, and a letter or a digit before the next space. The marks in `boys'` and `5"` are taken
-  to close a quotation too.
+  before it, and a letter or a digit before the next space.
 - A `'` between two letters is an apostrophe, unless one of them is Chinese, Japanese or Korean.
 - After a space, `»` and `›` open a German quotation if a letter or a digit comes next. Before another
   mark, as in `»›Geh‹ …«`, they open one if its `«` or `‹` comes later in the paragraph, directly
-  after the quoted text. Anywhere else they're taken for French closing quotes.
+  after the quoted text. Anywhere else they're taken for French closing quotes. Swedish's opening
+  `”` is only known directly before a letter or a digit.
 - A footnote such as `[1]` or `²` stays with the stop or the closing mark that it's joined to. `(!)`
   and `[...]` end nothing.
 - Dashes and symbols between a stop and a closing mark stay with them both, as in `“好！——”` and
