@@ -9,9 +9,9 @@
   closing quote is. The real one then begins the next sentence if it has a space before it or the
   text has no spaces, as in `'The boys' dog ran. ' It…` or `"这是5"的。"她…`. Guessing the other way
   would do that to the opening quote in `He said 'go'. ' Go . '`.
-- **Which other marks should be known as closing ones?** None are. So the spaced `''` of tokenized
-  text begins the next sentence, and so does the second `**` of `**好。**他`. The `ー` of
-  `「はい！ー」` is a letter, so it begins one too, and takes its `」` along.
+- **Should marks other than quotes and brackets count as closing ones?** They don't. So the spaced
+  `''` of tokenized text begins the next sentence, and so does the second `**` of `**好。**他`. The `ー`
+  of `「はい！ー」` is a letter, so it begins one too, and takes its `」` along.
 - **Should a sentence end where other marks come between its stop and the space?** It doesn't, since
   code and addresses look like that too. So there's no break after `It rained.[a]`, `.[1, 2]`,
   `.[citation needed]`, `.†`, `.😀`, `.</p>` or `“Stop!—”`.
@@ -53,17 +53,17 @@
   that's still open in its paragraph, unless it begins a word. It begins one if it has a space
   before it, and a letter or a digit before the next space.
 - A `'` between two letters is an apostrophe, unless one of them is Chinese, Japanese or Korean.
-- After a space, `»` and `›` open a German quotation if a letter or a digit comes next. Before another
-  mark, as in `»›Geh‹ …«`, they open one if its `«` or `‹` comes later in the paragraph, directly
-  after the quoted text. Anywhere else they're taken for French closing quotes. Swedish's opening
-  `”` is only known directly before a letter or a digit.
+- After a space, `»` and `›` open a German quotation if a letter or a digit comes next. Before
+  another mark, as in `»›Geh‹ …«`, they open one if its `«` or `‹` comes later in the paragraph,
+  directly after the quoted text. Anywhere else they're taken for French closing quotes. Swedish's
+  opening `”` is only known directly before a letter or a digit.
 - A footnote such as `[1]` or `²` stays with the stop or the closing mark that it's joined to. `(!)`
   and `[...]` end nothing.
 - Dashes and symbols between a stop and a closing mark stay with them both, as in `“好！——”` and
   `(It rained. 😀)`. So do those that are joined to a sentence's end and have white space after them,
   as in `*« Oui. »*`. Any others begin the next sentence.
-- Up to 64 bytes of opening quotes, dashes and the like can lead into a sentence. The word after them
-  is its first word, and a bracket after them isn't in mid-sentence.
+- Up to 64 bytes of opening quotes, dashes and the like can lead into a sentence. The word after
+  them is its first word, and a bracket after them isn't in mid-sentence.
 - A bracket that isn't closed in its paragraph holds nothing together. Any closing bracket matches
   any opening one.
 - A label such as "1.", "IV.", "ii." or "１．" stays with what follows it, if only opening marks or a
@@ -72,8 +72,8 @@
   needs another such line in its paragraph. For a bullet, "1", "a" or "i", any will do. Any other
   number needs a different number, and any other letter a different letter.
 - A caller's abbreviation may be written without its last period. One that's in lowercase matches in
-  any case, and any other only as it's written. One with a mark in it, as "Dipl.-Ing." has, can be up
-  to 64 bytes long.
+  any case, and any other only as it's written. One with a mark in it, as "Dipl.-Ing." has, can be
+  up to 64 bytes long.
 - Learning tells words apart by case, and never learns a number. Its result may include words that
   are built in. In a script with no capitals, only a digit or a comma shows that a sentence goes on.
 - `one_per_line` ends every line with LF. It replaces white space that holds a line break or a tab
