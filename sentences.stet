@@ -55,7 +55,6 @@ pub fn split(text: Str, abbreviations: Set<Text> = Set()) -> List<Sentence> {
   var is_closer = false
   while at < text.size {
     invariant start <= word_end <= at <= text.size and text.is_boundary(word_end)
-    invariant start == text.size or has_ink_at(text, start)
     invariant at == text.size or has_ink_at(text, at)
     invariant at < text.size or start == at
     invariant not (is_closer and pieces.is_digit(char_at(text, at)))
@@ -66,13 +65,18 @@ pub fn split(text: Str, abbreviations: Set<Text> = Set()) -> List<Sentence> {
     invariant is_gap(text, end_of_first(found, found.size), start)
     invariant every sentence in found { has_no_blank_line(text, sentence.start, sentence.end) }
     invariant has_no_blank_line(text, start, at)
+
+    // No break so far cuts a number.
     invariant every sentence in found { not cuts_number(text, sentence.end) }
+
+    // Nor does one come before a closer, whether or not the next sentence has been found yet.
     invariant every i in 1..found.size { keeps_closer(text, found[i - 1].end, found[i].start) }
     invariant found.is_empty() or keeps_closer(text, end_of_first(found, found.size), start)
     invariant every i, sentence in found {
       (sentence.reason == :end_of_text) == (i == found.size - 1 and start == text.size)
     }
 
+    // Each reason so far fits the gap after its sentence.
     invariant every i in 1..found.size {
       fits_gap(found[i - 1].reason, text, found[i - 1].end, found[i].start)
     }
@@ -83,7 +87,6 @@ pub fn split(text: Str, abbreviations: Set<Text> = Set()) -> List<Sentence> {
 
     piece_end = if is_closer { pieces.char_end(text, at) } else { pieces.piece_end(text, at) }
     end = pieces.past_footnotes(text, piece_end)
-    prove not pieces.parts_digit_from_ink(text, end)
 
     if not is_closer { word_end = end }
     at = spacing.skip_space(text, end)

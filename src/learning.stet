@@ -58,8 +58,10 @@ fn count_words(edit tallies: Map<Text, Tally>, sample: Str, bytes_read: ProofOnl
 
   var from: Size = 0
   while scanning.find_word(sample, from) is some((start, end)) {
-    // No word straddles `from`, so each is counted once, and each has taken at least a byte.
+    // No word straddles `from`, so each is counted once.
     invariant scanning.is_between_words(sample, from)
+
+    // Each has taken at least a byte.
     invariant are_within(tallies, bytes_read + from)
     invariant every word: Text { is_counted(word, old tallies, tallies, sample, from) }
     decreases sample.size - from
