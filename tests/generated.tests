@@ -110,7 +110,7 @@ test "a reason names the sentence's last stop, or the item on the next line" (pi
       :list_item => {
         gap = text[sentence.end..found[i + 1].start]
         expect gap.char_list().any(c => c is '\n' | '\r' | '\u{85}' | '\u{2028}')
-        expect text[found[i + 1].start] is '-' | '*' | '0'..='9'
+        expect found[i + 1].text.char_list()[0] is '-' | '*' | '0'..='9' | '３'
       }
       else => {
         (through_stop, after) =

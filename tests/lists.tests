@@ -23,6 +23,7 @@ test "each item of a list begins a sentence" {
 test "a label may be a small Roman numeral, be of full width, or follow an opening mark" {
   expect marked("i. to copy a Work;\nii. moral rights;\niii. other rights.")
     == "i. to copy a Work;|ii. moral rights;|iii. other rights."
+  expect reasons("Steps:\n３. Bake") == "list_item end_of_text"
   expect marked("１．はじめに\n２．方法") == "１．はじめに|２．方法"
   expect_split("“1. Mix it.”|(2. Bake it.)")
 }
