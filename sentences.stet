@@ -166,6 +166,8 @@ fn Survey.of(text: Str) -> Survey {
 }
 
 fn Survey.is_tail(self, text: Str, at: Size) -> Bool {
+  claim if result { not pieces.is_digit(char_at(text, at)) }
+
   char_at(text, at) is some(c) and marks.is_symbol(c) and @tails.has(at)
 }
 
