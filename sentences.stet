@@ -10,6 +10,7 @@ import ./src/learning
 import ./src/lines
 import ./src/lists
 import ./src/marks
+import ./src/notes
 import ./src/pieces
 import ./src/quotes { Quotes }
 import ./src/reasons
@@ -42,6 +43,7 @@ pub fn split(text: Str, abbreviations: Set<Text> = Set()) -> List<Sentence> {
 
   claim every sentence in result { has_no_blank_line(text, sentence.start, sentence.end) }
   claim every sentence in result { not cuts_number(text, sentence.end) }
+  claim every sentence in result { not notes.cuts_note(text, sentence.end) }
   claim every i in 1..result.size { keeps_closer(text, result[i - 1].end, result[i].start) }
 
   // A reason that's about the layout of the text is true of it.

@@ -52,6 +52,11 @@ fn is_invisible(c: Char) -> Bool { unicode.is_default_ignorable(c) and c != '\u{
 
 pub fn is_raised_digit(c: Char) -> Bool { c is '⁰' | '¹' | '²' | '³' | '⁴'..='⁹' }
 
+// What may stand between the raised digits of a note. A minus sign is often set for a dash.
+pub fn is_comma_or_dash(c: Char) -> Bool {
+  c is ',' | '，' | '、' | '،' | '⁻' | '−' or unicode.category(c) == :dash_punctuation
+}
+
 // A dash, an emoji or any part of one, Markdown's emphasis, or the like. A backtick isn't one,
 // since it quotes what follows it.
 pub fn is_symbol(c: Char) -> Bool {

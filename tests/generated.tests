@@ -54,6 +54,25 @@ test "a number stays whole wherever it stands" (before: List<u8>, after: List<u8
     .any(found => found.start <= start and start + number.size <= found.end)
 }
 
+// The note has no quote or list's marker in it, since those are also read for the sake of the text
+// around them.
+test "a note changes no break and no reason from those of [1]" (
+  before: List<u8>,
+  inside: List<u8>,
+  after: List<u8>,
+) {
+  parts = ["a", "The", "雨", "2", " ", ". ", "?", "!", "…", ",", "²", "😀", "\nBo"]
+  note = "[n{inside.first_items(13).map(pick => parts[pick % parts.size]).join("")}]"
+  head = "{text_of(before)} rain{each(".", "?", "。", ".”", "！」", ". )")}"
+  rest = text_of(after).trim_start_chars("(")
+  (found, expected) = (sentences.split("{head}{note}{rest}"), sentences.split("{head}[1]{rest}"))
+  expect found.map(sentence => sentence.reason) == expected.map(sentence => sentence.reason)
+  for i, sentence in expected {
+    growth = if sentence.end > head.size { note.size - "[1]".size } else { 0 }
+    expect found[i].end == sentence.end + growth
+  }
+}
+
 type Enclosure = bare | double | single | curly | round | square | french
 type Stop = period | question | exclamation
 
