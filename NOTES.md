@@ -13,8 +13,8 @@
   `''` of tokenized text begins the next sentence, and so does the second `**` of `**好。**他`. The `ー`
   of `「はい！ー」` is a letter, so it begins one too, and takes its `」` along.
 - **Should a sentence end where other marks come between its stop and the space?** It doesn't, since
-  code and addresses look like that too. So there's no break after `It rained.[a]`, `.[1, 2]`,
-  `.[citation needed]`, `.†`, `.😀`, `.</p>` or `“Stop!—”`.
+  code and addresses look like that too. So there's no break after `.†`, `.😀`, `.</p>` or
+  `“Stop!—”`.
 - **Can a bracket after an abbreviation begin a sentence?** Yes, by the word inside it. That's right
   for `Acme Inc. (See below.)`, and wrong for `Acme Inc. (The Company) is here.`
 - **Can `．` be an abbreviation's period?** No. Outside a number or a label it's a full stop, so
@@ -31,6 +31,7 @@
 4. A closing quote or bracket stays with the sentence that it closes.
 5. A word is only learned as an abbreviation if it nearly always carries a period in my sample.
 6. With one sentence per line, each line is one whole sentence, and only white space changes.
+7. A note that's joined to a stop stays whole, in that stop's sentence.
 
 ## Other rules
 - White space is Unicode's, and the byte order mark. A line ends at LF, CR LF, CR, U+0085 or U+2028.
@@ -57,8 +58,13 @@
   another mark, as in `»›Geh‹ …«`, they open one if its `«` or `‹` comes later in the paragraph,
   directly after the quoted text. Anywhere else they're taken for French closing quotes. Swedish's
   opening `”` is only known directly before a letter or a digit.
-- A footnote such as `[1]` or `²` stays with the stop or the closing mark that it's joined to. `(!)`
-  and `[...]` end nothing.
+- A note is `[` and `]` around 1 to 40 characters, or around a number of any length, with no bracket,
+  blank line, or Chinese or Japanese stop among them. Quotes such as `「` aren't brackets here. It's
+  a link instead if `(` is joined to it, and a `)` comes on that line before the next `](`.
+- Raised digits are a note too, with any commas or dashes between them, as in `¹,²` or `¹⁻³`.
+- A row of notes stays with the stop that it's joined to, or with the closing marks after a stop.
+  The ending is that stop's, whatever stops, quotes or list markers the notes have in them.
+- `(!)` and `[...]` end nothing by themselves.
 - Dashes and symbols between a stop and a closing mark stay with them both, as in `“好！——”` and
   `(It rained. 😀)`. So do those that are joined to a sentence's end and have white space after them,
   as in `*« Oui. »*`. Any others begin the next sentence.

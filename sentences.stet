@@ -87,10 +87,9 @@ pub fn split(text: Str, abbreviations: Set<Text> = Set()) -> List<Sentence> {
       fits_gap(last.reason, text, last.end, start)
     }
 
-    piece_end = if is_closer { pieces.char_end(text, at) } else { pieces.piece_end(text, at) }
-    end = pieces.past_footnotes(text, piece_end)
-
-    if not is_closer { word_end = end }
+    piece = if is_closer { pieces.closer_at(text, at, word_end) } else { pieces.piece_at(text, at) }
+    word_end = piece.word_end
+    end = piece.end
     at = spacing.skip_space(text, end)
     is_closer = survey.quotes.closes_at(text, at, is_joined: at == end) or survey.is_tail(text, at)
 
@@ -174,7 +173,7 @@ fn Survey.is_tail(self, text: Str, at: Size) -> Bool {
 }
 
 // The space from `end` to `next`, which may be empty, in a sentence that began at `start`. Only
-// closing marks, tails and footnotes come between `word_end` and `end`, and `is_closer` says that a
+// trailers, closing marks and tails come between `word_end` and `end`, and `is_closer` says that a
 // closing mark or a tail is at `next`.
 data Gap { start: Size, word_end: Size, end: Size, next: Size, is_closer: Bool }
   where start <= word_end <= end <= next

@@ -15,10 +15,9 @@ pub fn Asides.find(text: Str) -> Asides {
   spacing.each_char(text, (at, c, is_new_paragraph) => {
     if is_new_paragraph { open.clear() }
 
-    is_opener = marks.is_opening_bracket(c)
-    if not (is_opener or marks.is_closing_bracket(c)) or marks.is_quote(c) { return }
+    if not marks.is_bracket(c) { return }
 
-    if is_opener {
+    if marks.is_opening_bracket(c) {
       if is_frown(text, at) { return }
       open.push(at)
       changes.push(Change { at, opener: at })

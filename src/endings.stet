@@ -4,8 +4,10 @@ import ./abbreviations { Kind }
 import ./english
 import ./lists
 import ./marks { Stop }
+import ./notes
 import ./reasons { Reason }
 import ./spacing
+import ./trailers
 import ./words { NextWord, first_char }
 
 // A stop, and the part of its sentence that comes before it. It's quoted if a closing quote comes
@@ -13,8 +15,8 @@ import ./words { NextWord, first_char }
 data Ending { before: Str, stop: Stop, is_quoted: Bool }
 
 // Says why a sentence ends, or returns none if it goes on. `sentence` is what it has so far,
-// apart from any `closers` that follow its last word, and `rest` is the text from the next ink on.
-// `own` has the caller's abbreviations.
+// apart from any `closers`, notes and the like that follow its stop, and `rest` is the text from
+// the next ink on. `own` has the caller's abbreviations.
 pub fn weigh(sentence: Str, closers: Str, rest: Str, own: Set<Text>) -> Reason? {
   claim result is not some(:list_item | :blank_line | :end_of_text)
 
@@ -22,7 +24,10 @@ pub fn weigh(sentence: Str, closers: Str, rest: Str, own: Set<Text>) -> Reason? 
   if begins_with_punctuation(rest) { return none }
 
   ending = try ending_of(sentence, closers)
-  has_period = ending.stop == :period or sentence.strip_suffix("．") == ending.before
+
+  // A wide period with a note on it is a full stop, and not a label's period.
+  has_period = ending.stop == :period
+    or (sentence.strip_suffix("．") == ending.before and notes.end_of(closers, 0) is none)
   if has_period and not ending.is_quoted and lists.is_label(ending.before) { return none }
 
   next = words.next_word(rest)
@@ -76,8 +81,7 @@ fn begins_with_punctuation(rest: Str) -> Bool {
 }
 
 fn ending_of(sentence: Str, closers: Str) -> Ending? {
-  (through_stops, trailers) = split_trailers(sentence)
-  (before, stops) = unicode.split_suffix_where(through_stops, marks.is_stop)
+  (before, stops) = unicode.split_suffix_where(sentence, marks.is_stop)
   last = try words.last_char(stops)
 
   // A stop ends nothing at the start of a sentence or a bracket, as in "... And", "[...]" or "(!)".
@@ -88,26 +92,7 @@ fn ending_of(sentence: Str, closers: Str) -> Ending? {
   is_ellipsis =
     stops.ends_with("..") or (stops == "." and not space.is_empty() and unspaced.ends_with("."))
   stop: Stop = if is_ellipsis { :ellipsis } else { try marks.stop_of(last) }
-  is_quoted = has_quote(trailers) or has_quote(closers)
-  Ending { before, stop, is_quoted }
-}
-
-fn has_quote(text: Str) -> Bool { text.char_list().any(marks.is_quote) }
-
-// Splits off the closing marks and the footnotes, such as [12], that a text ends with.
-fn split_trailers(text: Str) -> (Str, Str) {
-  var kept = text
-  loop {
-    decreases kept.size
-
-    (shorter, _) = unicode.split_suffix_where(kept, marks.is_trailer)
-    (before_number, number) = unicode.split_suffix_where(shorter, c => c.is_digit())
-    if not number.is_empty() and before_number.strip_suffix("[") is some(before_footnote) {
-      kept = before_footnote
-    } else {
-      return (shorter, text.last_bytes(text.size - shorter.size))
-    }
-  }
+  Ending { before, stop, is_quoted: trailers.has_quote(closers) }
 }
 
 // Says whether a text begins as "Ann asked" or "Mr. Lee said" does. A capital wouldn't be needed on

@@ -30,6 +30,11 @@ pub fn is_opening_bracket(c: Char) -> Bool { unicode.category(c) == :open_punctu
 
 pub fn is_closing_bracket(c: Char) -> Bool { unicode.category(c) == :close_punctuation }
 
+// Unlike the two tests above, this leaves out quotes.
+pub fn is_bracket(c: Char) -> Bool {
+  unicode.category(c) is :open_punctuation | :close_punctuation and not is_bracket_quote(c)
+}
+
 pub fn is_quote(c: Char) -> Bool {
   c is '"' | '\'' | '\u{ff02}' | '＇'
     or unicode.category(c) is :initial_punctuation | :final_punctuation

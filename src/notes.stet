@@ -1,7 +1,76 @@
 // Reads notes, such as [12], [citation needed] and ¹⁻³.
 import unicode
 import ./marks
+import ./pieces
 import ./spacing { char_at, char_before, has_no_blank_line }
+
+// Returns the end of the row of notes that begins at `from`, which may be empty.
+pub fn past_row(text: Str, from: Size) -> Size {
+  var end = from
+  while end_of(text, end) is some(next) {
+    decreases text.size - end
+
+    end = next
+  }
+
+  end
+}
+
+// Returns the end of the note that begins at `start`, if one does.
+pub fn end_of(text: Str, start: Size) -> Size? {
+  first = try char_at(text, start)
+  if first == '[' { return bracketed_end(text, start) }
+  if marks.is_raised_digit(first) { raised_end(text, start) } else { none }
+}
+
+const longest_note = 40  // In characters, between the brackets. A number may be longer.
+
+fn bracketed_end(text: Str, start: Size) -> Size? {
+  var count = 0, is_number = true
+  for at in start + 1..text.size {
+    c = char_at(text, at) else continue
+    if c == ']' {
+      end = pieces.char_end(text, at)
+      is_note =
+        count > 0 and spacing.is_one_paragraph(text, start, end) and not has_address(text, end)
+      return if is_note { end } else { none }
+    }
+
+    count += 1
+    is_number = is_number and c.is_digit()
+    if marks.is_bracket(c) or marks.is_wide_stop(c) { return none }
+    if count > longest_note and not is_number { return none }
+  }
+
+  none
+}
+
+// Says whether the second half of a Markdown link begins here. The search gives up where another
+// address could begin, so that a line is read only once.
+fn has_address(text: Str, start: Size) -> Bool {
+  if char_at(text, start) != '(' { return false }
+
+  for at in start + 1..text.size {
+    if text[at] == ')' { return true }
+    if spacing.is_line_end_at(text, at) or (text[at - 1] == ']' and text[at] == '(') { break }
+  }
+
+  false
+}
+
+fn raised_end(text: Str, start: Size) -> Size {
+  var end = pieces.char_end(text, start)
+  for at in end..text.size {
+    c = char_at(text, at) else continue
+    if marks.is_raised_digit(c) {
+      end = pieces.char_end(text, at)
+    } else if not marks.is_comma_or_dash(c) {
+      break
+    }
+  }
+
+  end
+}
 
 // The claim about notes is written in these terms.
 

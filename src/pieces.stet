@@ -1,26 +1,41 @@
 // Cuts a text into pieces. A sentence is a run of whole pieces, so it can only end where one does.
 import unicode
 import ./marks
-import ./spacing { char_at, char_before, has_ink_at, is_space_at }
+import ./notes
+import ./spacing { char_at, char_before, has_ink_at }
+import ./trailers
 
-// Returns the end of the piece that begins at `start`. That's the next white space, unless a stop
-// that needs no space after it comes first.
-pub fn piece_end(text: Str, start: Size) -> Size {
-  require start < text.size
+// If a piece ends with a stop and its trailers, `word_end` is just after that stop. Otherwise it's
+// the piece's end.
+pub data Piece { word_end: Size, end: Size }
 
-  claim start < result <= text.size and text.is_boundary(result)
-  claim every at in start + 1..result { not is_space_at(text, at) }
-  claim not parts_digit_from_ink(text, result)
+// Reads the piece that begins at `start`. It runs to the next white space that isn't inside a
+// stop's note, unless a stop that needs no space after it comes first.
+pub fn piece_at(text: Str, start: Size) -> Piece {
+  var word_end = start, end = start
+  while char_at(text, end) is some(c) and not spacing.is_space(c) {
+    decreases text.size - end
 
-  for at in start + 1..text.size {
-    if is_space_at(text, at) or follows_wide_stop(text, at) { return at }
+    word_end = char_end(text, end)
+    if marks.is_wide_stop(c) {
+      return Piece { word_end, end: notes.past_row(text, word_end) }
+    }
+
+    end = if marks.is_stop(c) { trailers.past_row(text, word_end) } else { word_end }
   }
 
-  text.size
+  Piece { word_end, end }
 }
 
-// Returns the end of the character at `start`. A closing mark is a piece by itself, since the next
-// sentence may be joined to it, as in 「はい。」彼は.
+// Reads the closing mark or the tail at `start`, which follows the word that ends at `word_end`.
+// It's a piece by itself, since the next sentence may be joined to it, as in 「はい。」彼は.
+pub fn closer_at(text: Str, start: Size, word_end: Size) -> Piece {
+  end = char_end(text, start)
+  follows_stop = char_before(text, word_end) is some(c) and marks.is_stop(c)
+  Piece { word_end, end: if follows_stop { notes.past_row(text, end) } else { end } }
+}
+
+// Returns the end of the character at `start`.
 pub fn char_end(text: Str, start: Size) -> Size {
   require start < text.size
 
@@ -33,49 +48,6 @@ pub fn char_end(text: Str, start: Size) -> Size {
   }
 
   text.size
-}
-
-// Returns the end of any footnotes, such as [12] or ², that are joined to the end of a piece.
-pub fn past_footnotes(text: Str, from: Size) -> Size {
-  require text.is_boundary(from)
-
-  claim from <= result <= text.size and text.is_boundary(result)
-  claim every at in from..result { not is_space_at(text, at) }
-  claim result == from or not is_digit(char_before(text, result))
-
-  var end = from
-  while footnote_end(text, end) is some(next) {
-    decreases text.size - end
-
-    end = next
-  }
-
-  end
-}
-
-fn footnote_end(text: Str, start: Size) -> Size? {
-  claim if result is some(end) { start < end <= text.size and text.is_boundary(end) }
-  claim if result is some(end) {
-    not is_digit(char_before(text, end)) and every at in start..end { not is_space_at(text, at) }
-  }
-
-  first = try char_at(text, start)
-  if marks.is_raised_digit(first) { return char_end(text, start) }
-  if first != '[' { return none }
-
-  for at in start + 1..text.size {
-    if text[at] == ']' and at > start + 1 { return char_end(text, at) }
-    if not text[at].is_digit() { break }
-  }
-
-  none
-}
-
-// Every wide stop takes three bytes.
-fn follows_wide_stop(text: Str, at: Size) -> Bool {
-  claim if result { not is_digit(char_before(text, at)) }
-
-  char_at(text, at - 3) is some(c) and marks.is_wide_stop(c) and text.is_boundary(at)
 }
 
 // Says whether a position comes just after a period that's inside a number, as in 3.14 or ３．１４.

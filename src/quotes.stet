@@ -129,8 +129,9 @@ fn can_begin_quotation(c: Char) -> Bool {
   (c == '.' or marks.is_lead_in(c)) and not spacing.is_space(c)
 }
 
-// Says whether the text from `opener` to `at` ends with a word or a stop, and any closing marks.
-// That's never so before a French opening quote, except for an apostrophe, as in d’« amour ».
+// Says whether the text from `opener` to `at` ends with a word, a stop or a note, and any closing
+// marks. That's never so before a French opening quote, except for an apostrophe, as in d’« amour
+// ».
 fn follows_quoted_text(text: Str, opener: Size, at: Size) -> Bool {
   require opener <= at, text.is_boundary(opener), text.is_boundary(at)
 
@@ -139,7 +140,9 @@ fn follows_quoted_text(text: Str, opener: Size, at: Size) -> Bool {
   last = char_before(text, at) else return false
   if spacing.is_space(last) or marks.is_opening_bracket(last) { return false }
 
-  (quoted, _) = unicode.split_suffix_where(text[opener..at], marks.is_trailer)
+  (quoted, after) = unicode.split_suffix_where(text[opener..at], marks.is_trailer)
+  if after.char_list().any(c => c == ']' or marks.is_raised_digit(c)) { return true }
+
   end = words.last_char(quoted) else return false
   marks.is_stop(end) or (marks.is_word_part(end) and last is not '\'' | '’')
 }

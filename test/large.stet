@@ -11,6 +11,9 @@ const awkward =
 // These are aimed at the searches for a quote's partner, a footnote and the start of an aside.
 const awkward_pairs = "„|„\"'‚»a|(\"| '\"|“ |。[1]|。[1|²|—(a. B|😀 |😀) |—”| »(| ›»(|„»“«"
 
+// These are aimed at the searches for a note's end and a link's address.
+const awkward_notes = ".[|.[a b]|[a b]|[.]|.[a](|。[a](|。[a b]|¹,|.¹,|,|. )[a]|»*.[»*.]"
+
 fn main() {
   book = paragraph.repeat(250_000)
   abbreviations = sentences.learn(book)
@@ -19,8 +22,8 @@ fn main() {
   count = sentences.one_per_line(book, abbreviations).count("\n")
   if count != 750_000 { fail error.other("the book has {count} sentences") }
 
-  for unit in "{awkward}|{awkward_pairs}".split('|') {
-    text = "Go. {unit.repeat(500_000)} End."
+  for unit in "{awkward}|{awkward_pairs}|{awkward_notes}".split('|') {
+    text = "Go. {unit.repeat(500_000)} End.{unit.repeat(100_000)} End."
     began = Clock.monotonic()
     found = sentences.split(text, sentences.learn(text))
     if found.last()?.end != text.size { fail error.other("the end was lost after {unit}") }

@@ -120,6 +120,16 @@ fn marks_for(reason: Reason) -> Str {
   }
 }
 
+// Says whether a text has no stop and no letter, except inside a pair of square brackets.
+fn is_only_marks_and_notes(text: Str) -> Bool {
+  var outside = ""
+  for i, part in text.split('[').list() {
+    outside.add(if i == 0 { part } else { part.cut(']').1 else part })
+  }
+
+  not outside.char_list().any(c => unicode.is_letter(c) or ".。．?？!！…".contains("{c}"))
+}
+
 test "a reason names the sentence's last stop, or the item on the next line" (picks: List<u8>) {
   text = text_of(picks)
   found = sentences.split(text)
@@ -132,10 +142,10 @@ test "a reason names the sentence's last stop, or the item on the next line" (pi
         expect found[i + 1].text.char_list()[0] is '-' | '*' | '0'..='9' | '３'
       }
       else => {
-        (through_stop, after) =
-          unicode.split_suffix_where(sentence.text, c => not ".。．?？!！…".contains("{c}"))
-        expect marks_for(sentence.reason).char_list().any(c => through_stop.ends_with("{c}"))
-        expect not after.char_list().any(unicode.is_letter)
+        expect unicode.char_indices(sentence.text).any(((at, c)) => {
+          marks_for(sentence.reason).contains("{c}")
+            and is_only_marks_and_notes(sentence.text[at + c.utf8_size()..])
+        })
       }
     }
   }

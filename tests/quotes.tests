@@ -135,7 +135,7 @@ test "a footnote stays with its sentence" {
 
 test "a footnote stays after a wide stop or a spaced closer, and so does a closer after it" {
   expect marked("下雨了。[1][23]雨停了。²（天晴了。[4]）好。[注]好。")
-    == "下雨了。[1][23]|雨停了。²|（天晴了。[4]）|好。|[注]好。"
+    == "下雨了。[1][23]|雨停了。²|（天晴了。[4]）|好。[注]|好。"
   expect_split("« Il pleut. »[1]|Il part.|« Il neige. »²|[3] est un livre.")
 }
 
