@@ -54,6 +54,17 @@ test "a number stays whole wherever it stands" (before: List<u8>, after: List<u8
     .any(found => found.start <= start and start + number.size <= found.end)
 }
 
+// Expects the same sentences with `other` as with `usual` between `head` and `rest`.
+fn expect_same_breaks(head: Str, usual: Str, other: Str, rest: Str) {
+  (found, expected) =
+    (sentences.split("{head}{other}{rest}"), sentences.split("{head}{usual}{rest}"))
+  expect found.map(sentence => sentence.reason) == expected.map(sentence => sentence.reason)
+  for i, sentence in expected {
+    growth = if sentence.end >= head.size { other.size - usual.size } else { 0 }
+    expect found[i].end == sentence.end + growth
+  }
+}
+
 // The note has no quote or list's marker in it, since those are also read for the sake of the text
 // around them.
 test "a note changes no break and no reason from those of [1]" (
@@ -64,13 +75,14 @@ test "a note changes no break and no reason from those of [1]" (
   parts = ["a", "The", "雨", "2", " ", ". ", "?", "!", "…", ",", "²", "😀", "\nBo"]
   note = "[n{inside.first_items(13).map(pick => parts[pick % parts.size]).join("")}]"
   head = "{text_of(before)} rain{each(".", "?", "。", ".”", "！」", ". )")}"
-  rest = text_of(after).trim_start_chars("(")
-  (found, expected) = (sentences.split("{head}{note}{rest}"), sentences.split("{head}[1]{rest}"))
-  expect found.map(sentence => sentence.reason) == expected.map(sentence => sentence.reason)
-  for i, sentence in expected {
-    growth = if sentence.end > head.size { note.size - "[1]".size } else { 0 }
-    expect found[i].end == sentence.end + growth
-  }
+  expect_same_breaks(head, "[1]", note, text_of(after).trim_start_chars("("))
+}
+
+// The round brackets keep the symbol out of any note, to whose length it would add.
+test "a symbol after a stop changes no break and no reason" (before: List<u8>, after: List<u8>) {
+  head = "{text_of(before)} (a) rain{each(".", "?", "。", ".”")}"
+  rest = "{each(" The", " and", ") Ann")}{text_of(after)}"
+  expect_same_breaks(head, "", each("😀", "—"), rest)
 }
 
 type Enclosure = bare | double | single | curly | round | square | french

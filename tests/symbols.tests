@@ -1,4 +1,4 @@
-import ./helpers { expect_split, reasons }
+import ./helpers { expect_split, marked, reasons }
 
 test "a symbol doesn't hide the ending before it" {
   example = "Wow!👍🏽|It froze.†|“Stop!—”|She ran.|“Wait!—” he said."
@@ -6,4 +6,61 @@ test "a symbol doesn't hide the ending before it" {
   expect reasons(example.replace("|", " "))
     == "exclamation full_stop exclamation full_stop end_of_text"
   expect_split("Wow!😀|We left.")
+}
+
+const symbols: List<Text> = [
+  "😀",
+  "👍🏽",
+  "❤\u{fe0f}\u{200d}🔥",
+  "🇫🇷",
+  "1\u{fe0f}\u{20e3}",
+  "#\u{20e3}",
+  "*\u{fe0f}\u{20e3}",
+  "†",
+  "‡",
+  "—",
+  "--",
+  "😀†–2\u{fe0f}\u{20e3}",
+]
+
+// The symbols go at the ^.
+test "an ending is judged as if its symbols weren't there" {
+  example = each(
+    "It rained.^|We left.",
+    "It rained.^ and froze.",
+    "Why?!^|We left.",
+    "Well...^|We left.",
+    "Well…^ I left.",
+    "Ask Acme Inc.^|We left.",
+    "Ask Acme Inc.^ Chairman Lee.",
+    "It's the U.S.^|We left.",
+    "1.^ Mix it.",
+    "Why?^|Ann asked.",
+    "“Why?^” Ann asked.",
+    "(“Why?^”^)^|We left.",
+    "“Why?^”[a]|We left.",
+    "It rained.[a b]^|We left.",
+    "**Go!^**^|We left.",
+    "« Viens.^ »^|Il part.",
+    "He left (tired.^ Very) at six.",
+    "好。^|他说。",
+    "“好！^”^|他说。",
+  )
+
+  with_symbols = example.replace("^", each(symbols))
+  expect_split(with_symbols)
+  expect reasons(with_symbols.replace("|", " "))
+    == reasons(example.replace("^", "").replace("|", " "))
+}
+
+test "symbols that lead up to anything but a space or a closing mark still end nothing" {
+  symbol = each(symbols)
+  expect_split("It rained.{symbol}{each("x", "/", "(", "„", "[1]")} We left.")
+  expect marked("好！{symbol}他说。") == "好！|{symbol}他说。"
+}
+
+test "other marks still end nothing" {
+  expect_split(
+    "It rained.{each("/", "</p>", ">", "+", "=", "~", "^", "#", "°", "$", "1", "😀>")} We left."
+  )
 }

@@ -1,4 +1,5 @@
-// Tries every quote, bracket and invisible mark in Unicode's tables, and not a list of ours.
+// Tries every quote, bracket, emoji, dash and invisible mark in Unicode's tables, and not a list of
+// ours.
 import unicode
 import ./helpers { expect_split, marked }
 
@@ -49,5 +50,13 @@ test "no invisible mark around the space after a stop changes whether a sentence
     // The byte order mark is white space, Hangul's fillers are letters, and most codes are spare.
     if mark == '\u{feff}' or unicode.category(mark) is :other_letter | :unassigned { continue }
     expect_split(example.replace("|", "{mark}|{mark}").replace("^", "{mark} {mark}"))
+  }
+}
+
+test "every emoji and dash stays with the stop that it's joined to, and hides nothing" {
+  for symbol in chars_with(each("Emoji", "Pd")) {
+    // The digits, # and * are only emoji as keycaps, and ‼ and ⁉ are stops.
+    if symbol is '0'..='9' | '#' | '*' | '‼' | '⁉' { continue }
+    expect_split("Wow!^|“Go.^”|(好。^)|好！^|Ask Dr.^ Lee.".replace("^", "{symbol}"))
   }
 }
