@@ -12,9 +12,6 @@
 - **Should marks other than quotes and brackets count as closing ones?** They don't. So the spaced
   `''` of tokenized text begins the next sentence, and so does the second `**` of `**好。**他`. The `ー`
   of `「はい！ー」` is a letter, so it begins one too, and takes its `」` along.
-- **Should a sentence end where other marks come between its stop and the space?** It doesn't, since
-  code and addresses look like that too. So there's no break after `.†`, `.😀`, `.</p>` or
-  `“Stop!—”`.
 - **Can a bracket after an abbreviation begin a sentence?** Yes, by the word inside it. That's right
   for `Acme Inc. (See below.)`, and wrong for `Acme Inc. (The Company) is here.`
 - **Can `．` be an abbreviation's period?** No. Outside a number or a label it's a full stop, so
@@ -65,6 +62,12 @@
 - A row of notes stays with the stop that it's joined to, or with the closing marks after a stop.
   The ending is that stop's, whatever stops, quotes or list markers the notes have in them.
 - `(!)` and `[...]` end nothing by themselves.
+- Emoji, daggers and dashes that are joined to a stop, or to its closing marks or notes, stay with
+  it if they lead up to white space or a closing mark. The ending is judged as if they weren't there.
+  An emoji is whatever Unicode calls one, so `©` and `1️⃣` are, and `♪` isn't. Other marks, as in `./`
+  or `.</p>`, end nothing.
+- The `*` and `_` of Markdown's emphasis are passed over among a stop's notes and symbols, as in
+  `**Go!🎉**`.
 - Dashes and symbols between a stop and a closing mark stay with them both, as in `“好！——”` and
   `(It rained. 😀)`. So do those that are joined to a sentence's end and have white space after them,
   as in `*« Oui. »*`. Any others begin the next sentence.

@@ -16,6 +16,7 @@ import ./src/quotes { Quotes }
 import ./src/reasons
 import ./src/spacing { char_at, has_ink_at, has_no_blank_line, holds_blank_line }
 import ./src/tails
+import ./src/trailers
 
 pub type Reason = reasons.Reason
 
@@ -167,9 +168,9 @@ fn Survey.of(text: Str) -> Survey {
 }
 
 fn Survey.is_tail(self, text: Str, at: Size) -> Bool {
-  claim if result { not pieces.is_digit(char_at(text, at)) }
-
-  char_at(text, at) is some(c) and marks.is_symbol(c) and @tails.has(at)
+  char_at(text, at) is some(c)
+    and (marks.is_symbol(c) or trailers.is_keycap_at(text, at))
+    and @tails.has(at)
 }
 
 // The space from `end` to `next`, which may be empty, in a sentence that began at `start`. Only

@@ -49,8 +49,10 @@ fn is_bracket_quote(c: Char) -> Bool {
 // What may stand after a stop without hiding it: a closing mark, the end of some emphasis in
 // Markdown, a footnote's raised number, or something invisible.
 pub fn is_trailer(c: Char) -> Bool {
-  is_quote(c) or is_closing_bracket(c) or c is '*' | '_' or is_raised_digit(c) or is_invisible(c)
+  is_quote(c) or is_closing_bracket(c) or is_raised_digit(c) or is_formatting(c)
 }
+
+pub fn is_formatting(c: Char) -> Bool { c is '*' | '_' or is_invisible(c) }
 
 // A direction mark, a zero-width space or the like. The byte order mark is white space instead.
 fn is_invisible(c: Char) -> Bool { unicode.is_default_ignorable(c) and c != '\u{feff}' }
@@ -62,6 +64,27 @@ pub fn is_comma_or_dash(c: Char) -> Bool {
   c is ',' | '，' | '、' | '،' | '⁻' | '−' or unicode.category(c) == :dash_punctuation
 }
 
+// A dash, a dagger, or any part of an emoji but the key of a keycap. These are the symbols that
+// don't hide a stop. Others, such as < and =, are more likely to be code.
+pub fn is_ornament(c: Char) -> Bool {
+  c is '†' | '‡' | '\u{20e3}' or unicode.category(c) == :dash_punctuation or is_emoji(c)
+}
+
+// Unicode also counts the keys of keycaps, and the stops ‼ and ⁉.
+fn is_emoji(c: Char) -> Bool { c > '9' and not is_stop(c) and emoji.has(Int(c)) }
+
+const emoji = codes_with("Emoji")
+
+fn codes_with(property: Str) -> Set<Int> {
+  ranges = unicode.property_ranges(property) else panic("Unicode has no {property}")
+  var codes = Set<Int>()
+  for i in 0..ranges.size by 2 {
+    for code in ranges[i]..=ranges[i + 1] { codes.add(code) }
+  }
+
+  codes
+}
+
 // A dash, an emoji or any part of one, Markdown's emphasis, or the like. A backtick isn't one,
 // since it quotes what follows it.
 pub fn is_symbol(c: Char) -> Bool {
@@ -69,7 +92,8 @@ pub fn is_symbol(c: Char) -> Bool {
     :dash_punctuation | :math_symbol | :other_symbol => true
     :nonspacing_mark | :enclosing_mark | :format => true
     :modifier_symbol => c != '`'
-    else => c is '*' | '_' | '†' | '‡' | '・'
+    :decimal_number => false
+    else => c is '*' | '_' | '・' or is_ornament(c)
   }
 }
 

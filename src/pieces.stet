@@ -30,7 +30,9 @@ pub fn piece_at(text: Str, start: Size) -> Piece {
 // Reads the closing mark or the tail at `start`, which follows the word that ends at `word_end`.
 // It's a piece by itself, since the next sentence may be joined to it, as in 「はい。」彼は.
 pub fn closer_at(text: Str, start: Size, word_end: Size) -> Piece {
-  end = char_end(text, start)
+  // A keycap's digit takes the next character along, so that no piece ends inside a number.
+  last = if trailers.is_keycap_at(text, start) { start + 1 } else { start }
+  end = char_end(text, last)
   follows_stop = char_before(text, word_end) is some(c) and marks.is_stop(c)
   Piece { word_end, end: if follows_stop { notes.past_row(text, end) } else { end } }
 }

@@ -3,6 +3,7 @@
 import ./marks
 import ./quotes { Quotes }
 import ./spacing
+import ./trailers
 
 // Returns the position of each symbol that's in a tail. A list's bullet never is.
 pub fn find(text: Str, quotes: Quotes, item_starts: Set<Size>) -> Set<Size> {
@@ -16,7 +17,7 @@ pub fn find(text: Str, quotes: Quotes, item_starts: Set<Size>) -> Set<Size> {
     if spacing.is_space(c) {
       if is_joined { found.extend(symbols) }
       is_joined = false
-    } else if marks.is_symbol(c) and not item_starts.has(at) {
+    } else if (marks.is_symbol(c) or trailers.is_keycap_at(text, at)) and not item_starts.has(at) {
       symbols.push(at)
     } else {
       if not symbols.is_empty() and quotes.closes_at(text, at, is_joined) { found.extend(symbols) }

@@ -21,6 +21,7 @@ fn end_of(text: Str, start: Size) -> Size? {
 
   first = try char_at(text, start)
   if marks.is_trailer(first) { return pieces.char_end(text, start) }
+  if ornaments_end(text, start) is some(end) { return end }
 
   // A footnote's number is passed over even if its closing bracket is missing.
   if first != '[' { return none }
@@ -29,6 +30,27 @@ fn end_of(text: Str, start: Size) -> Size? {
 }
 
 const digits = ascii_set("0123456789")
+
+// Ornaments are only trailers if they lead up to white space or a closing mark.
+fn ornaments_end(text: Str, start: Size) -> Size? {
+  for at in start..text.size {
+    c = char_at(text, at) else continue
+    if marks.is_ornament(c) or marks.is_formatting(c) or is_keycap_at(text, at) { continue }
+
+    can_close =
+      marks.is_closing_bracket(c) or (marks.is_quote(c) and not marks.is_opening_bracket(c))
+    return if at > start and (can_close or spacing.is_space(c)) { at } else { none }
+  }
+
+  text.size
+}
+
+// A keycap is an emoji that begins with a plain character, as 1️⃣ does.
+pub fn is_keycap_at(text: Str, at: Size) -> Bool {
+  char_at(text, at) is some('0'..='9' | '#')
+    and (char_at(text, at + 1) == '\u{20e3}'
+      or (char_at(text, at + 1) == '\u{fe0f}' and char_at(text, at + 4) == '\u{20e3}'))
+}
 
 // Says whether there's a quote among some trailers. One that's inside a note doesn't count.
 pub fn has_quote(row: Str) -> Bool {

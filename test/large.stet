@@ -11,8 +11,9 @@ const awkward =
 // These are aimed at the searches for a quote's partner, a footnote and the start of an aside.
 const awkward_pairs = "„|„\"'‚»a|(\"| '\"|“ |。[1]|。[1|²|—(a. B|😀 |😀) |—”| »(| ›»(|„»“«"
 
-// These are aimed at the searches for a note's end and a link's address.
-const awkward_notes = ".[|.[a b]|[a b]|[.]|.[a](|。[a](|。[a b]|¹,|.¹,|,|. )[a]|»*.[»*.]"
+// These are aimed at the searches for a note's end, a link's address and the end of some symbols.
+const awkward_notes =
+  ".[|.[a b]|[a b]|[.]|.[a](|。[a](|。[a b]|¹,|.¹,|,|. )[a]|»*.[»*.]|😀*|.😀 |—)|1\u{20e3}"
 
 fn main() {
   book = paragraph.repeat(250_000)

@@ -41,7 +41,8 @@ test "an ending is judged as if its symbols weren't there" {
     "“Why?^”[a]|We left.",
     "It rained.[a b]^|We left.",
     "**Go!^**^|We left.",
-    "« Viens.^ »^|Il part.",
+    "« Viens.^ »|Il part.",
+    "( Go.^ )^|We left.",
     "He left (tired.^ Very) at six.",
     "好。^|他说。",
     "“好！^”^|他说。",
@@ -51,6 +52,15 @@ test "an ending is judged as if its symbols weren't there" {
   expect_split(with_symbols)
   expect reasons(with_symbols.replace("|", " "))
     == reasons(example.replace("^", "").replace("|", " "))
+}
+
+test "symbols stay after a French closing quote, unless a keycap's digit makes it a German one" {
+  symbol = each(symbols)
+  if symbol.starts_with("1") {
+    expect_split("Er ging.|»{symbol} Geh.«")
+  } else {
+    expect_split("« Viens.{symbol} »{symbol}|Il part.")
+  }
 }
 
 test "symbols that lead up to anything but a space or a closing mark still end nothing" {
