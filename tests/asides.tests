@@ -1,4 +1,4 @@
-import ./helpers { expect_split, marked }
+import ./helpers { expect_split, marked, reasons }
 
 test "a stop inside an aside doesn't end the sentence around it" {
   expect_split(
@@ -35,6 +35,13 @@ test "a bracket that isn't a pair holds nothing together" {
   )
 
   expect marked("He (left. Ann stayed.\n\nBob) slept.") == "He (left.|Ann stayed.|Bob) slept."
+}
+
+test "a bracket after an abbreviation doesn't cut its sentence in two" {
+  example =
+    "Acme Inc. (“We”) sells nuts, etc. (Table 2) in bulk.|So does Bolt Co.|(See below.)|It's new."
+  expect_split(example)
+  expect reasons(example.replace("|", " ")) == "full_stop abbreviation full_stop end_of_text"
 }
 
 test "a quoted question stays with its speaker" {
