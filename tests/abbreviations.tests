@@ -86,6 +86,10 @@ test "a caller can add abbreviations" {
   expect sentences.one_per_line(text, own) == "Ask Insp. Morse or the Insp.\nHe knows.\n"
 }
 
+test "a bracket after a caller's abbreviation doesn't cut its sentence in two" {
+  expect sentences.split("Acme GmbH. (“We”) sells tools.", Set<Text>.of(["GmbH."])).size == 1
+}
+
 test "a caller's abbreviation with a capital leaves the ordinary word alone" {
   lines = sentences.one_per_line("Boston, Mass. Bay has mass. Ann left.", Set<Text>.of(["Mass."]))
   expect lines == "Boston, Mass. Bay has mass.\nAnn left.\n"

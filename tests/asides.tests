@@ -44,6 +44,55 @@ test "a bracket after an abbreviation doesn't cut its sentence in two" {
   expect reasons(example.replace("|", " ")) == "full_stop abbreviation full_stop end_of_text"
 }
 
+// Each of these ends a sentence before "The".
+const abbreviated: List<Text> = [
+  "Ask Acme Inc.", "Buy nuts, etc.", "It's the U.S.", "Take plan B.", "Ask “Acme Inc.”",
+  "Ask Acme Inc.[a]",
+]
+
+test "after an abbreviation, a bracket that has no stop last in it begins no sentence" {
+  (opener, closer) = each(("(", ")"), ("[", "]"), ("(", "]"))
+  inside = each(
+    "The Firm",
+    "“We”",
+    "The Co. and others",
+    "See it. Or don't",
+    "See (it.) too",
+    "See Lee et al. [1]",
+    "See ./",
+    "The\nFirm",
+  )
+  expect_split(
+    "{each(abbreviated)} {opener}{inside}{closer} {each("sells", "Europe sells")} it.|Go."
+  )
+  expect_split("Ask Acme Inc. (See it. 😀) and go.")
+}
+
+test "after an abbreviation, a bracket that has a stop last in it begins a sentence as before" {
+  (opener, closer) = each(("(", ")"), ("[", "]"))
+  ending = each(".", "?!", "…", "。", ".”", ". ", ". » ", " (it.)", ".[a b]", "!😀", ".*")
+  head = each(abbreviated)
+  expect_split("{head}|{opener}See below{ending}{closer}|It's new.")
+  expect_split("{head} {opener}see below{ending}{closer}")
+}
+
+test "a bracket is weighed as before if it's unclosed, of another kind, or after no abbreviation" {
+  expect_split(
+    each(
+      "Ask Acme Inc.|(The Firm sells it.",
+      "Ask Acme Inc.|⟨The Firm⟩ sells it.",
+      "Ask Acme Inc.|“(The Firm)” sells it.",
+      "It rained.|(The Firm) sells it.",
+      "He said no.|(The Firm) sells it.",
+      "Ask Mr. (The Firm.)",
+      "Acme Inc.|(The Widget Co.) is here.",
+    )
+  )
+
+  expect marked("Ask Acme Inc. (The\n\nFirm) now.") == "Ask Acme Inc.|(The|Firm) now."
+  expect marked("Ask Acme Inc.\n\n(The Firm) now.") == "Ask Acme Inc.|(The Firm) now."
+}
+
 test "a quoted question stays with its speaker" {
   expect_split(
     each(
