@@ -12,8 +12,6 @@
 - **Should marks other than quotes and brackets count as closing ones?** They don't. So the spaced
   `''` of tokenized text begins the next sentence, and so does the second `**` of `**好。**他`. The `ー`
   of `「はい！ー」` is a letter, so it begins one too, and takes its `」` along.
-- **Can a bracket after an abbreviation begin a sentence?** Yes, by the word inside it. That's right
-  for `Acme Inc. (See below.)`, and wrong for `Acme Inc. (The Company) is here.`
 - **Can `．` be an abbreviation's period?** No. Outside a number or a label it's a full stop, so
   `Ｕ．Ｓ．Ａ．` is cut up.
 - **Should a sample be able to teach an ordinary word?** It can, if the word nearly always has its
@@ -43,6 +41,9 @@
 - "etc." and units such as "lbs." end a sentence before any capital, and so does any abbreviation
   that's followed by a closing quote.
 - "Dr." can only end a sentence after a word with a capital or a digit, as in "Elm Dr.".
+- After an abbreviation or initials, a `(` or `[` that closes in its paragraph begins a sentence only
+  if its first word could, and a stop comes last in it. Closing marks may follow that stop, and so
+  may its own notes and symbols, as in `(See below.[1])`.
 - A short phrase such as "At 5 p.m." isn't ended by an "I" after it.
 - A quoted question, exclamation or ellipsis stays with its speaker, as in `"Why?" Ann asked`, and a
   Japanese quotation stays with a と or って after it.

@@ -161,8 +161,8 @@ fn Survey.of(text: Str) -> Survey {
   (found, item_starts) = (Quotes.find(text), lists.item_starts(text))
   Survey {
     tails: tails.find(text, found, item_starts),
+    asides: Asides.find(text, found),
     quotes: found,
-    asides: Asides.find(text),
     item_starts,
   }
 }
@@ -209,6 +209,7 @@ fn reason_to_end(text: Str, gap: Gap, survey: Survey, abbreviations: Set<Text>) 
 
   reason =
     try endings.weigh(text[start..word_end], text[word_end..end], text[next..], abbreviations)
+  if reason is :abbreviation | :initials and survey.asides.opens_phrase(text, next) { return none }
   if survey.asides.covers(text, end, start) { none } else { reason }
 }
 

@@ -1,19 +1,31 @@
 // Finds the asides: brackets that open in the middle of a sentence. A stop inside one doesn't end
 // the sentence around it.
 import ./marks
+import ./pieces
+import ./quotes { Quotes }
 import ./spacing { char_at }
+import ./trailers
 
 // From just after `at`, the innermost bracket is the one that opened at `opener`.
 data Change { at: Size, opener: Size? }
 
-// `closed` holds the positions of the brackets that are closed within their paragraph.
-pub type Asides { changes: List<Change>, closed: Set<Size> }
+// `closed` holds the positions of the brackets that are closed within their paragraph, and
+// `stopped` those of them in which a stop comes last.
+pub type Asides { changes: List<Change>, closed: Set<Size>, stopped: Set<Size> }
 
 // Any closing bracket matches any opening one, as it has to in the interval [0, 1).
-pub fn Asides.find(text: Str) -> Asides {
-  var changes = List<Change>(), closed = Set<Size>(), open = List<Size>()
+pub fn Asides.find(text: Str, quotes: Quotes) -> Asides {
+  proved require quotes.are_found_in(text)
+
+  var changes = List<Change>(), closed = Set<Size>(), stopped = Set<Size>(), open = List<Size>()
+
+  // This is read forward from each stop, since reading back from each of many brackets is slow.
+  var ending_end: Size = 0
   spacing.each_char(text, (at, c, is_new_paragraph) => {
     if is_new_paragraph { open.clear() }
+    if not open.is_empty() and at >= ending_end and marks.is_stop(c) {
+      ending_end = past_ending(text, at, quotes)
+    }
 
     if not marks.is_bracket(c) { return }
 
@@ -23,11 +35,28 @@ pub fn Asides.find(text: Str) -> Asides {
       changes.push(Change { at, opener: at })
     } else if open.pop() is some(opener) {
       closed.add(opener)
+      if at < ending_end { stopped.add(opener) }
       changes.push(Change { at, opener: open.last() })
     }
   })
 
-  Asides { changes, closed }
+  Asides { changes, closed, stopped }
+}
+
+// Returns the end of the trailers and closing marks, spaced or not, that follow the stop at `stop`.
+fn past_ending(text: Str, stop: Size, quotes: Quotes) -> Size {
+  proved require quotes.are_found_in(text)
+
+  var mark = stop, end = stop
+  while mark < text.size {
+    decreases text.size - mark
+
+    end = trailers.past_row(text, pieces.char_end(text, mark))
+    mark = spacing.skip_space(text, end)
+    if not quotes.closes_at(text, mark, is_joined: mark == end) { break }
+  }
+
+  end
 }
 
 // True of :( and :-( at the end of a word.
@@ -41,6 +70,11 @@ pub fn Asides.covers(self, text: Str, at: Size, start: Size) -> Bool {
   count = @changes.partition_point(change => change.at < at)
   opener = @changes.get(count - 1)?.opener else return false
   @closed.has(opener) and is_mid_sentence(text, start, opener)
+}
+
+// Says whether a round or square bracket opens here that closes with no stop last in it.
+pub fn Asides.opens_phrase(self, text: Str, at: Size) -> Bool {
+  char_at(text, at) is some('(' | '[') and @closed.has(at) and not @stopped.has(at)
 }
 
 // The marks that lead into a sentence, such as an opening quote, don't count as its beginning.

@@ -36,4 +36,10 @@ fn main() {
   aside_began = Clock.monotonic()
   if sentences.split(aside).size != 1 { fail error.other("a long aside was split") }
   if Clock.monotonic() - aside_began > 30s { fail error.other("a long aside took too long") }
+
+  // Each of these brackets asks whether a stop comes last in it.
+  nest = "{"Acme Inc. (The ".repeat(500_000)}Firm{") ".repeat(500_000)}is here."
+  nest_began = Clock.monotonic()
+  if sentences.split(nest).size != 1 { fail error.other("a deep nest was split") }
+  if Clock.monotonic() - nest_began > 30s { fail error.other("a deep nest took too long") }
 }
