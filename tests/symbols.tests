@@ -74,3 +74,9 @@ test "other marks still end nothing" {
     "It rained.{each("/", "</p>", ">", "+", "=", "~", "^", "#", "°", "$", "1", "😀>")} We left."
   )
 }
+
+test "a long vowel after a stop doesn't take the closing quote from its sentence" {
+  expect marked("「はい！ー」彼は言った。") == "「はい！ー」|彼は言った。"
+  expect reasons("「はい！ー」彼は言った。") == "exclamation end_of_text"
+  expect marked("「はい！ー」と彼は言った。") == "「はい！ー」と彼は言った。"
+}
