@@ -50,6 +50,7 @@ table Tail | text: Str {
   joined   | "❤\u{fe0f}\u{200d}🔥"
   notes    | "～♪"
   emphasis | "**"
+  vowel    | "ーー"
 }
 
 data Close { tail: Tail, space: Space }
@@ -154,6 +155,9 @@ test "German and French quotations come apart, whatever is joined to their marks
 test "no sentence ends among the marks that end a word" {
   ending = each("好。", "好！？", "“好。”", "好。[1]", "« Viens. »", "( Go. )", "« Viens ! »²")
   word_end = "{ending}{each(Tail.all).text}{each(Tail.all).text}"
+
+  // A spaced » before any letter opens a German quotation.
+  if word_end.contains("»ー") { return }
   found = sentences.split("{word_end}{each("", " Next.", "\n\nNext.")}")
   expect found[0].end >= word_end.size
 }

@@ -80,3 +80,37 @@ test "a long vowel after a stop doesn't take the closing quote from its sentence
   expect reasons("「はい！ー」彼は言った。") == "exclamation end_of_text"
   expect marked("「はい！ー」と彼は言った。") == "「はい！ー」と彼は言った。"
 }
+
+test "after a stop, a row of long vowels does what dashes do" {
+  head = each(
+    "「はい！",
+    "「『はい。』",
+    "「はい！♪",
+    "「はい！[注]",
+    "(Go. ",
+    "“Stop!",
+    "Yes！",
+    "It rained. ",
+    "'はい！",
+  )
+  rest = each(
+    "」彼は",
+    "」と言った",
+    "♪」彼は",
+    " 」 彼は",
+    "彼は",
+    "and so",
+    " We left",
+    "” Ann said",
+    "'Tom",
+    "",
+  )
+  row = each("ー", "ーーー", "ｰ")
+  dashes = "—".repeat(row.char_count())
+  expect marked("{head}{row}{rest}") == marked("{head}{dashes}{rest}").replace(dashes, row)
+  expect reasons("{head}{row}{rest}") == reasons("{head}{dashes}{rest}")
+}
+
+test "a long vowel is still a letter in its word" {
+  expect marked("コーヒー。「ユーザー」だ。あー。") == "コーヒー。|「ユーザー」だ。|あー。"
+}
