@@ -10,8 +10,7 @@
   text has no spaces, as in `'The boys' dog ran. ' It…` or `"这是5"的。"她…`. Guessing the other way
   would do that to the opening quote in `He said 'go'. ' Go . '`.
 - **Should marks other than quotes and brackets count as closing ones?** They don't. So the spaced
-  `''` of tokenized text begins the next sentence, and so does the second `**` of `**好。**他`. The `ー`
-  of `「はい！ー」` is a letter, so it begins one too, and takes its `」` along.
+  `''` of tokenized text begins the next sentence, and so does the second `**` of `**好。**他`.
 - **Can `．` be an abbreviation's period?** No. Outside a number or a label it's a full stop, so
   `Ｕ．Ｓ．Ａ．` is cut up.
 - **Should a sample be able to teach an ordinary word?** It can, if the word nearly always has its
@@ -67,6 +66,7 @@
   it if they lead up to white space or a closing mark. The ending is judged as if they weren't there.
   An emoji is whatever Unicode calls one, so `©` and `1️⃣` are, and `♪` isn't. Other marks, as in `./`
   or `.</p>`, end nothing.
+- After a stop, a row of `ー` or the half-width `ｰ` counts as dashes.
 - The `*` and `_` of Markdown's emphasis are passed over among a stop's notes and symbols, as in
   `**Go!🎉**`.
 - Dashes and symbols between a stop and a closing mark stay with them both, as in `“好！——”` and

@@ -30,7 +30,8 @@ pub fn weigh(sentence: Str, closers: Str, rest: Str, own: Set<Text>) -> Reason? 
     or (sentence.strip_suffix("．") == ending.before and notes.end_of(closers, 0) is none)
   if has_period and not ending.is_quoted and lists.is_label(ending.before) { return none }
 
-  next = words.next_word(rest)
+  // After a stop, long vowels lead into the next word as dashes do.
+  next = words.next_word(unicode.split_prefix_where(rest, marks.is_long_vowel).1)
   if ending.stop == :period and abbreviations.kind_at_end(ending.before, own) is some(kind) {
     if kind != :numbered or next.is_number() { return weigh_abbreviation(kind, ending, next) }
   }

@@ -66,9 +66,13 @@ pub fn is_comma_or_dash(c: Char) -> Bool {
 
 // A dash, a dagger, or any part of an emoji but the key of a keycap. These are the symbols that
 // don't hide a stop. Others, such as < and =, are more likely to be code.
-pub fn is_ornament(c: Char) -> Bool {
-  c is '†' | '‡' | '\u{20e3}' or unicode.category(c) == :dash_punctuation or is_emoji(c)
-}
+pub fn is_ornament(c: Char) -> Bool { c is '†' | '‡' | '\u{20e3}' or is_dash(c) or is_emoji(c) }
+
+// This is for what follows a stop, where a long vowel has no syllable to lengthen.
+fn is_dash(c: Char) -> Bool { unicode.category(c) == :dash_punctuation or is_long_vowel(c) }
+
+// Unicode calls Japanese's ー a letter, though of no one script.
+pub fn is_long_vowel(c: Char) -> Bool { c is 'ー' | 'ｰ' }
 
 // Unicode also counts the keys of keycaps, and the stops ‼ and ⁉.
 fn is_emoji(c: Char) -> Bool { c > '9' and not is_stop(c) and emoji.has(Int(c)) }
@@ -110,7 +114,9 @@ pub fn is_word_part(c: Char) -> Bool { is_letter_or_digit(c) or is_accent(c) }
 
 // Chinese, Japanese and Korean have no apostrophes, and their quotes often stand between letters.
 pub fn takes_apostrophe(c: Char) -> Bool {
-  is_word_part(c) and unicode.script(c) is not :han | :hiragana | :katakana | :hangul
+  is_word_part(c)
+    and unicode.script(c) is not :han | :hiragana | :katakana | :hangul
+    and not is_long_vowel(c)
 }
 
 // What may stand before a sentence's first word without being any part of it.

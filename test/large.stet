@@ -13,7 +13,7 @@ const awkward_pairs = "„|„\"'‚»a|(\"| '\"|“ |。[1]|。[1|²|—(a. B|�
 
 // These are aimed at the searches for a note's end, a link's address and the end of some symbols.
 const awkward_notes =
-  ".[|.[a b]|[a b]|[.]|.[a](|。[a](|。[a b]|¹,|.¹,|,|. )[a]|»*.[»*.]|😀*|.😀 |—)|1\u{20e3}"
+  ".[|.[a b]|[a b]|[.]|.[a](|。[a](|。[a b]|¹,|.¹,|,|. )[a]|»*.[»*.]|😀*|.😀 |—)|ー|。ー|1\u{20e3}"
 
 fn main() {
   book = paragraph.repeat(250_000)
