@@ -96,8 +96,8 @@ pub fn is_symbol(c: Char) -> Bool {
     :dash_punctuation | :math_symbol | :other_symbol => true
     :nonspacing_mark | :enclosing_mark | :format => true
     :modifier_symbol => c != '`'
-    :decimal_number => false
-    else => c is '*' | '_' | '・' or is_ornament(c)
+    // Two emoji fall here. Looking them up would cost every letter of the text a search.
+    else => c is '*' | '_' | '†' | '‡' | '・' | 'ℹ' | '〽' or is_long_vowel(c)
   }
 }
 
