@@ -60,7 +60,7 @@ pub fn split(text: Str, abbreviations: Set<Text> = Set()) -> List<Sentence> {
     invariant start <= word_end <= at <= text.size and text.is_boundary(word_end)
     invariant at == text.size or has_ink_at(text, at)
     invariant at < text.size or start == at
-    invariant not (is_closer and pieces.is_digit(char_at(text, at)))
+    invariant not is_closer or pieces.is_mark_at(text, at)
     invariant every i, sentence in found {
       is_part_of(text, sentence) and is_gap(text, end_of_first(found, i), sentence.start)
     }
@@ -71,6 +71,10 @@ pub fn split(text: Str, abbreviations: Set<Text> = Set()) -> List<Sentence> {
 
     // No break so far cuts a number.
     invariant every sentence in found { not cuts_number(text, sentence.end) }
+
+    // Nor a note, and no piece begins in one.
+    invariant every sentence in found { not notes.cuts_note(text, sentence.end) }
+    invariant not notes.cuts_note(text, at)
 
     // Nor does one come before a closer, whether or not the next sentence has been found yet.
     invariant every i in 1..found.size { keeps_closer(text, found[i - 1].end, found[i].start) }
@@ -168,6 +172,8 @@ fn Survey.of(text: Str) -> Survey {
 }
 
 fn Survey.is_tail(self, text: Str, at: Size) -> Bool {
+  claim if result and has_ink_at(text, at) { pieces.is_mark_at(text, at) }
+
   char_at(text, at) is some(c)
     and (marks.is_symbol(c) or trailers.is_keycap_at(text, at))
     and @tails.has(at)

@@ -1,5 +1,6 @@
 // Says what each punctuation mark can do.
 import unicode
+import ./spacing
 
 // The marks that can end a sentence. Only a `period` is also used for abbreviations.
 pub type Stop = period | full_stop | question | exclamation | ellipsis
@@ -32,7 +33,7 @@ pub fn is_closing_bracket(c: Char) -> Bool { unicode.category(c) == :close_punct
 
 // Unlike the two tests above, this leaves out quotes.
 pub fn is_bracket(c: Char) -> Bool {
-  unicode.category(c) is :open_punctuation | :close_punctuation and not is_bracket_quote(c)
+  unicode.category(c) is :open_punctuation | :close_punctuation and not is_quote(c)
 }
 
 pub fn is_quote(c: Char) -> Bool {
@@ -49,6 +50,8 @@ fn is_bracket_quote(c: Char) -> Bool {
 // What may stand after a stop without hiding it: a closing mark, the end of some emphasis in
 // Markdown, a footnote's raised number, or something invisible.
 pub fn is_trailer(c: Char) -> Bool {
+  claim if result { not is_stop(c) and not spacing.is_white(Int(c)) }
+
   is_quote(c) or is_closing_bracket(c) or is_raised_digit(c) or is_formatting(c)
 }
 
@@ -82,8 +85,8 @@ const emoji = codes_with("Emoji")
 fn codes_with(property: Str) -> Set<Int> {
   ranges = unicode.property_ranges(property) else panic("Unicode has no {property}")
   var codes = Set<Int>()
-  for i in 0..ranges.size by 2 {
-    for code in ranges[i]..=ranges[i + 1] { codes.add(code) }
+  for i in 1..ranges.size by 2 {
+    for code in ranges[i - 1]..=ranges[i] { codes.add(code) }
   }
 
   codes
@@ -92,6 +95,8 @@ fn codes_with(property: Str) -> Set<Int> {
 // A dash, an emoji or any part of one, Markdown's emphasis, or the like. A backtick isn't one,
 // since it quotes what follows it.
 pub fn is_symbol(c: Char) -> Bool {
+  claim if result { not is_stop(c) and unicode.category(c) != :decimal_number }
+
   match unicode.category(c) {
     :dash_punctuation | :math_symbol | :other_symbol => true
     :nonspacing_mark | :enclosing_mark | :format => true

@@ -2,12 +2,21 @@
 import unicode
 import ./marks
 import ./pieces
-import ./spacing { char_at, char_before, has_no_blank_line }
+import ./spacing { char_at, char_before, has_no_blank_line, is_unbroken }
 
 // Returns the end of the row of notes that begins at `from`, which may be empty.
 pub fn past_row(text: Str, from: Size) -> Size {
+  proved require text.is_boundary(from) and not is_inside_note(text, from)
+
+  claim from <= result and text.is_boundary(result) and is_unbroken(text, from, result)
+  claim result == from or not pieces.is_digit(char_before(text, result))
+  claim not cuts_note(text, result)
+
   var end = from
   while end_of(text, end) is some(next) {
+    invariant from <= end and text.is_boundary(end) and is_unbroken(text, from, end)
+    invariant end == from or not pieces.is_digit(char_before(text, end))
+    invariant not is_inside_note(text, end)
     decreases text.size - end
 
     end = next
@@ -18,6 +27,13 @@ pub fn past_row(text: Str, from: Size) -> Size {
 
 // Returns the end of the note that begins at `start`, if one does.
 pub fn end_of(text: Str, start: Size) -> Size? {
+  claim if result is some(end) {
+    start < end and text.is_boundary(end) and is_unbroken(text, start, end)
+  }
+
+  claim if result is some(end) { not pieces.is_digit(char_before(text, end)) }
+  claim if not is_inside_note(text, start) { not cuts_note(text, result else start) }
+
   first = try char_at(text, start)
   if first == '[' { return bracketed_end(text, start) }
   if marks.is_raised_digit(first) { raised_end(text, start) } else { none }
@@ -26,11 +42,38 @@ pub fn end_of(text: Str, start: Size) -> Size? {
 const longest_note = 40  // In characters, between the brackets. A number may be longer.
 
 fn bracketed_end(text: Str, start: Size) -> Size? {
+  claim if result is some(end) {
+    start < end
+      and char_at(text, end - 1) == ']'
+      and text.is_boundary(end)
+      and is_unbroken(text, start, end)
+  }
+
+  claim if result is none {
+    every end in start..text.size + 1 { not is_bracketed_note(text, start, end) }
+  }
+
   var count = 0, is_number = true
   for at in start + 1..text.size {
+    invariant count == count_chars(text, start + 1, at) and count < at
+
+    // A note that began at `start` has all of these characters in it.
+    invariant every end in start..text.size + 1 {
+      if is_bracketed_note(text, start, end) { at < end }
+    }
+
+    proof counts_grow(text, start + 1, at + 1)
+
     c = char_at(text, at) else continue
     if c == ']' {
       end = pieces.char_end(text, at)
+
+      // A note has no bracket in it, so it can only end here.
+      prove end == at + 1 and is_barred(c)
+      prove every other in start..text.size + 1 {
+        if is_bracketed_note(text, start, other) { other == end }
+      }
+
       is_note =
         count > 0 and spacing.is_one_paragraph(text, start, end) and not has_address(text, end)
       return if is_note { end } else { none }
@@ -38,6 +81,7 @@ fn bracketed_end(text: Str, start: Size) -> Size? {
 
     count += 1
     is_number = is_number and c.is_digit()
+    prove is_barred(c) == (marks.is_bracket(c) or marks.is_wide_stop(c))
     if marks.is_bracket(c) or marks.is_wide_stop(c) { return none }
     if count > longest_note and not is_number { return none }
   }
@@ -48,6 +92,8 @@ fn bracketed_end(text: Str, start: Size) -> Size? {
 // Says whether the second half of a Markdown link begins here. The search gives up where another
 // address could begin, so that a line is read only once.
 fn has_address(text: Str, start: Size) -> Bool {
+  claim if result { char_at(text, start) == '(' }
+
   if char_at(text, start) != '(' { return false }
 
   for at in start + 1..text.size {
@@ -59,8 +105,22 @@ fn has_address(text: Str, start: Size) -> Bool {
 }
 
 fn raised_end(text: Str, start: Size) -> Size {
+  proved require char_at(text, start) is some(first) and marks.is_raised_digit(first)
+
+  claim start < result and is_raised_note(text, start, result)
+  claim every end in result + 1..text.size + 1 { not is_raised_note(text, start, end) }
+
   var end = pieces.char_end(text, start)
   for at in end..text.size {
+    invariant start < end and is_raised_note(text, start, end)
+    invariant every done in end..at {
+      if char_at(text, done) is some(c) {
+        marks.is_comma_or_dash(c) and not marks.is_raised_digit(c)
+      }
+    }
+
+    invariant every done in at..end { char_at(text, done) is none }
+
     c = char_at(text, at) else continue
     if marks.is_raised_digit(c) {
       end = pieces.char_end(text, at)
@@ -77,12 +137,20 @@ fn raised_end(text: Str, start: Size) -> Size {
 // A break here would part a note from the stop that it's joined to, or cut the note in two.
 pub spec fn cuts_note(text: Str, at: Int) -> Bool {
   any start in 0..at + 1 {
-    any end in at + 1..text.size + 1 {
-      char_before(text, start) is some(c)
-        and marks.is_stop(c)
-        and (is_bracketed_note(text, start, end) or is_raised_note(text, start, end))
-    }
+    any end in at + 1..text.size + 1 { is_stops_note(text, start, end) }
   }
+}
+
+pub spec fn is_inside_note(text: Str, at: Int) -> Bool {
+  any start in 0..at {
+    any end in at + 1..text.size + 1 { is_stops_note(text, start, end) }
+  }
+}
+
+spec fn is_stops_note(text: Str, start: Size, end: Size) -> Bool {
+  char_before(text, start) is some(c)
+    and marks.is_stop(c)
+    and (is_bracketed_note(text, start, end) or is_raised_note(text, start, end))
 }
 
 // This leaves out anything that may be a link.
@@ -90,12 +158,26 @@ spec fn is_bracketed_note(text: Str, start: Int, end: Int) -> Bool {
   char_at(text, start) == '['
     and char_at(text, end - 1) == ']'
     and char_at(text, end) != '('
-    and 1 <= range_list(start + 1, end - 1).count(at => char_at(text, at) is not none) <= 40
+    and 1 <= count_chars(text, start + 1, end - 1) <= 40
     and has_no_blank_line(text, start, end)
     and every at in start + 1..end - 1 { not is_barred(char_at(text, at) else ' ') }
 }
 
+spec fn count_chars(text: Str, start: Int, end: Int) -> Int {
+  range_list(start, end).count(at => char_at(text, at) is not none)
+}
+
+proof fn counts_grow(text: Str, start: Int, middle: Int) {
+  require start <= middle
+
+  claim every end in middle..text.size + 1 {
+    count_chars(text, start, middle) <= count_chars(text, start, end)
+  }
+}
+
 spec fn is_barred(c: Char) -> Bool {
+  opaque
+
   c is '。' | '｡' | '．' | '？' | '！'
     or (unicode.category(c) is :open_punctuation | :close_punctuation and not marks.is_quote(c))
 }

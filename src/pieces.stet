@@ -1,8 +1,8 @@
 // Cuts a text into pieces. A sentence is a run of whole pieces, so it can only end where one does.
 import unicode
 import ./marks
-import ./notes
-import ./spacing { char_at, char_before, has_ink_at }
+import ./notes { cuts_note }
+import ./spacing { char_at, char_before, has_ink_at, is_unbroken }
 import ./trailers
 
 // If a piece ends with a stop and its trailers, `word_end` is just after that stop. Otherwise it's
@@ -12,8 +12,16 @@ pub data Piece { word_end: Size, end: Size }
 // Reads the piece that begins at `start`. It runs to the next white space that isn't inside a
 // stop's note, unless a stop that needs no space after it comes first.
 pub fn piece_at(text: Str, start: Size) -> Piece {
+  proved require has_ink_at(text, start) and not cuts_note(text, start)
+
+  claim start < result.word_end <= result.end and text.is_boundary(result.word_end)
+  claim is_piece(text, start, result.end)
+
   var word_end = start, end = start
   while char_at(text, end) is some(c) and not spacing.is_space(c) {
+    invariant start <= word_end <= end and (end == start or start < word_end)
+    invariant text.is_boundary(word_end) and text.is_boundary(end)
+    invariant is_unbroken(text, start, end) and not cuts_note(text, end)
     decreases text.size - end
 
     word_end = char_end(text, end)
@@ -30,6 +38,10 @@ pub fn piece_at(text: Str, start: Size) -> Piece {
 // Reads the closing mark or the tail at `start`, which follows the word that ends at `word_end`.
 // It's a piece by itself, since the next sentence may be joined to it, as in 「はい。」彼は.
 pub fn closer_at(text: Str, start: Size, word_end: Size) -> Piece {
+  proved require is_mark_at(text, start) and not cuts_note(text, start)
+
+  claim result.word_end == word_end and is_piece(text, start, result.end)
+
   // A keycap's digit takes the next character along, so that no piece ends inside a number.
   last = if trailers.is_keycap_at(text, start) { start + 1 } else { start }
   end = char_end(text, last)
@@ -61,7 +73,23 @@ pub fn is_inside_number(text: Str, at: Size) -> Bool {
     and unicode.category(c) == :decimal_number
 }
 
-// The claims about numbers are written in these terms.
+// The claims about pieces and numbers are written in these terms.
+
+pub spec fn is_piece(text: Str, start: Size, end: Size) -> Bool {
+  start < end
+    and text.is_boundary(end)
+    and is_unbroken(text, start, end)
+    and not parts_digit_from_ink(text, end)
+    and not cuts_note(text, end)
+}
+
+// Ink that's no stop, and no digit but a keycap's.
+pub spec fn is_mark_at(text: Str, at: Size) -> Bool {
+  has_ink_at(text, at)
+    and char_at(text, at) is some(c)
+    and not marks.is_stop(c)
+    and (not is_digit(c) or trailers.is_keycap_at(text, at))
+}
 
 pub spec fn parts_period_from_digit(text: Str, at: Size) -> Bool {
   char_before(text, at) is some('.' | '．') and is_digit(char_at(text, at))

@@ -165,7 +165,7 @@ pub fn Quotes.closes_at(self, text: Str, at: Size, is_joined: Bool) -> Bool {
   proved require @are_found_in(text)
 
   claim if is_closing_mark(text, at, is_joined) { result }
-  claim if result { not pieces.is_digit(char_at(text, at)) }
+  claim if result { pieces.is_mark_at(text, at) }
 
   c = char_at(text, at) else return false
   prove if can_open_too(c) {

@@ -96,7 +96,7 @@ pub fn has_blank_line(text: Str, start: Size, end: Size) -> Bool {
 
 // Says whether part of a text, which may have ink in it, is free of blank lines.
 pub fn is_one_paragraph(text: Str, start: Size, end: Size) -> Bool {
-  claim if has_no_blank_line(text, start, end) { result }
+  claim result == has_no_blank_line(text, start, end)
 
   var has_line_ended = false
   for at in start..end {
@@ -105,6 +105,9 @@ pub fn is_one_paragraph(text: Str, start: Size, end: Size) -> Bool {
         ends_line_at(text, first) and every later in first..at { not has_ink_at(text, later) }
       }
     }
+
+    invariant has_no_blank_line(text, start, at)
+    invariant has_line_ended or is_unbroken(text, start, at)
 
     if is_line_end_at(text, at) {
       if has_line_ended or char_at(text, at) == '\u{2029}' { return false }
@@ -166,6 +169,15 @@ pub spec fn has_no_blank_line(text: Str, start: Int, end: Int) -> Bool {
       if ends_line_at(text, first) and ends_line_at(text, second) {
         any at in first..second { has_ink_at(text, at) }
       }
+    }
+  }
+}
+
+// It has no blank line, and doesn't end with the first half of one.
+pub spec fn is_unbroken(text: Str, start: Int, end: Int) -> Bool {
+  has_no_blank_line(text, start, end) and every first in start..end {
+    if ends_line_at(text, first) {
+      any at in first..end { has_ink_at(text, at) }
     }
   }
 }

@@ -1,13 +1,20 @@
 // Reads the trailers: what may be joined to a stop without hiding it.
 import ./marks
-import ./notes
+import ./notes { cuts_note, is_inside_note }
 import ./pieces
-import ./spacing { char_at }
+import ./spacing { char_at, is_unbroken }
 
 // Returns the end of the row of trailers that begins at `from`, which may be empty.
 pub fn past_row(text: Str, from: Size) -> Size {
+  proved require text.is_boundary(from)
+
+  claim from <= result and text.is_boundary(result) and is_unbroken(text, from, result)
+  claim is_inside_note(text, from) or not cuts_note(text, result)
+
   var end = from
   while end_of(text, end) is some(next) {
+    invariant from <= end and text.is_boundary(end) and is_unbroken(text, from, end)
+    invariant is_inside_note(text, from) or not is_inside_note(text, end)
     decreases text.size - end
 
     end = next
@@ -17,14 +24,24 @@ pub fn past_row(text: Str, from: Size) -> Size {
 }
 
 fn end_of(text: Str, start: Size) -> Size? {
-  if notes.end_of(text, start) is some(end) { return end }
+  claim if result is some(end) {
+    start < end and text.is_boundary(end) and is_unbroken(text, start, end)
+  }
+
+  claim is_inside_note(text, start) or not cuts_note(text, result else start)
+
+  notes.end_of(text, start) else marks_end(text, start)
+}
+
+fn marks_end(text: Str, start: Size) -> Size? {
+  claim if result is some(end) { start < end and text.is_boundary(end) }
+  claim every at in start..(result else start) { is_plain_at(text, at) }
 
   first = try char_at(text, start)
   if marks.is_trailer(first) { return pieces.char_end(text, start) }
-  if ornaments_end(text, start) is some(end) { return end }
+  if first != '[' { return ornaments_end(text, start) }
 
   // A footnote's number is passed over even if its closing bracket is missing.
-  if first != '[' { return none }
   number_end = text.bytes.skip(start + 1, digits)
   if number_end > start + 1 { number_end } else { none }
 }
@@ -33,16 +50,27 @@ const digits = ascii_set("0123456789")
 
 // Ornaments are only trailers if they lead up to white space or a closing mark.
 fn ornaments_end(text: Str, start: Size) -> Size? {
+  claim if result is some(end) { start < end and text.is_boundary(end) }
+  claim every at in start..(result else start) { is_plain_at(text, at) }
+
+  var end = text.size
   for at in start..text.size {
     c = char_at(text, at) else continue
-    if marks.is_ornament(c) or marks.is_formatting(c) or is_keycap_at(text, at) { continue }
+    if spacing.is_space(c) or can_close(c) {
+      end = at
+      break
+    }
 
-    can_close =
-      marks.is_closing_bracket(c) or (marks.is_quote(c) and not marks.is_opening_bracket(c))
-    return if at > start and (can_close or spacing.is_space(c)) { at } else { none }
+    if not (marks.is_ornament(c) or marks.is_formatting(c) or is_keycap_at(text, at)) {
+      return none
+    }
   }
 
-  text.size
+  if end > start { end } else { none }
+}
+
+fn can_close(c: Char) -> Bool {
+  marks.is_closing_bracket(c) or (marks.is_quote(c) and not marks.is_opening_bracket(c))
 }
 
 // A keycap is an emoji that begins with a plain character, as 1️⃣ does.
@@ -63,4 +91,9 @@ pub fn has_quote(row: Str) -> Bool {
   }
 
   false
+}
+
+// No white space and no stop begins here.
+spec fn is_plain_at(text: Str, at: Int) -> Bool {
+  not (char_at(text, at) is some(c) and (spacing.is_white(Int(c)) or marks.is_stop(c)))
 }
