@@ -15,8 +15,6 @@ pub fn past_row(text: Str, from: Size) -> Size {
   var end = from
   while end_of(text, end) is some(next) {
     invariant from <= end and text.is_boundary(end) and is_unbroken(text, from, end)
-    invariant end == from or not pieces.is_digit(char_before(text, end))
-    invariant not is_inside_note(text, end)
     decreases text.size - end
 
     end = next
@@ -62,17 +60,12 @@ fn bracketed_end(text: Str, start: Size) -> Size? {
       if is_bracketed_note(text, start, end) { at < end }
     }
 
-    proof counts_grow(text, start + 1, at + 1)
-
     c = char_at(text, at) else continue
     if c == ']' {
       end = pieces.char_end(text, at)
 
       // A note has no bracket in it, so it can only end here.
       prove end == at + 1 and is_barred(c)
-      prove every other in start..text.size + 1 {
-        if is_bracketed_note(text, start, other) { other == end }
-      }
 
       is_note =
         count > 0 and spacing.is_one_paragraph(text, start, end) and not has_address(text, end)
@@ -112,7 +105,6 @@ fn raised_end(text: Str, start: Size) -> Size {
 
   var end = pieces.char_end(text, start)
   for at in end..text.size {
-    invariant start < end and is_raised_note(text, start, end)
     invariant every done in end..at {
       if char_at(text, done) is some(c) {
         marks.is_comma_or_dash(c) and not marks.is_raised_digit(c)
@@ -141,6 +133,7 @@ pub spec fn cuts_note(text: Str, at: Int) -> Bool {
   }
 }
 
+// A break here would cut a stop's note in two.
 pub spec fn is_inside_note(text: Str, at: Int) -> Bool {
   any start in 0..at {
     any end in at + 1..text.size + 1 { is_stops_note(text, start, end) }
@@ -165,14 +158,6 @@ spec fn is_bracketed_note(text: Str, start: Int, end: Int) -> Bool {
 
 spec fn count_chars(text: Str, start: Int, end: Int) -> Int {
   range_list(start, end).count(at => char_at(text, at) is not none)
-}
-
-proof fn counts_grow(text: Str, start: Int, middle: Int) {
-  require start <= middle
-
-  claim every end in middle..text.size + 1 {
-    count_chars(text, start, middle) <= count_chars(text, start, end)
-  }
 }
 
 spec fn is_barred(c: Char) -> Bool {

@@ -130,8 +130,8 @@ fn can_begin_quotation(c: Char) -> Bool {
 }
 
 // Says whether the text from `opener` to `at` ends with a word, a stop or a note, and any closing
-// marks. That's never so before a French opening quote, except for an apostrophe, as in d’« amour
-// ».
+// marks. That's never so before a French opening quote, unless it follows an apostrophe, as it
+// does in d’« amour ».
 fn follows_quoted_text(text: Str, opener: Size, at: Size) -> Bool {
   require opener <= at, text.is_boundary(opener), text.is_boundary(at)
 

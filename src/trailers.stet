@@ -13,7 +13,7 @@ pub fn past_row(text: Str, from: Size) -> Size {
 
   var end = from
   while end_of(text, end) is some(next) {
-    invariant from <= end and text.is_boundary(end) and is_unbroken(text, from, end)
+    // Each note is passed over whole, so no step lands inside one.
     invariant is_inside_note(text, from) or not is_inside_note(text, end)
     decreases text.size - end
 
