@@ -1,21 +1,10 @@
 # Notes
 
 ## Open questions
-- **A blank line comes before a closing quote or bracket. Which rule wins?** The blank line does,
-  since the spec says "always". The mark then begins the next sentence.
-- **Is a quotation of several sentences one sentence or several?** Several, since a speech can run
-  for a page. Its closing quote stays with the last of them.
-- **Does the mark in `boys'` or `5"` close a quotation?** It's taken to, since it's spaced as a
-  closing quote is. The real one then begins the next sentence if it has a space before it or the
-  text has no spaces, as in `'The boys' dog ran. ' It…` or `"这是5"的。"她…`. Guessing the other way
-  would do that to the opening quote in `He said 'go'. ' Go . '`.
-- **Should marks other than quotes and brackets count as closing ones?** They don't. So the spaced
-  `''` of tokenized text begins the next sentence, and so does the second `**` of `**好。**他`.
-- **Can `．` be an abbreviation's period?** No. Outside a number or a label it's a full stop, so
-  `Ｕ．Ｓ．Ａ．` is cut up.
-- **Should a sample be able to teach an ordinary word?** It can, if the word nearly always has its
-  period there. Three of "Thanks. Bob" teach "Thanks.", which then hides that ending. A higher
-  minimum would miss the rare abbreviations of a small sample.
+- **Should a symbol before a note hide the ending?** It does, so `It froze.†[1] We left.` is one
+  sentence, since a symbol has to lead up to white space or a closing mark. `.[1]†` ends one.
+- **Do full-width brackets count as round or square ones?** They don't. So `［注］` and `【注】` are no
+  notes, and `（The Firm）` can still begin a sentence after an abbreviation.
 
 ## Rules that must always hold
 1. I get all of my text back: the sentences and the gaps between them join to make the input, and
@@ -26,12 +15,16 @@
 5. A word is only learned as an abbreviation if it nearly always carries a period in my sample.
 6. With one sentence per line, each line is one whole sentence, and only white space changes.
 7. A note that's joined to a stop stays whole, in that stop's sentence.
+8. The time taken stays in proportion to the text's length, whatever marks it has.
 
 ## Other rules
 - White space is Unicode's, and the byte order mark. A line ends at LF, CR LF, CR, U+0085 or U+2028.
   U+2029 counts as a blank line, and a form feed ends no line.
 - The last sentence's reason is always `end_of_text`, and `blank_line` wins over any other.
+- A blank line wins over a closing mark after it, which then begins the next sentence.
+- A quotation of several sentences is several. Its closing quote stays with the last of them.
 - A period with no space after it ends nothing, so "example.com" is whole, and so is "ended.Then".
+- `．` is never an abbreviation's period. Outside a number or a label it's a full stop.
 - Invisible marks, such as U+200F and U+200B, are passed over after a stop and before the next word.
   They aren't white space.
 - A lowercase word can begin a sentence if the one before began in lowercase too, if it has a
@@ -40,13 +33,15 @@
 - "etc." and units such as "lbs." end a sentence before any capital, and so does any abbreviation
   that's followed by a closing quote.
 - "Dr." can only end a sentence after a word with a capital or a digit, as in "Elm Dr.".
-- After an abbreviation or initials, a `(` or `[` that closes in its paragraph begins a sentence only
-  if its first word could, and a stop comes last in it. Closing marks may follow that stop, and so
-  may its own notes and symbols, as in `(See below.[1])`.
+- After an abbreviation or initials, a `(` or `[` that closes in its paragraph begins a sentence
+  only if its first word could, and a stop comes last in it. Closing marks may follow that stop, and
+  so may the notes and symbols that are joined to it, as in `(See below.[1])`.
 - A short phrase such as "At 5 p.m." isn't ended by an "I" after it.
 - A quoted question, exclamation or ellipsis stays with its speaker, as in `"Why?" Ann asked`, and a
   Japanese quotation stays with a と or って after it.
 - Quotes and brackets are Unicode's. The full-width `＂` and `＇` count as straight quotes.
+- Only quotes and brackets count as closing marks.
+- The mark in `boys'` or `5"` is taken to close a quotation.
 - A straight quote, or one of German's closing `“ ‘ « ‹`, closes the last quotation of its style if
   that's still open in its paragraph, unless it begins a word. It begins one if it has a space
   before it, and a letter or a digit before the next space.
@@ -55,17 +50,18 @@
   another mark, as in `»›Geh‹ …«`, they open one if its `«` or `‹` comes later in the paragraph,
   directly after the quoted text. Anywhere else they're taken for French closing quotes. Swedish's
   opening `”` is only known directly before a letter or a digit.
-- A note is `[` and `]` around 1 to 40 characters, or around a number of any length, with no bracket,
-  blank line, or Chinese or Japanese stop among them. Quotes such as `「` aren't brackets here. It's
-  a link instead if `(` is joined to it, and a `)` comes on that line before the next `](`.
+- A note is `[` and `]` around 1 to 40 characters, or around a number of any length, with no
+  bracket, blank line, or Chinese or Japanese stop among them. Quotes such as `「` aren't brackets
+  here. It's a link instead if `(` is joined to it, and a `)` comes on that line before any `](`.
 - Raised digits are a note too, with any commas or dashes between them, as in `¹,²` or `¹⁻³`.
 - A row of notes stays with the stop that it's joined to, or with the closing marks after a stop.
-  The ending is that stop's, whatever stops, quotes or list markers the notes have in them.
+  The ending is that stop's, whatever stops or quotes the notes have in them. A quote in a note is
+  still paired with those outside it.
 - `(!)` and `[...]` end nothing by themselves.
 - Emoji, daggers and dashes that are joined to a stop, or to its closing marks or notes, stay with
-  it if they lead up to white space or a closing mark. The ending is judged as if they weren't there.
-  An emoji is whatever Unicode calls one, so `©` and `1️⃣` are, and `♪` isn't. Other marks, as in `./`
-  or `.</p>`, end nothing.
+  it if they lead up to white space or a closing mark. The ending is judged as if they weren't
+  there. An emoji is whatever Unicode calls one, so `©` and `1️⃣` are, and `♪` isn't. Other marks, as
+  in `./` or `.</p>`, end nothing.
 - After a stop, a row of `ー` or the half-width `ｰ` counts as dashes.
 - The `*` and `_` of Markdown's emphasis are passed over among a stop's notes and symbols, as in
   `**Go!🎉**`.
@@ -84,6 +80,7 @@
 - A caller's abbreviation may be written without its last period. One that's in lowercase matches in
   any case, and any other only as it's written. One with a mark in it, as "Dipl.-Ing." has, can be
   up to 64 bytes long.
+- A sample can teach an ordinary word, if that word nearly always has its period there.
 - Learning tells words apart by case, and never learns a number. Its result may include words that
   are built in. In a script with no capitals, only a digit or a comma shows that a sentence goes on.
 - `one_per_line` ends every line with LF. It replaces white space that holds a line break or a tab
