@@ -1,6 +1,8 @@
 # Notes
 
 ## Open questions
+- **Should the start of an HTML comment end a sentence?** It does in `Go <!-- Not yet -->`, since
+  its dashes are joined to a stop and lead up to white space.
 - **Should a symbol before a note hide the ending?** It does, so `It froze.†[1] We left.` is one
   sentence, since a symbol has to lead up to white space or a closing mark. `.[1]†` ends one.
 - **Do full-width brackets count as round or square ones?** They don't. So `［注］` and `【注】` are no
