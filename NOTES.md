@@ -1,12 +1,11 @@
 # Notes
 
 ## Open questions
-- **Should the start of an HTML comment end a sentence?** It does in `Go <!-- Not yet -->`, since
-  its dashes are joined to a stop and lead up to white space.
-- **Should a symbol before a note hide the ending?** It does, so `It froze.†[1] We left.` is one
-  sentence, since a symbol has to lead up to white space or a closing mark. `.[1]†` ends one.
-- **Do full-width brackets count as round or square ones?** They don't. So `［注］` and `【注】` are no
-  notes, and `（The Firm）` can still begin a sentence after an abbreviation.
+- **Does the initial in `Dr. J. Young` follow a word with a capital?** A period comes between them,
+  but I count a title's period as part of it, so the starter `Young` doesn't cut that name. That
+  goes for `Mr.` and its like too, but for no other abbreviation, so `Fig. A. Controls` is cut.
+- **Do a title's uses include those with no period?** They do, so each `Insp Morse` counts against
+  the nine in ten that make `Insp.` a title.
 
 ## Rules that must always hold
 1. I get all of my text back: the sentences and the gaps between them join to make the input, and
@@ -17,7 +16,12 @@
 5. A word is only learned as an abbreviation if it nearly always carries a period in my sample.
 6. With one sentence per line, each line is one whole sentence, and only white space changes.
 7. A note that's joined to a stop stays whole, in that stop's sentence.
-8. The time taken stays in proportion to the text's length, whatever marks it has.
+8. The time taken to learn or to split stays in proportion to the text's length, whatever marks it
+   has.
+9. A word is only learned as a starter if, in mid-sentence, my sample nearly always has it in
+   lowercase.
+
+The rules about splitting hold with any profile.
 
 ## Other rules
 - White space is Unicode's, and the byte order mark. A line ends at LF, CR LF, CR, U+0085 or U+2028.
@@ -59,11 +63,16 @@
 - A row of notes stays with the stop that it's joined to, or with the closing marks after a stop.
   The ending is that stop's, whatever stops or quotes the notes have in them. A quote in a note is
   still paired with those outside it.
-- `(!)` and `[...]` end nothing by themselves.
+- Full-width brackets aren't round or square ones. So `［注］` and `【注】` are no notes, and
+  `（The Firm）` can begin a sentence after an abbreviation.
+- `(!)` and `[...]` end nothing by themselves. `<!--` ends nothing, even if it comes last in a
+  bracket.
 - Emoji, daggers and dashes that are joined to a stop, or to its closing marks or notes, stay with
   it if they lead up to white space or a closing mark. The ending is judged as if they weren't
   there. An emoji is whatever Unicode calls one, so `©` and `1️⃣` are, and `♪` isn't. Other marks, as
   in `./` or `.</p>`, end nothing.
+- A symbol before a note hides the ending, so `It froze.†[1] We left.` is one sentence. `.[1]†` ends
+  one.
 - After a stop, a row of `ー` or the half-width `ｰ` counts as dashes.
 - The `*` and `_` of Markdown's emphasis are passed over among a stop's notes and symbols, as in
   `**Go!🎉**`.
@@ -83,7 +92,33 @@
   any case, and any other only as it's written. One with a mark in it, as "Dipl.-Ing." has, can be
   up to 64 bytes long.
 - A sample can teach an ordinary word, if that word nearly always has its period there.
-- Learning tells words apart by case, and never learns a number. Its result may include words that
-  are built in. In a script with no capitals, only a digit or a comma shows that a sentence goes on.
+- Learning tells words apart by case, and never learns a number as an abbreviation. Its result may
+  include words that are built in. In a script with no capitals, only a digit or a comma shows that
+  a sentence goes on.
 - `one_per_line` ends every line with LF. It replaces white space that holds a line break or a tab
   with one space, and keeps the rest.
+
+## Rules for profiles
+Here "follows" means that nothing but white space comes between, with no blank line, in one
+document. So a quote, a note, an emoji or an invisible mark between two words parts them.
+- A word may have apostrophes and lone periods inside it, so `Don't` is learned whole.
+- A starter is a word of the sample with two or more letters, whose first character is its only
+  capital. Of the uses of it and its lowercase form that follow a word or a comma, at least three,
+  and nine in ten, are in lowercase. The commas are `,`, `，`, `、` and `،`.
+- A title is a learned abbreviation that begins with a capital. In at least three of its uses, and
+  nine in ten, its period is followed by a word that begins with a capital and is no built-in
+  starter. As in splitting, `It's` is a built-in starter and the initial `A.` isn't.
+- An ordinal is a whole word of one to three digits, of any script, and its `.`.
+- An ordinal word begins with a capital and is no starter, learned or built in. In at least three of
+  its uses, and a third, it follows an ordinal that follows a lowercase word.
+- Starters and ordinal words match as they're written: either a whole word, or its part before the
+  first apostrophe or period, as `Company` does in `Company's`. A letter with a period after it is
+  an initial, and no starter.
+- A title is matched as an abbreviation is, and counts as one, even in a speaker's name.
+- After an abbreviation or initials, a profile's starter counts as a built-in one does, even if it
+  has no capital. It plays no part in finding a quotation's speaker.
+- A profile's starter doesn't count after a profile's title, or after `Dr.`, `Mt.`, `Gen.`, `Gov.`,
+  `Sen.`, `Rep.`, `Col.`, `Maj.`, `Capt.`, `Lt.`, `Lieut.`, `Sgt.`, `Cpl.`, `Adm.`, `Cmdr.`, `Supt.`
+  or `Det.`. Nor does it after a single initial that follows a word with a capital first, a title or
+  other initials. Any capital still ends a sentence after a closing quote.
+- An ordinal ends no sentence if an ordinal word follows it.
