@@ -53,6 +53,8 @@ fn ornaments_end(text: Str, start: Size) -> Size? {
   claim if result is some(end) { start < end and text.is_boundary(end) }
   claim every at in start..(result else start) { is_plain_at(text, at) }
 
+  if opens_comment(text, start) { return none }
+
   var end = text.size
   for at in start..text.size {
     c = char_at(text, at) else continue
@@ -67,6 +69,11 @@ fn ornaments_end(text: Str, start: Size) -> Size? {
   }
 
   if end > start { end } else { none }
+}
+
+// The dashes of HTML's <!-- do hide the stop before them.
+fn opens_comment(text: Str, dashes: Size) -> Bool {
+  text.bytes.slice(dashes - 2, dashes + 2) == "<!--".bytes
 }
 
 fn can_close(c: Char) -> Bool {

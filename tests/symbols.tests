@@ -75,6 +75,22 @@ test "other marks still end nothing" {
   )
 }
 
+test "the start of an HTML comment ends nothing" {
+  expect_split(
+    each(
+      "Go <!-- Not yet --> now.",
+      "<!--\nNot yet.|It's late -->",
+      "Go.|<!--- Not yet ---> now.",
+      "Type “<!--” First.",
+      "Acme Inc. (The tag is <!--) sells tools.",
+    )
+  )
+}
+
+test "dashes after any other exclamation mark still leave it an ending" {
+  expect_split(each("“Stop!--”|She ran.", "Go <!-|Not yet.", "Go <!!--|Not yet."))
+}
+
 test "a long vowel after a stop doesn't take the closing quote from its sentence" {
   expect marked("「はい！ー」彼は言った。") == "「はい！ー」|彼は言った。"
   expect reasons("「はい！ー」彼は言った。") == "exclamation end_of_text"
