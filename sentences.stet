@@ -12,6 +12,7 @@ import ./src/lists
 import ./src/marks
 import ./src/notes
 import ./src/pieces
+import ./src/profiles { OwnWords }
 import ./src/quotes { Quotes }
 import ./src/reasons
 import ./src/spacing { char_at, has_ink_at, has_no_blank_line, holds_blank_line }
@@ -19,6 +20,9 @@ import ./src/tails
 import ./src/trailers
 
 pub type Reason = reasons.Reason
+
+// What's known of a collection's words, in plain sets that you can read, save, correct or write.
+pub type Profile = profiles.Profile
 
 // Learns abbreviations from a collection, one document at a time.
 pub type Learner = learning.Learner
@@ -34,24 +38,26 @@ pub data Sentence { text: Str, start: Size, end: Size, reason: Reason }
 pub fn split(text: Str, abbreviations: Set<Text> = Set()) -> List<Sentence> {
   claim terminates
   claim never panics
+  claim keeps_the_rules(text, result)
 
-  // The sentences and the gaps between them are the whole text, and no ink is left in a gap.
-  claim every i, sentence in result {
-    is_part_of(text, sentence) and is_gap(text, end_of_first(result, i), sentence.start)
-  }
+  split_by(text, OwnWords { abbreviations })
+}
 
-  claim is_gap(text, end_of_first(result, result.size), text.size)
+// Returns the sentences of a text as `split` does, with the help of a profile.
+pub fn split_with(text: Str, profile: Profile) -> List<Sentence> {
+  claim terminates
+  claim never panics
+  claim keeps_the_rules(text, result)
 
-  claim every sentence in result { has_no_blank_line(text, sentence.start, sentence.end) }
-  claim every sentence in result { not cuts_number(text, sentence.end) }
-  claim every sentence in result { not notes.cuts_note(text, sentence.end) }
-  claim every i in 1..result.size { keeps_closer(text, result[i - 1].end, result[i].start) }
+  split_by(text, OwnWords.of(profile))
+}
 
-  // A reason that's about the layout of the text is true of it.
-  claim every i, sentence in result { (sentence.reason == :end_of_text) == (i == result.size - 1) }
-  claim every i in 1..result.size {
-    fits_gap(result[i - 1].reason, text, result[i - 1].end, result[i].start)
-  }
+fn split_by(text: Str, own: OwnWords) -> List<Sentence> {
+  from text
+
+  claim terminates
+  claim never panics
+  claim keeps_the_rules(text, result)
 
   survey = Survey.of(text)
   var found = List<Sentence>(), start = spacing.skip_space(text, 0), at = start, word_end = start
@@ -99,7 +105,7 @@ pub fn split(text: Str, abbreviations: Set<Text> = Set()) -> List<Sentence> {
     is_closer = survey.quotes.closes_at(text, at, is_joined: at == end) or survey.is_tail(text, at)
 
     gap = Gap { start, word_end, end, next: at, is_closer }
-    if reason_to_end(text, gap, survey, abbreviations) is some(reason) {
+    if reason_to_end(text, gap, survey, own) is some(reason) {
       found.push(Sentence { text: text[start..end], start, end, reason })
       start = at
       word_end = at
@@ -121,7 +127,22 @@ pub fn one_per_line(
   claim never panics
   claim has_lines_for(result, split(text, abbreviations), with_reasons)
 
-  found = split(text, abbreviations)
+  lines_of(split(text, abbreviations), with_reasons)
+}
+
+// Returns the text with one sentence on each line as `one_per_line` does, with the help of a
+// profile.
+pub fn one_per_line_with(text: Str, profile: Profile, with_reasons: Bool = false) -> Text {
+  claim terminates
+  claim never panics
+  claim has_lines_for(result, split_with(text, profile), with_reasons)
+
+  lines_of(split_with(text, profile), with_reasons)
+}
+
+fn lines_of(found: [Sentence], with_reasons: Bool) -> Text {
+  claim has_lines_for(result, found, with_reasons)
+
   var output = ""
   for i, sentence in found {
     invariant has_lines_for(output, found[..i], with_reasons)
@@ -186,7 +207,7 @@ data Gap { start: Size, word_end: Size, end: Size, next: Size, is_closer: Bool }
   where start <= word_end <= end <= next
 
 // Decides whether a sentence ends at a gap. The firm rules come first, and the guesswork after.
-fn reason_to_end(text: Str, gap: Gap, survey: Survey, abbreviations: Set<Text>) -> Reason? {
+fn reason_to_end(text: Str, gap: Gap, survey: Survey, own: OwnWords) -> Reason? {
   require text.is_boundary(gap.start), text.is_boundary(gap.word_end)
   require text.is_boundary(gap.end), text.is_boundary(gap.next)
 
@@ -213,13 +234,30 @@ fn reason_to_end(text: Str, gap: Gap, survey: Survey, abbreviations: Set<Text>) 
   if is_closer or pieces.is_inside_number(text, end) { return none }
   if survey.item_starts.has(next) { return :list_item }
 
-  reason =
-    try endings.weigh(text[start..word_end], text[word_end..end], text[next..], abbreviations)
+  reason = try endings.weigh(text[start..word_end], text[word_end..end], text[next..], own)
   if reason is :abbreviation | :initials and survey.asides.opens_phrase(text, next) { return none }
   if survey.asides.covers(text, end, start) { none } else { reason }
 }
 
 // The claims above are written in these terms.
+
+// What's true of a text's sentences, whatever words the caller adds.
+spec fn keeps_the_rules(text: Str, found: [Sentence]) -> Bool {
+  // The sentences and the gaps between them are the whole text, and no ink is left in a gap.
+  (every i, sentence in found {
+    is_part_of(text, sentence) and is_gap(text, end_of_first(found, i), sentence.start)
+  })
+    and is_gap(text, end_of_first(found, found.size), text.size)
+    and (every sentence in found { has_no_blank_line(text, sentence.start, sentence.end) })
+    and (every sentence in found { not cuts_number(text, sentence.end) })
+    and (every sentence in found { not notes.cuts_note(text, sentence.end) })
+    and (every i in 1..found.size { keeps_closer(text, found[i - 1].end, found[i].start) })
+    // A reason that's about the layout of the text is true of it.
+    and (every i, sentence in found { (sentence.reason == :end_of_text) == (i == found.size - 1) })
+    and every i in 1..found.size {
+      fits_gap(found[i - 1].reason, text, found[i - 1].end, found[i].start)
+    }
+}
 
 spec fn is_part_of(text: Str, sentence: Sentence) -> Bool {
   sentence.start < sentence.end <= text.size

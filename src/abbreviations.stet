@@ -2,6 +2,7 @@
 import unicode
 import ./english
 import ./marks
+import ./profiles { OwnWords }
 import ./spacing
 import ./words
 
@@ -9,10 +10,10 @@ import ./words
 pub type Kind = leading | trailing | plain | numbered | initials
 
 // Says what kind of abbreviation a text ends with, if any, given that a period comes next.
-// `own` has the caller's abbreviations, each with or without its last period.
-pub fn kind_at_end(text: Str, own: Set<Text>) -> Kind? {
+pub fn kind_at_end(text: Str, own: OwnWords) -> Kind? {
   (before, word) = words.split_last_word(text)
-  if ends_with_own_compound(text, word, own) { return :plain }
+  if ends_with_own_compound(text, word, own.abbreviations) { return :plain }
+  if ends_with_own_compound(text, word, own.titles) { return :plain }
   if word.is_empty() { return none }
   if is_capital_letter(word) {
     // The letter isn't an initial in 20°C, AT&T or I/O.
@@ -24,7 +25,7 @@ pub fn kind_at_end(text: Str, own: Set<Text>) -> Kind? {
   if is_listed(english.leading_abbreviations, word, lowercase) { return :leading }
   if is_listed(english.trailing_abbreviations, word, lowercase) { return :trailing }
   if is_listed(english.plain_abbreviations, word, lowercase) { return :plain }
-  if is_own(word, own) { return :plain }
+  if is_own(word, own.abbreviations) or is_own(word, own.titles) { return :plain }
   if is_listed(english.numbered_abbreviations, word, lowercase) { return :numbered }
   if is_dotted(word) { :initials } else { none }
 }
@@ -33,6 +34,7 @@ fn is_listed(list: Set<Text>, word: Str, lowercase: Str) -> Bool {
   list.has(word) or list.has(lowercase)
 }
 
+// A caller's abbreviation is listed with or without its last period.
 fn is_own(written: Str, own: Set<Text>) -> Bool {
   if own.is_empty() { return false }
 
@@ -42,6 +44,8 @@ fn is_own(written: Str, own: Set<Text>) -> Bool {
 
 // A caller's abbreviation may take in more than the last word, as "Dipl.-Ing" and "w/o" do.
 fn ends_with_own_compound(text: Str, last_word: Str, own: Set<Text>) -> Bool {
+  if own.is_empty() { return false }
+
   (_, ink) =
     unicode.split_suffix_where(text.last_bytes(longest_compound), c => not spacing.is_space(c))
   var rest = ink, previous = words.last_char(text.first_bytes(text.size - ink.size))

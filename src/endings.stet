@@ -5,6 +5,7 @@ import ./english
 import ./lists
 import ./marks { Stop }
 import ./notes
+import ./profiles { OwnWords }
 import ./reasons { Reason }
 import ./spacing
 import ./trailers
@@ -16,8 +17,8 @@ data Ending { before: Str, stop: Stop, is_quoted: Bool }
 
 // Says why a sentence ends, or returns none if it goes on. `sentence` is what it has so far,
 // apart from any `closers`, notes and the like that follow its stop, and `rest` is the text from
-// the next ink on. `own` has the caller's abbreviations.
-pub fn weigh(sentence: Str, closers: Str, rest: Str, own: Set<Text>) -> Reason? {
+// the next ink on. `own` has the caller's words.
+pub fn weigh(sentence: Str, closers: Str, rest: Str, own: OwnWords) -> Reason? {
   claim result is not some(:list_item | :blank_line | :end_of_text)
 
   // This comes first so that a long row of marks is read back only once, from its end.
@@ -98,7 +99,7 @@ fn ending_of(sentence: Str, closers: Str) -> Ending? {
 
 // Says whether a text begins as "Ann asked" or "Mr. Lee said" does. A capital wouldn't be needed on
 // "He said" if it went with the quotation, so that begins a new sentence.
-fn names_speaker(text: Str, own: Set<Text>) -> Bool {
+fn names_speaker(text: Str, own: OwnWords) -> Bool {
   var rest = text
   for count in 0..=longest_name {
     if not (first_char(rest) is some(c) and unicode.is_letter(c)) { return false }
@@ -116,14 +117,14 @@ const longest_name = 3  // In words, and in the parts of one word.
 
 // Returns what follows one word of a name, which may have several parts, as "J.-P." and "O'Brien"
 // do. It has no period but a title's or an initial's.
-fn after_name(first: NextWord, own: Set<Text>) -> Str {
+fn after_name(first: NextWord, own: OwnWords) -> Str {
   var part = first
   for _ in 1..longest_name { part = joined_part(after_part(part, own)) else break }
 
   after_part(part, own)
 }
 
-fn after_part(part: NextWord, own: Set<Text>) -> Str {
+fn after_part(part: NextWord, own: OwnWords) -> Str {
   is_title = abbreviations.kind_at_end(part.text, own) is not none
   if is_title { part.rest.trim_prefix(".") } else { part.rest }
 }

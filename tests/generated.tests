@@ -1,6 +1,6 @@
 // Tries the rules on texts that are made of the things that the package looks for.
 import unicode
-import ../sentences { Reason }
+import ../sentences { Profile, Reason }
 
 const spaces = " | | | |\n|\r\n|\n\n|\t|\u{a0}|\r|\u{c}|\u{85}|\u{2028}|\u{2029}"
 
@@ -39,6 +39,13 @@ test "each line is one whole sentence, and only white space changes" (picks: Lis
   for i, line in explained.lines() {
     expect line.split('\t').list() == [plain.lines()[i], found[i].reason.name]
   }
+}
+
+test "a profile with only abbreviations splits as they do" (picks: List<u8>, chosen: List<u8>) {
+  (text, abbreviations) = (text_of(picks), Set.of(chosen.map(pick => text_of([pick]))))
+  profile = Profile { abbreviations }
+  expect sentences.split_with(text, profile) == sentences.split(text, abbreviations)
+  expect sentences.one_per_line_with(text, profile) == sentences.one_per_line(text, abbreviations)
 }
 
 test "a paragraph is split the same way whatever is around it" (first: List<u8>, second: List<u8>) {

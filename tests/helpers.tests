@@ -1,4 +1,4 @@
-import ../sentences
+import ../sentences { Profile }
 
 // Returns the text's sentences, with a | between each and the next.
 pub fn marked(text: Str) -> Text {
@@ -12,3 +12,12 @@ pub fn reasons(text: Str) -> Text {
 
 // Expects the text to be split at each | and nowhere else. A | stands for one space.
 pub fn expect_split(example: Str) { expect marked(example.replace("|", " ")) == example }
+
+// Expects the same, when the text is split with a profile.
+pub fn expect_split_with(profile: Profile, example: Str) {
+  text = example.replace("|", " ")
+  expect sentences.split_with(text, profile).map(sentence => sentence.text).join("|") == example
+}
+
+// Returns the set of the words in a text.
+pub fn set_of(words: Str) -> Set<Text> { Set.of(words.words().map(word => "{word}")) }
