@@ -30,6 +30,36 @@ pub fn kind_at_end(text: Str, own: OwnWords) -> Kind? {
   if is_dotted(word) { :initials } else { none }
 }
 
+// Says whether a name is likely to come next, given that the text ends with an abbreviation or
+// initials. It is after "Gov" or "Eric A", but not after "U.S" or "vitamin D".
+pub fn leads_to_name(text: Str, own: OwnWords) -> Bool {
+  (before, word) = words.split_last_word(text)
+  ends_with_title(text, own) or (is_capital_letter(word) and leads_to_initial(before, own))
+}
+
+fn ends_with_title(text: Str, own: OwnWords) -> Bool {
+  (_, word) = words.split_last_word(text)
+  is_listed(english.titles, word, unicode.lower(word))
+    or is_own(word, own.titles)
+    or ends_with_own_compound(text, word, own.titles)
+}
+
+// Says whether a text ends with what goes before an initial in a name, as "Eric ", "J. " and "Mr. "
+// do.
+fn leads_to_initial(text: Str, own: OwnWords) -> Bool {
+  (ink, _) = unicode.split_suffix_where(text, spacing.is_space)
+  if words.last_char(ink) is some(c) and marks.is_word_part(c) {
+    return words.case_of(words.split_last_word(ink).1) == :capital
+  }
+
+  shortened = ink.strip_suffix(".") else return false
+  (_, word) = words.split_last_word(shortened)
+  is_leading = is_listed(english.leading_abbreviations, word, unicode.lower(word))
+  ends_with_title(shortened, own)
+    or is_capital_letter(word)
+    or (words.case_of(word) == :capital and (is_leading or is_dotted(word)))
+}
+
 fn is_listed(list: Set<Text>, word: Str, lowercase: Str) -> Bool {
   list.has(word) or list.has(lowercase)
 }

@@ -34,7 +34,7 @@ pub fn weigh(sentence: Str, closers: Str, rest: Str, own: OwnWords) -> Reason? {
   // After a stop, long vowels lead into the next word as dashes do.
   next = words.next_word(unicode.split_prefix_where(rest, marks.is_long_vowel).1)
   if ending.stop == :period and abbreviations.kind_at_end(ending.before, own) is some(kind) {
-    if kind != :numbered or next.is_number() { return weigh_abbreviation(kind, ending, next) }
+    if kind != :numbered or next.is_number() { return weigh_abbreviation(kind, ending, next, own) }
   }
 
   goes_on = next.case == :lowercase and (ending.is_quoted or not is_written_in_lowercase(sentence))
@@ -52,12 +52,15 @@ pub fn weigh(sentence: Str, closers: Str, rest: Str, own: OwnWords) -> Reason? {
 }
 
 // An abbreviation explains its period, so it takes more than a capital to end the sentence there.
-fn weigh_abbreviation(kind: Kind, ending: Ending, next: NextWord) -> Reason? {
-  is_starter = next.is_starter() and not (next.text == "I" and is_opening_phrase(ending.before))
+fn weigh_abbreviation(kind: Kind, ending: Ending, next: NextWord, own: OwnWords) -> Reason? {
+  is_own_starter =
+    next.is_starter_in(own.starters) and not abbreviations.leads_to_name(ending.before, own)
+  is_starter = (next.is_starter() or is_own_starter)
+    and not (next.text == "I" and is_opening_phrase(ending.before))
   is_ending = match kind {
-    _ if ending.is_quoted => next.case == :capital
+    _ if ending.is_quoted => next.case == :capital or is_starter
     :leading | :numbered => false
-    :trailing => next.case == :capital
+    :trailing => next.case == :capital or is_starter
     :plain | :initials => is_starter
   }
 

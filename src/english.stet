@@ -10,15 +10,17 @@ pub const leading_abbreviations =
 // These finish a phrase, so a capital after one is unlikely to belong with it.
 pub const trailing_abbreviations = set_of("etc ibid lb lbs oz yd yds hr hrs mins secs yrs tbsp tsp")
 
+// These usually go before a name. Most are ranks or offices.
+pub const titles = set_of("dr mt Gen Gov Sen Rep Col Maj capt lt lieut sgt cpl Adm cmdr supt Det")
+
 // These may or may not end a sentence. "Dr." can be a drive, and "St." a street.
-pub const plain_abbreviations = set_of("""
-  dr st jr sr esq Gen Gov Sen Rep Col Maj capt lt lieut sgt cpl Adm cmdr supt Det
-  inc ltd co corp bros dept univ assn govt mt ft ave blvd rd hwy apt Sq
+pub const plain_abbreviations = titles.union(set_of("""
+  st jr sr esq inc ltd co corp bros dept univ assn govt ft ave blvd rd hwy apt Sq
   feb apr aug sep sept oct nov Dec Mon tue tues thu thur thurs fri
   Ala Ariz Calif Colo Conn Fla Ga Kan Ky Md Mich Minn Neb Nev Okla Tenn Va Vt Wis Wyo
   al approx ca cit ed eds esp est excl incl misc resp
   ch Chap eq eqs Fig Figs pp vol vols
-  """)
+  """))
 
 // These are also words or names, and are only abbreviations before a number.
 pub const numbered_abbreviations = set_of(

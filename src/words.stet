@@ -2,12 +2,14 @@
 import unicode
 import ./english
 import ./marks
+import ./scanning
 
 // How a word begins. `caseless` covers scripts that have no capitals and names such as iPhone, and
 // `symbol` covers anything that isn't a word.
 pub type Case = capital | lowercase | caseless | digit | symbol
 
-pub data NextWord { text: Str, case: Case, rest: Str }
+// `onward` is the word and then the `rest`.
+pub data NextWord { text: Str, case: Case, rest: Str, onward: Str }
 
 // Reads the word that a text begins with, apart from any marks that lead into it.
 pub fn next_word(text: Str) -> NextWord {
@@ -16,7 +18,7 @@ pub fn next_word(text: Str) -> NextWord {
     unicode.split_prefix_where(start.first_bytes(marks.longest_lead_in), marks.is_lead_in)
   from_word = start.last_bytes(start.size - lead_in.size)
   (word, rest) = unicode.split_prefix_where(from_word, marks.is_word_part)
-  NextWord { text: word, case: case_of(word), rest }
+  NextWord { text: word, case: case_of(word), rest, onward: from_word }
 }
 
 pub fn case_of(word: Str) -> Case {
@@ -38,6 +40,19 @@ fn is_georgian(c: Char) -> Bool { c is 'ა'..='ჿ' }
 // Says whether a word is one that usually begins a sentence. "A." and "I." are initials.
 pub fn NextWord.is_starter(self) -> Bool {
   english.sentence_starters.has(@text) and not (@text.size == 1 and @rest.starts_with("."))
+}
+
+// Says whether a word is among a profile's starters. A letter with a period after it is an initial.
+pub fn NextWord.is_starter_in(self, starters: Set<Text>) -> Bool {
+  not (@text.char_count() == 1 and @rest.starts_with(".")) and @is_in(starters)
+}
+
+// A learner reads "Don't" as one word, where `text` is only "Don". Either may be listed.
+pub fn NextWord.is_in(self, listed: Set<Text>) -> Bool {
+  if listed.is_empty() or @text.is_empty() { return false }
+
+  listed.has(@text)
+    or (scanning.find_word(@onward, 0) is some((start, end)) and listed.has(@onward[start..end]))
 }
 
 pub fn NextWord.is_number(self) -> Bool { @case == :digit or is_roman_number(@text) }

@@ -19,5 +19,10 @@ pub fn expect_split_with(profile: Profile, example: Str) {
   expect sentences.split_with(text, profile).map(sentence => sentence.text).join("|") == example
 }
 
+// Returns the names of the reasons, when the text is split with a profile.
+pub fn reasons_with(profile: Profile, text: Str) -> Text {
+  sentences.split_with(text, profile).map(sentence => sentence.reason.name).join(" ")
+}
+
 // Returns the set of the words in a text.
 pub fn set_of(words: Str) -> Set<Text> { Set.of(words.words().map(word => "{word}")) }
