@@ -8,6 +8,8 @@ pub data Profile {
   starters: Set<Text> = Set(),
   // Abbreviations that go before a name, such as "Insp.".
   titles: Set<Text> = Set(),
+  // Words that go on with the sentence after an ordinal, as "Oktober" does in "am 3. Oktober".
+  ordinal_words: Set<Text> = Set(),
 }
 
 // A profile's sets, borrowed. Making a Profile of a caller's abbreviations would copy them all for
@@ -16,6 +18,7 @@ pub data OwnWords {
   abbreviations: read Set<Text>,
   starters: read Set<Text> = no_words,
   titles: read Set<Text> = no_words,
+  ordinal_words: read Set<Text> = no_words,
 }
 
 const no_words = Set<Text>()
@@ -25,5 +28,6 @@ pub fn OwnWords.of(profile: Profile) -> OwnWords {
     abbreviations: profile.abbreviations,
     starters: profile.starters,
     titles: profile.titles,
+    ordinal_words: profile.ordinal_words,
   }
 }

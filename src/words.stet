@@ -64,6 +64,14 @@ pub fn is_roman_number(word: Str) -> Bool {
 
 const roman_digits = ascii_set("IVXLC")
 
+// If a text ends with an ordinal, returns what's before it. An ordinal is a whole word of one to
+// three digits, with its period.
+pub fn before_ordinal(text: Str) -> Str? {
+  (before, number) = split_last_word(try text.strip_suffix("."))
+  is_ordinal = 1 <= number.char_count() <= 3 and unicode.trim_where(number, unicode.is_digit) == ""
+  if is_ordinal { before } else { none }
+}
+
 // Splits a text before its last word, which may have periods or apostrophes inside it, as "U.S" and
 // "gov't" do. The word is empty if the text ends with anything else.
 pub fn split_last_word(text: Str) -> (Str, Str) {
