@@ -24,7 +24,7 @@ pub type Reason = reasons.Reason
 // What's known of a collection's words, in plain sets that you can read, save, correct or write.
 pub type Profile = profiles.Profile
 
-// Learns abbreviations from a collection, one document at a time.
+// Learns abbreviations or a whole profile from a collection, one document at a time.
 pub type Learner = learning.Learner
 
 // A sentence borrows its text from the input, where it runs from byte `start` to just before `end`.
@@ -175,6 +175,18 @@ pub fn learn(sample: Str) -> Set<Text> {
   var learner = Learner.new()
   learner.read(sample)
   learner.abbreviations()
+}
+
+// Returns the profile that a sample teaches, ready to pass to `split_with`.
+pub fn learn_profile(sample: Str) -> Profile {
+  claim terminates
+  claim never panics
+  claim every learned in result.abbreviations { learning.is_borne_out_by(learned, sample) }
+  claim every starter in result.starters { learning.is_starter_borne_out_by(starter, sample) }
+
+  var learner = Learner.new()
+  learner.read(sample)
+  learner.profile()
 }
 
 // What has to be found in the text as a whole, since the words around a gap don't show it.

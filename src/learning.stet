@@ -1,14 +1,23 @@
-// Learns a collection's abbreviations from its own text, in which nothing has to be marked.
+// Learns a collection's profile from its own text, in which nothing has to be marked.
 part proofs/learning
 
+import unicode
 import ./english
 import ./marks
+import ./profiles { Profile }
 import ./scanning
-import ./spacing
+import ./spacing { char_at }
 import ./words
 
-// How a word was seen. `mid_sentence` counts the periods after which its sentence seemed to go on.
-data Tally { with_period: Size = 0, without_period: Size = 0, mid_sentence: Size = 0 }
+// How a word was seen.
+data Tally {
+  with_period: Size = 0,
+  without_period: Size = 0,
+  // The periods after which its sentence seemed to go on.
+  mid_sentence: Size = 0,
+  // The uses that followed a word or a comma.
+  after_word: Size = 0,
+}
 
 // A text that a learner has read. Only proofs keep it.
 data Sample { text: Text }
@@ -22,8 +31,9 @@ pub type Learner { tallies: Map<Text, Tally>, bytes_read: Size, samples: ProofOn
     if is_numeral(word) {
       not @tallies.has(word)
     } else {
-      tally_of(@tallies, word).with_period == times_in_all(@samples, word, true)
-        and tally_of(@tallies, word).without_period == times_in_all(@samples, word, false)
+      tally_of(@tallies, word).with_period == times_in_all(@samples, word, :with_period)
+        and tally_of(@tallies, word).without_period == times_in_all(@samples, word, :without_period)
+        and tally_of(@tallies, word).after_word == times_in_all(@samples, word, :after_word)
     }
   }
 
@@ -71,7 +81,8 @@ fn count_words(edit tallies: Map<Text, Tally>, sample: Str, bytes_read: ProofOnl
 
     word = sample[start..end]
     if not is_numeral(word) {
-      count_use(edit tallies, word, sample[end..], proof_only(bytes_read + from))
+      use = Use { word, after: sample[end..], is_after_word: is_after_word(sample, start) }
+      count_use(edit tallies, use, proof_only(bytes_read + from))
     }
 
     from = end
@@ -80,24 +91,30 @@ fn count_words(edit tallies: Map<Text, Tally>, sample: Str, bytes_read: ProofOnl
   proof counts_no_more(sample, from)
 }
 
-fn count_use(edit tallies: Map<Text, Tally>, word: Str, after: Str, limit: ProofOnly<Int>) {
+// One use of a word, with the text after it and what's known of the text before it.
+data Use { word: Str, after: Str, is_after_word: Bool }
+
+fn count_use(edit tallies: Map<Text, Tally>, use: Use, limit: ProofOnly<Int>) {
   proved require are_within(tallies, limit) and 0 <= limit < 1 << 56
 
-  spec was = tally_of(old tallies, word)
-  spec periods = if has_period_at(after, 0) { 1 } else { 0 }
-  claim tally_of(tallies, word).with_period == was.with_period + periods
-  claim tally_of(tallies, word).without_period == was.without_period + 1 - periods
+  spec was = tally_of(old tallies, use.word)
+  spec periods = if has_period_at(use.after, 0) { 1 } else { 0 }
+  claim tally_of(tallies, use.word).with_period == was.with_period + periods
+  claim tally_of(tallies, use.word).without_period == was.without_period + 1 - periods
+  claim tally_of(tallies, use.word).after_word
+    == was.after_word + if use.is_after_word { 1 } else { 0 }
   claim every other: Text {
-    other == word or tallies.get(other) == (old tallies).get(other)
+    other == use.word or tallies.get(other) == (old tallies).get(other)
   }
 
   claim are_within(tallies, limit + 1)
   claim never panics
 
-  edit tally = tallies.get_or_insert(word, Tally {})
-  if after.strip_prefix(".") is some(after_period) and not after_period.starts_with(".") {
+  edit tally = tallies.get_or_insert(use.word, Tally {})
+  if use.is_after_word { count_one(edit tally.after_word) }
+  if use.after.strip_prefix(".") is some(after_period) and not after_period.starts_with(".") {
     count_one(edit tally.with_period)
-    if seems_to_go_on(word, after_period) { count_one(edit tally.mid_sentence) }
+    if seems_to_go_on(use.word, after_period) { count_one(edit tally.mid_sentence) }
   } else {
     count_one(edit tally.without_period)
   }
@@ -122,6 +139,48 @@ pub fn Learner.abbreviations(self) -> Set<Text> {
   }
 
   learned
+}
+
+// Returns all that the samples so far teach. Their order makes no difference.
+pub fn Learner.profile(self) -> Profile {
+  claim every learned in result.abbreviations { nearly_always_has_period(learned, @samples) }
+  claim every starter in result.starters { is_nearly_always_lowercase(starter, @samples) }
+
+  Profile { abbreviations: @abbreviations(), starters: @starters() }
+}
+
+// A word that's nearly always in lowercase in mid-sentence is no name, so its capital is a sign
+// that a sentence has begun.
+fn Learner.starters(self) -> Set<Text> {
+  claim every starter in result { is_nearly_always_lowercase(starter, @samples) }
+
+  var learned = Set<Text>()
+  for word, tally in @tallies {
+    if is_capitalized(word)
+        and @tallies.get(unicode.lower(word)) is some(lowercase)
+        and lowercase.after_word >= 3
+        and lowercase.after_word >= 9 * tally.after_word {
+      learned.add(word)
+    }
+  }
+
+  learned
+}
+
+// True of a word with two or more letters, of which only the first is a capital.
+fn is_capitalized(word: Str) -> Bool {
+  if words.case_of(word) != :capital { return false }
+
+  chars = word.char_list()
+  chars.count(unicode.is_letter) >= 2 and chars.count(unicode.is_upper) == 1
+}
+
+// Says whether what begins at `start` follows a word or a comma.
+fn is_after_word(sample: Str, start: Size) -> Bool {
+  claim result == follows_word_or_comma(sample, start)
+
+  last = spacing.ink_before(sample, start) else return false
+  char_at(sample, last) is some(c) and (marks.is_word_part(c) or marks.is_comma(c))
 }
 
 // A heading's number, such as "4." or "IV.", may always carry a period too.
@@ -164,33 +223,66 @@ pub spec fn is_borne_out_by(learned: [u8], sample: Str) -> Bool {
   nearly_always_has_period(learned, [Sample { text: sample }])
 }
 
+pub spec fn is_starter_borne_out_by(starter: Str, sample: Str) -> Bool {
+  is_nearly_always_lowercase(starter, [Sample { text: sample }])
+}
+
+// Where it follows a word or a comma in the samples, the word is in lowercase at least three times,
+// and at least nine times in ten.
+spec fn is_nearly_always_lowercase(word: Str, samples: [Sample]) -> Bool {
+  lowercase = times_in_all(samples, unicode.lower(word), :after_word)
+  lowercase >= 3 and 10 * lowercase >= 9 * (lowercase + times_in_all(samples, word, :after_word))
+}
+
 // `learned` is a word and a period. In the samples, that word has its period at least three times,
 // and at least nine times in ten.
 spec fn nearly_always_has_period(learned: [u8], samples: [Sample]) -> Bool {
   if learned.last() != '.' { return false }
 
   word = learned[..learned.size - 1]
-  with_period = times_in_all(samples, word, true)
-  with_period >= 3 and 10 * with_period >= 9 * (with_period + times_in_all(samples, word, false))
+  with_period = times_in_all(samples, word, :with_period)
+  with_period >= 3
+    and 10 * with_period >= 9 * (with_period + times_in_all(samples, word, :without_period))
 }
 
-spec fn times_in_all(samples: [Sample], word: [u8], has_period: Bool) -> Int {
-  samples.sum(sample => times(sample.text, word, has_period, sample.text.size))
+// The kinds of use that the claims count.
+type Setting = with_period | without_period | after_word
+
+spec fn times_in_all(samples: [Sample], word: [u8], setting: Setting) -> Int {
+  samples.sum(sample => times(sample.text, word, setting, sample.text.size))
 }
 
 // How many uses of the word start before `limit`.
-spec fn times(sample: Str, word: [u8], has_period: Bool, limit: Int) -> Int {
+spec fn times(sample: Str, word: [u8], setting: Setting, limit: Int) -> Int {
   opaque
 
-  range_list(0, limit).count(start => is_use(sample, word, has_period, start))
+  range_list(0, limit).count(start => is_use(sample, word, setting, start))
 }
 
 // The word stands here whole, and not as part of a longer one.
-spec fn is_use(sample: Str, word: [u8], has_period: Bool, start: Int) -> Bool {
+spec fn is_use(sample: Str, word: [u8], setting: Setting, start: Int) -> Bool {
   end = start + word.size
   scanning.is_word(sample, start, end)
     and sample.bytes[start..end] == word
-    and has_period == has_period_at(sample, end)
+    and is_in_setting(sample, start, end, setting)
+}
+
+spec fn is_in_setting(sample: Str, start: Int, end: Int, setting: Setting) -> Bool {
+  match setting {
+    :with_period => has_period_at(sample, end)
+    :without_period => not has_period_at(sample, end)
+    :after_word => follows_word_or_comma(sample, start)
+  }
+}
+
+spec fn follows_word_or_comma(sample: Str, start: Int) -> Bool {
+  opaque
+
+  any at in 0..start {
+    spacing.is_ink_before(sample, at, start)
+      and (scanning.is_word_part_at(sample, at)
+        or char_at(sample, at) is some(',' | '，' | '、' | '،'))
+  }
 }
 
 // An ellipsis isn't a period.
@@ -202,7 +294,9 @@ spec fn tally_of(tallies: Map<Text, Tally>, word: Text) -> Tally { tallies.get(w
 
 spec fn are_within(tallies: Map<Text, Tally>, limit: Int) -> Bool {
   every _, tally in tallies {
-    tally.mid_sentence <= tally.with_period and tally.with_period + tally.without_period <= limit
+    tally.mid_sentence <= tally.with_period
+      and tally.with_period + tally.without_period <= limit
+      and tally.after_word <= limit
   }
 }
 
@@ -217,6 +311,7 @@ spec fn is_counted(
   if is_numeral(word) { return after.has(word) == before.has(word) }
 
   (was, now) = (tally_of(before, word), tally_of(after, word))
-  now.with_period == was.with_period + times(sample, word, true, limit)
-    and now.without_period == was.without_period + times(sample, word, false, limit)
+  now.with_period == was.with_period + times(sample, word, :with_period, limit)
+    and now.without_period == was.without_period + times(sample, word, :without_period, limit)
+    and now.after_word == was.after_word + times(sample, word, :after_word, limit)
 }

@@ -26,6 +26,8 @@ pub fn is_wide_stop(c: Char) -> Bool { c is '。' | '｡' | '．' | '？' | '！
 // A comma or its like, with which no sentence begins.
 pub fn is_pause(c: Char) -> Bool { c is ',' | ';' | ':' | '、' | '，' | '；' | '：' | '،' }
 
+pub fn is_comma(c: Char) -> Bool { c is ',' | '，' | '、' | '،' }
+
 // German's low quotes count as brackets, since they only ever open.
 pub fn is_opening_bracket(c: Char) -> Bool { unicode.category(c) == :open_punctuation }
 
@@ -64,7 +66,7 @@ pub fn is_raised_digit(c: Char) -> Bool { c is '⁰' | '¹' | '²' | '³' | '⁴
 
 // What may stand between the raised digits of a note. A minus sign is often set for a dash.
 pub fn is_comma_or_dash(c: Char) -> Bool {
-  c is ',' | '，' | '、' | '،' | '⁻' | '−' or unicode.category(c) == :dash_punctuation
+  is_comma(c) or c is '⁻' | '−' or unicode.category(c) == :dash_punctuation
 }
 
 // A dash, a dagger, or any part of an emoji but the key of a keycap. These are the symbols that

@@ -66,6 +66,21 @@ pub fn skip_space(text: Str, from: Size) -> Size {
   text.size
 }
 
+// Returns the position of the last ink before `end`, or none if a paragraph begins in between.
+pub fn ink_before(text: Str, end: Size) -> Size? {
+  claim if result is some(at) { at < text.size and text.is_boundary(at) }
+  claim if result is some(at) { is_ink_before(text, at, end) }
+  claim every at in 0..end { result == at or not is_ink_before(text, at, end) }
+
+  for at in reverse 0..end {
+    if is_ink_at(text, at) {
+      return if has_blank_line(text, at + 1, end) { none } else { at }
+    }
+  }
+
+  none
+}
+
 // CR LF ends one line, at its LF. A form feed ends none, since a page can end in mid-sentence.
 pub fn is_line_end_at(text: Str, at: Int) -> Bool {
   claim result == ends_line_at(text, at)
@@ -147,6 +162,14 @@ pub spec fn is_white(code: Int) -> Bool {
 
 pub spec fn has_ink_at(text: Str, at: Int) -> Bool {
   char_at(text, at) is some(c) and not is_white(Int(c))
+}
+
+// There's ink at `at`, and from there to `end` only white space, with no blank line.
+pub spec fn is_ink_before(text: Str, at: Int, end: Int) -> Bool {
+  at < end
+    and has_ink_at(text, at)
+    and (every later in at + 1..end { not has_ink_at(text, later) })
+    and not holds_blank_line(text, at + 1, end)
 }
 
 pub spec fn ends_line_at(text: Str, at: Int) -> Bool {
