@@ -33,12 +33,9 @@ pub fn weigh(sentence: Str, closers: Str, rest: Str, own: OwnWords) -> Reason? {
 
   // After a stop, long vowels lead into the next word as dashes do.
   next = words.next_word(unicode.split_prefix_where(rest, marks.is_long_vowel).1)
-  has_only_space = closers.is_empty() and next.onward.size == rest.size
-  if has_only_space
-      and next.is_in(own.ordinal_words)
-      and words.before_ordinal(sentence) is not none {
-    return none
-  }
+  is_before_ordinal_word =
+    closers.is_empty() and next.begins(rest) and next.is_in(own.ordinal_words)
+  if is_before_ordinal_word and words.before_ordinal(sentence) is not none { return none }
 
   if ending.stop == :period and abbreviations.kind_at_end(ending.before, own) is some(kind) {
     if kind != :numbered or next.is_number() { return weigh_abbreviation(kind, ending, next, own) }

@@ -15,6 +15,8 @@ data Tally {
   without_period: Size = 0,
   // The periods after which its sentence seemed to go on.
   mid_sentence: Size = 0,
+  // The periods that a name followed.
+  before_name: Size = 0,
   // The uses that followed a word or a comma.
   after_word: Size = 0,
 }
@@ -115,6 +117,7 @@ fn count_use(edit tallies: Map<Text, Tally>, use: Use, limit: ProofOnly<Int>) {
   if use.after.strip_prefix(".") is some(after_period) and not after_period.starts_with(".") {
     count_one(edit tally.with_period)
     if seems_to_go_on(use.word, after_period) { count_one(edit tally.mid_sentence) }
+    if is_before_name(after_period) { count_one(edit tally.before_name) }
   } else {
     count_one(edit tally.without_period)
   }
@@ -146,7 +149,7 @@ pub fn Learner.profile(self) -> Profile {
   claim every learned in result.abbreviations { nearly_always_has_period(learned, @samples) }
   claim every starter in result.starters { is_nearly_always_lowercase(starter, @samples) }
 
-  Profile { abbreviations: @abbreviations(), starters: @starters() }
+  Profile { abbreviations: @abbreviations(), starters: @starters(), titles: @titles() }
 }
 
 // A word that's nearly always in lowercase in mid-sentence is no name, so its capital is a sign
@@ -167,6 +170,22 @@ fn Learner.starters(self) -> Set<Text> {
   learned
 }
 
+fn Learner.titles(self) -> Set<Text> {
+  var learned = Set<Text>()
+  for word, tally in @tallies {
+    if is_abbreviation(tally)
+        and words.case_of(word) == :capital
+        and tally.before_name >= 3
+        and 10 * tally.before_name >= 9 * tally.uses() {
+      learned.add(word + ".")
+    }
+  }
+
+  learned
+}
+
+fn Tally.uses(self) -> Int { @with_period + @without_period }
+
 // True of a word with two or more letters, of which only the first is a capital.
 fn is_capitalized(word: Str) -> Bool {
   if words.case_of(word) != :capital { return false }
@@ -181,6 +200,12 @@ fn is_after_word(sample: Str, start: Size) -> Bool {
 
   last = spacing.ink_before(sample, start) else return false
   char_at(sample, last) is some(c) and (marks.is_word_part(c) or marks.is_comma(c))
+}
+
+fn is_before_name(after_period: Str) -> Bool {
+  rest = spacing.after_gap(after_period) else return false
+  next = words.next_word(rest)
+  next.begins(rest) and next.case == :capital and not next.is_starter()
 }
 
 // A heading's number, such as "4." or "IV.", may always carry a period too.
@@ -295,6 +320,7 @@ spec fn tally_of(tallies: Map<Text, Tally>, word: Text) -> Tally { tallies.get(w
 spec fn are_within(tallies: Map<Text, Tally>, limit: Int) -> Bool {
   every _, tally in tallies {
     tally.mid_sentence <= tally.with_period
+      and tally.before_name <= tally.with_period
       and tally.with_period + tally.without_period <= limit
       and tally.after_word <= limit
   }

@@ -55,6 +55,9 @@ pub fn NextWord.is_in(self, listed: Set<Text>) -> Bool {
     or (scanning.find_word(@onward, 0) is some((start, end)) and listed.has(@onward[start..end]))
 }
 
+// Says whether nothing led into the word in the text that it was read from.
+pub fn NextWord.begins(self, text: Str) -> Bool { @onward.size == text.size }
+
 pub fn NextWord.is_number(self) -> Bool { @case == :digit or is_roman_number(@text) }
 
 // One letter isn't enough, since "I" is more likely the pronoun.

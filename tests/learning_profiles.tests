@@ -62,3 +62,33 @@ test "a starter has two letters or more, and only the first is a capital" {
   sample = "{word} {"so {lowercase} ".repeat(3)}"
   expect learn_profile(sample).starters == set_of(if is_learned { word } else { "" })
 }
+
+test "an abbreviation that goes before names is learned as a title" {
+  expect learn_profile("Insp. Morse met Insp. Lewis and Insp. Frost.")
+    == Profile { abbreviations: set_of("Insp."), titles: set_of("Insp.") }
+  expect learn_profile("Zet Pty. sells, Bolt Pty. buys and Arc Pty. Holdings lends.")
+    == Profile { abbreviations: set_of("Pty.") }
+}
+
+test "a title has a name after its period at least three times, and in nine uses in ten" {
+  (names, others) = (each(0..=20), each(0..=3))
+  other = each("Insp. of ", "Insp. The ", "Insp Lee ")
+  sample = "Insp. Lee ".repeat(names) + other.repeat(others)
+  is_learned = names >= 3 and names * 100 >= 90 * (names + others)
+  expect learn_profile(sample).titles == set_of(if is_learned { "Insp." } else { "" })
+}
+
+test "a name may be an initial, or on the next line" {
+  name = each(" A. Lee", " O'Neil", " LEE", "\nLee", "\u{a0}Émile")
+  expect learn_profile("Insp. Lee Insp. Lee Insp.{name}").titles == set_of("Insp.")
+}
+
+test "nothing else is taken for a name" {
+  other = each(" He", " It's", " A man", " “Lee”", " (Lee)", ", Lee", "\n\nLee", " 5", " Ⅷ")
+  expect learn_profile("Insp. Lee Insp. Lee Insp.{other}")
+    == Profile { abbreviations: set_of("Insp.") }
+}
+
+test "a title begins with a capital, and is no number" {
+  expect learn_profile(each("ул. Ленина ", "IV. Lee ", "12. Lee ").repeat(3)).titles.is_empty()
+}
