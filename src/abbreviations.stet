@@ -48,11 +48,7 @@ fn ends_with_title(text: Str, own: OwnWords) -> Bool {
 // do.
 fn leads_to_initial(text: Str, own: OwnWords) -> Bool {
   (ink, _) = unicode.split_suffix_where(text, spacing.is_space)
-  if words.last_char(ink) is some(c) and marks.is_word_part(c) {
-    return words.case_of(words.split_last_word(ink).1) == :capital
-  }
-
-  shortened = ink.strip_suffix(".") else return false
+  shortened = ink.strip_suffix(".") else return words.case_of(words.last_word(ink)) == :capital
   (_, word) = words.split_last_word(shortened)
   is_leading = is_listed(english.leading_abbreviations, word, unicode.lower(word))
   ends_with_title(shortened, own)

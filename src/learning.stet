@@ -19,6 +19,8 @@ data Tally {
   before_name: Size = 0,
   // The uses that followed a word or a comma.
   after_word: Size = 0,
+  // The uses that followed an ordinal in mid-sentence.
+  after_ordinal: Size = 0,
 }
 
 // A text that a learner has read. Only proofs keep it.
@@ -28,9 +30,10 @@ data Sample { text: Text }
 pub type Learner { tallies: Map<Text, Tally>, bytes_read: Size, samples: ProofOnly<List<Sample>> }
   claim are_within(@tallies, @bytes_read)
 
-  // The tallies are true counts of all that has been read. Only numerals are left out.
+  // The tallies are true counts of all that has been read. Only words that begin with a digit are
+  // left out.
   claim every word: Text {
-    if is_numeral(word) {
+    if begins_with_digit(word) {
       not @tallies.has(word)
     } else {
       tally_of(@tallies, word).with_period == times_in_all(@samples, word, :with_period)
@@ -45,8 +48,8 @@ pub fn Learner.new() -> Learner {
   Learner { tallies: Map(), bytes_read: 0, samples: proof_only([]) }
 }
 
-// Counts the words of a sample. Pass whole documents or paragraphs, since a word is judged by what
-// follows it.
+// Counts the words of a sample. Pass whole documents or paragraphs, since a word is judged by
+// what's on either side of it.
 pub fn Learner.read(edit self, sample: Str) {
   claim terminates
   claim never panics except [read_too_much]
@@ -82,8 +85,14 @@ fn count_words(edit tallies: Map<Text, Tally>, sample: Str, bytes_read: ProofOnl
     prove has_period_at(sample[end..], 0) == has_period_at(sample, end)
 
     word = sample[start..end]
-    if not is_numeral(word) {
-      use = Use { word, after: sample[end..], is_after_word: is_after_word(sample, start) }
+    if not begins_with_digit(word) {
+      use = Use {
+        word,
+        after: sample[end..],
+        is_after_word: is_after_word(sample, start),
+        is_after_ordinal: is_after_ordinal(sample, start),
+      }
+
       count_use(edit tallies, use, proof_only(bytes_read + from))
     }
 
@@ -94,7 +103,7 @@ fn count_words(edit tallies: Map<Text, Tally>, sample: Str, bytes_read: ProofOnl
 }
 
 // One use of a word, with the text after it and what's known of the text before it.
-data Use { word: Str, after: Str, is_after_word: Bool }
+data Use { word: Str, after: Str, is_after_word: Bool, is_after_ordinal: Bool }
 
 fn count_use(edit tallies: Map<Text, Tally>, use: Use, limit: ProofOnly<Int>) {
   proved require are_within(tallies, limit) and 0 <= limit < 1 << 56
@@ -114,6 +123,7 @@ fn count_use(edit tallies: Map<Text, Tally>, use: Use, limit: ProofOnly<Int>) {
 
   edit tally = tallies.get_or_insert(use.word, Tally {})
   if use.is_after_word { count_one(edit tally.after_word) }
+  if use.is_after_ordinal { count_one(edit tally.after_ordinal) }
   if use.after.strip_prefix(".") is some(after_period) and not after_period.starts_with(".") {
     count_one(edit tally.with_period)
     if seems_to_go_on(use.word, after_period) { count_one(edit tally.mid_sentence) }
@@ -130,7 +140,7 @@ fn count_one(edit count: Size) { count = Size.of(count + 1) else read_too_much()
 // Returns the abbreviations among the words that have been read, each with its period.
 pub fn Learner.abbreviations(self) -> Set<Text> {
   claim every word, tally in @tallies {
-    if is_abbreviation(tally) { result.has(word + ".") }
+    if is_abbreviation(word, tally) { result.has(word + ".") }
   }
 
   // Nothing is learned from a word that's rare, or that often goes without a period.
@@ -138,7 +148,7 @@ pub fn Learner.abbreviations(self) -> Set<Text> {
 
   var learned = Set<Text>()
   for word, tally in @tallies {
-    if is_abbreviation(tally) { learned.add(word + ".") }
+    if is_abbreviation(word, tally) { learned.add(word + ".") }
   }
 
   learned
@@ -149,7 +159,13 @@ pub fn Learner.profile(self) -> Profile {
   claim every learned in result.abbreviations { nearly_always_has_period(learned, @samples) }
   claim every starter in result.starters { is_nearly_always_lowercase(starter, @samples) }
 
-  Profile { abbreviations: @abbreviations(), starters: @starters(), titles: @titles() }
+  starters = @starters()
+  Profile {
+    abbreviations: @abbreviations(),
+    titles: @titles(),
+    ordinal_words: @ordinal_words(starters),
+    starters,
+  }
 }
 
 // A word that's nearly always in lowercase in mid-sentence is no name, so its capital is a sign
@@ -173,11 +189,25 @@ fn Learner.starters(self) -> Set<Text> {
 fn Learner.titles(self) -> Set<Text> {
   var learned = Set<Text>()
   for word, tally in @tallies {
-    if is_abbreviation(tally)
+    if is_abbreviation(word, tally)
         and words.case_of(word) == :capital
         and tally.before_name >= 3
         and 10 * tally.before_name >= 9 * tally.uses() {
       learned.add(word + ".")
+    }
+  }
+
+  learned
+}
+
+fn Learner.ordinal_words(self, starters: Set<Text>) -> Set<Text> {
+  var learned = Set<Text>()
+  for word, tally in @tallies {
+    if tally.after_ordinal >= 3
+        and 3 * tally.after_ordinal >= tally.uses()
+        and words.case_of(word) == :capital
+        and not (starters.has(word) or words.next_word(word).is_starter()) {
+      learned.add(word)
     }
   }
 
@@ -202,21 +232,32 @@ fn is_after_word(sample: Str, start: Size) -> Bool {
   char_at(sample, last) is some(c) and (marks.is_word_part(c) or marks.is_comma(c))
 }
 
+// Says whether what begins at `start` follows an ordinal that follows a lowercase word.
+fn is_after_ordinal(sample: Str, start: Size) -> Bool {
+  with_ordinal = spacing.before_gap(sample.first_bytes(start)) else return false
+  before = words.before_ordinal(with_ordinal) else return false
+  words.case_of(words.last_word(spacing.before_gap(before) else return false)) == :lowercase
+}
+
 fn is_before_name(after_period: Str) -> Bool {
   rest = spacing.after_gap(after_period) else return false
   next = words.next_word(rest)
   next.begins(rest) and next.case == :capital and not next.is_starter()
 }
 
-// A heading's number, such as "4." or "IV.", may always carry a period too.
-fn is_numeral(word: Str) -> Bool { words.case_of(word) == :digit or words.is_roman_number(word) }
+// A number is never learned, though a heading's "4." may always carry a period.
+fn begins_with_digit(word: Str) -> Bool {
+  words.first_char(word) is some(c) and unicode.is_digit(c)
+}
 
 // Carrying a period isn't enough by itself, since some words only ever come last in a sentence.
 // "Amen" does, and so do most Korean verbs. Learning one would hide every ending that it makes.
-fn is_abbreviation(tally: Tally) -> Bool {
+// Nor is a heading's "IV." an abbreviation.
+fn is_abbreviation(word: Str, tally: Tally) -> Bool {
   tally.with_period >= 3
     and tally.with_period >= 9 * tally.without_period
     and 3 * tally.mid_sentence >= tally.with_period
+    and not words.is_roman_number(word)
 }
 
 fn seems_to_go_on(word: Str, after_period: Str) -> Bool {
@@ -323,6 +364,7 @@ spec fn are_within(tallies: Map<Text, Tally>, limit: Int) -> Bool {
       and tally.before_name <= tally.with_period
       and tally.with_period + tally.without_period <= limit
       and tally.after_word <= limit
+      and tally.after_ordinal <= limit
   }
 }
 
@@ -334,7 +376,7 @@ spec fn is_counted(
   sample: Str,
   limit: Int,
 ) -> Bool {
-  if is_numeral(word) { return after.has(word) == before.has(word) }
+  if begins_with_digit(word) { return after.has(word) == before.has(word) }
 
   (was, now) = (tally_of(before, word), tally_of(after, word))
   now.with_period == was.with_period + times(sample, word, :with_period, limit)

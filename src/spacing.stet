@@ -141,6 +141,12 @@ pub fn after_gap(text: Str) -> Str? {
   if has_blank_line(gap, 0, gap.size) { none } else { rest }
 }
 
+// Returns a text without the space that it ends with, or none if that space ends a paragraph.
+pub fn before_gap(text: Str) -> Str? {
+  (rest, gap) = unicode.split_suffix_where(text, is_space)
+  if has_blank_line(gap, 0, gap.size) { none } else { rest }
+}
+
 // Visits each character with its position, and says whether it's the first ink after a blank line.
 pub fn each_char(text: Str, visit: fn(Size, Char, Bool)) {
   var gap_start: Size = 0

@@ -70,8 +70,13 @@ const roman_digits = ascii_set("IVXLC")
 // If a text ends with an ordinal, returns what's before it. An ordinal is a whole word of one to
 // three digits, with its period.
 pub fn before_ordinal(text: Str) -> Str? {
-  (before, number) = split_last_word(try text.strip_suffix("."))
-  is_ordinal = 1 <= number.char_count() <= 3 and unicode.trim_where(number, unicode.is_digit) == ""
+  unstopped = try text.strip_suffix(".")
+
+  // This comes first so that a long row such as a..a..a isn't read back from each of its words.
+  if not unicode.is_digit(try last_char(unstopped)) { return none }
+
+  (before, number) = split_last_word(unstopped)
+  is_ordinal = number.char_count() <= 3 and unicode.trim_where(number, unicode.is_digit) == ""
   if is_ordinal { before } else { none }
 }
 
@@ -82,6 +87,11 @@ pub fn split_last_word(text: Str) -> (Str, Str) {
   (_, word) =
     unicode.split_prefix_where(run.cut_last_text("..").1 else run, c => not marks.is_word_part(c))
   (text.first_bytes(text.size - word.size), word)
+}
+
+// Returns the word that a text ends with. It's empty if even a period or an apostrophe comes last.
+pub fn last_word(text: Str) -> Str {
+  if last_char(text) is some(c) and marks.is_word_part(c) { split_last_word(text).1 } else { "" }
 }
 
 fn can_be_inside_word(c: Char) -> Bool { marks.is_word_part(c) or c is '.' | '\'' | '’' }

@@ -92,3 +92,56 @@ test "nothing else is taken for a name" {
 test "a title begins with a capital, and is no number" {
   expect learn_profile(each("ул. Ленина ", "IV. Lee ", "12. Lee ").repeat(3)).titles.is_empty()
 }
+
+test "a word that follows ordinals is learned as an ordinal word" {
+  profile = learn_profile("Er kam am 3. Oktober und ging am 9. Oktober, nicht am 12. Oktober.")
+  expect profile == Profile { ordinal_words: set_of("Oktober") }
+  expect_split_with(profile, "Wir kamen am 5. Oktober an.|Es war 1999.|Oktober ist kalt.")
+}
+
+test "an ordinal word follows an ordinal at least three times, and in a third of its uses" {
+  (ordinals, others) = (each(0..=5), each(0..=11))
+  sample = "am 3. Mai ".repeat(ordinals) + each("im Mai ", "im Mai.) ").repeat(others)
+  is_learned = ordinals >= 3 and others <= 2 * ordinals
+  expect learn_profile(sample).ordinal_words == set_of(if is_learned { "Mai" } else { "" })
+}
+
+test "the ordinal follows a lowercase word" {
+  before = each("am 100. ", "für\n3.\r\n", "für's ٣.\u{a0}")
+  expect learn_profile("{before}Mai ".repeat(3)).ordinal_words == set_of("Mai")
+}
+
+test "nothing else is taken for such an ordinal" {
+  before = each(
+    "3. ",
+    "Am 3. ",
+    "iPhone 3. ",
+    "2 3. ",
+    "am, 3. ",
+    "am. 3. ",
+    "am' 3. ",
+    "am (3. ",
+    "am .3. ",
+    "am\n\n3. ",
+    "am 3.\n\n",
+    "am 1999. ",
+    "am 1.5. ",
+    "am a3. ",
+    "am 3 ",
+    "am 3.. ",
+    "am 3.“ ",
+    "am 3. „",
+  )
+
+  expect profile_of(["am 3. Mai, am 3. Mai, am", "{before}Mai"]).ordinal_words.is_empty()
+}
+
+test "an ordinal word begins with a capital, and is no starter" {
+  expect learn_profile("to 3. {each("mai", "雨", "The", "I", "It's")} so ".repeat(3)) == Profile {}
+  expect learn_profile("bis 3. Dann ging er dann ".repeat(3))
+    == Profile { starters: set_of("Dann") }
+}
+
+test "an ordinal word may look like a Roman number" {
+  expect learn_profile("im 3. CL-Spiel ".repeat(3)) == Profile { ordinal_words: set_of("CL") }
+}
