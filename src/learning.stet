@@ -90,7 +90,8 @@ fn count_words(edit tallies: Map<Text, Tally>, sample: Str, bytes_read: ProofOnl
         word,
         after: sample[end..],
         is_after_word: is_after_word(sample, start),
-        is_after_ordinal: is_after_ordinal(sample, start),
+        // An ordinal's period would be just after the last word, and that's quick to rule out.
+        is_after_ordinal: sample[from] == '.' and is_after_ordinal(sample, start),
       }
 
       count_use(edit tallies, use, proof_only(bytes_read + from))
@@ -227,6 +228,9 @@ fn is_capitalized(word: Str) -> Bool {
 // Says whether what begins at `start` follows a word or a comma.
 fn is_after_word(sample: Str, start: Size) -> Bool {
   claim result == follows_word_or_comma(sample, start)
+
+  // Most words come after a plain letter and a space.
+  if sample.get(start - 1) == ' ' and sample.get(start - 2) is some('a'..='z') { return true }
 
   last = spacing.ink_before(sample, start) else return false
   char_at(sample, last) is some(c) and (marks.is_word_part(c) or marks.is_comma(c))
