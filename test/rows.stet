@@ -1,13 +1,20 @@
 // Repeats every pattern of three marks, to find any whose row is read over and over.
 import error
-import sentences
+import sentences { Profile }
 
 const marks = ".|…|。|!| |\n|\"|'|“|„|»|«|(|)|—|*|a|A|1|[1]|😀|\u{200e}"
+
+const listed = Set<Text>.of(["A"])
+const titles = Set<Text>.of(["Insp."])
 
 fn time_for_row(unit: Str, count: Size) -> Duration {
   text = "Go. {unit.repeat(count)} End."
   began = Clock.monotonic()
-  _ = sentences.one_per_line(text, sentences.learn(text))
+
+  // A set that's empty isn't searched, so each of the others is given a word.
+  abbreviations = sentences.learn_profile(text).abbreviations
+  profile = Profile { abbreviations, starters: listed, titles, ordinal_words: listed }
+  _ = sentences.one_per_line_with(text, profile)
   Clock.monotonic() - began
 }
 
