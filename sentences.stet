@@ -145,6 +145,7 @@ fn lines_of(found: [Sentence], with_reasons: Bool) -> Text {
 
   var output = ""
   for i, sentence in found {
+    // Each sentence so far has its line.
     invariant has_lines_for(output, found[..i], with_reasons)
 
     var line = sentence.on_one_line()

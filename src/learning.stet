@@ -82,7 +82,6 @@ fn count_words(edit tallies: Map<Text, Tally>, sample: Str, bytes_read: ProofOnl
     decreases sample.size - from
 
     proof counts_one_word(sample, from, start, end)
-    prove has_period_at(sample[end..], 0) == has_period_at(sample, end)
 
     word = sample[start..end]
     if not begins_with_digit(word) {

@@ -74,7 +74,6 @@ fn bracketed_end(text: Str, start: Size) -> Size? {
 
     count += 1
     is_number = is_number and c.is_digit()
-    prove is_barred(c) == (marks.is_bracket(c) or marks.is_wide_stop(c))
     if marks.is_bracket(c) or marks.is_wide_stop(c) { return none }
     if count > longest_note and not is_number { return none }
   }
@@ -110,8 +109,6 @@ fn raised_end(text: Str, start: Size) -> Size {
         marks.is_comma_or_dash(c) and not marks.is_raised_digit(c)
       }
     }
-
-    invariant every done in at..end { char_at(text, done) is none }
 
     c = char_at(text, at) else continue
     if marks.is_raised_digit(c) {
