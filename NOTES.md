@@ -1,11 +1,10 @@
 # Notes
 
 ## Open questions
-- **Does the initial in `Dr. J. Young` follow a word with a capital?** A period comes between them,
-  but I count a title's period as part of it, so the starter `Young` doesn't cut that name. That
-  goes for `Mr.` and its like too, but for no other abbreviation, so `Fig. A. Controls` is cut.
-- **Do a title's uses include those with no period?** They do, so each `Insp Morse` counts against
-  the nine in ten that make `Insp.` a title.
+- **May a length limit cut a number at its period, or cut off a closing mark or a stop's note?** The
+  ticket's places would, but it doesn't name rules 3, 4 and 7, so I keep them. The cut goes
+  elsewhere, or else the piece runs over the limit. With 2, `3.14` gives `3.1` and `4`. With 4,
+  `(abc)` gives `(ab` and `c)`. With 9, `Go.[see page 3]` gives `Go` and `.[see page 3]`.
 
 ## Rules that must always hold
 1. I get all of my text back: the sentences and the gaps between them join to make the input, and
@@ -20,8 +19,11 @@
    has.
 9. A word is only learned as a starter if, in mid-sentence, my sample nearly always has it in
    lowercase.
+10. A piece is longer than my limit only if it can't be cut.
+11. A limit only adds breaks. Each break that's there without it stays, with its reason, and a
+    sentence that fits comes back as it was.
 
-The rules about splitting hold with any profile.
+The rules about splitting hold with any profile and any limit. A piece counts as a sentence.
 
 ## Other rules
 - White space is Unicode's, and the byte order mark. A line ends at LF, CR LF, CR, U+0085 or U+2028.
@@ -107,7 +109,8 @@ document. So a quote, a note, an emoji or an invisible mark between two words pa
   and nine in ten, are in lowercase. The commas are `,`, `，`, `、` and `،`.
 - A title is a learned abbreviation that begins with a capital. In at least three of its uses, and
   nine in ten, its period is followed by a word that begins with a capital and is no built-in
-  starter. As in splitting, `It's` is a built-in starter and the initial `A.` isn't.
+  starter. Its uses include those with no period. As in splitting, `It's` is a built-in starter and
+  the initial `A.` isn't.
 - An ordinal is a whole word of one to three digits, of any script, and its `.`.
 - An ordinal word begins with a capital and is no starter, learned or built in. In at least three of
   its uses, and a third, it follows an ordinal that follows a lowercase word.
@@ -121,4 +124,16 @@ document. So a quote, a note, an emoji or an invisible mark between two words pa
   `Sen.`, `Rep.`, `Col.`, `Maj.`, `Capt.`, `Lt.`, `Lieut.`, `Sgt.`, `Cpl.`, `Adm.`, `Cmdr.`, `Supt.`
   or `Det.`. Nor does it after a single initial that follows a word with a capital first, a title or
   other initials. Any capital still ends a sentence after a closing quote.
+- A title's period is part of it, so the initial in `Dr. J. Young` or `Mr. J. Young` follows a
+  title. That goes for no other abbreviation, so `Fig. A. Controls` can be cut.
 - An ordinal ends no sentence if an ordinal word follows it.
+
+## Rules for a length limit
+The rules in the two sections above say where sentences end. Only these keep a limit from cutting.
+- A combining mark is any of Unicode's marks (Mn, Mc or Me). One that follows white space is on no
+  letter or sign, so that white space can be cut.
+- A number's period has a digit after it and no letter before it. It isn't cut from a digit on
+  either side. A number can be cut anywhere else.
+- There's no cut before a closing quote or bracket, even at white space or in mid-sentence. An
+  apostrophe between two letters is no quote.
+- There's no cut from a stop to the end of its last note, whatever closing marks come between them.
