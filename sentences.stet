@@ -5,6 +5,7 @@ pub module
 must only panic explicitly
 
 import ./src/asides { Asides }
+import ./src/cuts
 import ./src/endings
 import ./src/learning
 import ./src/lines
@@ -35,21 +36,24 @@ pub data Sentence { text: Str, start: Size, end: Size, reason: Reason }
 // `abbreviations` adds to the English ones that are built in. Write each with or without its last
 // period, and with no space in it. One that's in lowercase matches in any case, and any other only
 // as it's written.
-pub fn split(text: Str, abbreviations: Set<Text> = Set()) -> List<Sentence> {
+//
+// A sentence with more than `max_length` code points comes back in pieces, unless that's 0. A piece
+// is only longer than that if it can't be cut.
+pub fn split(text: Str, abbreviations: Set<Text> = Set(), max_length: Size = 0) -> List<Sentence> {
   claim terminates
   claim never panics
   claim keeps_the_rules(text, result)
 
-  split_by(text, OwnWords { abbreviations })
+  cut_to_fit(text, split_by(text, OwnWords { abbreviations }), max_length)
 }
 
 // Returns the sentences of a text as `split` does, with the help of a profile.
-pub fn split_with(text: Str, profile: Profile) -> List<Sentence> {
+pub fn split_with(text: Str, profile: Profile, max_length: Size = 0) -> List<Sentence> {
   claim terminates
   claim never panics
   claim keeps_the_rules(text, result)
 
-  split_by(text, OwnWords.of(profile))
+  cut_to_fit(text, split_by(text, OwnWords.of(profile)), max_length)
 }
 
 fn split_by(text: Str, own: OwnWords) -> List<Sentence> {
@@ -116,28 +120,51 @@ fn split_by(text: Str, own: OwnWords) -> List<Sentence> {
   found
 }
 
+fn cut_to_fit(text: Str, take whole: List<Sentence>, max_length: Size) -> List<Sentence> {
+  if max_length == 0 { return whole }
+
+  var found = List<Sentence>()
+  for sentence in whole {
+    var start = sentence.start
+    while cuts.first_cut(text, start, sentence.end, max_length) is some(end) {
+      found.push(Sentence { text: text[start..end], start, end, reason: :too_long })
+      start = spacing.skip_space(text, end)
+    }
+
+    found.push(Sentence { ..sentence, text: text[start..sentence.end], start })
+  }
+
+  found
+}
+
 // Returns the text with one sentence on each line. With `with_reasons`, a tab and the name of the
-// reason follow each sentence.
+// reason follow each sentence. `max_length` is as in `split`, so it counts the input's code points.
 pub fn one_per_line(
   text: Str,
   abbreviations: Set<Text> = Set(),
   with_reasons: Bool = false,
+  max_length: Size = 0,
 ) -> Text {
   claim terminates
   claim never panics
-  claim has_lines_for(result, split(text, abbreviations), with_reasons)
+  claim has_lines_for(result, split(text, abbreviations, max_length), with_reasons)
 
-  lines_of(split(text, abbreviations), with_reasons)
+  lines_of(split(text, abbreviations, max_length), with_reasons)
 }
 
 // Returns the text with one sentence on each line as `one_per_line` does, with the help of a
 // profile.
-pub fn one_per_line_with(text: Str, profile: Profile, with_reasons: Bool = false) -> Text {
+pub fn one_per_line_with(
+  text: Str,
+  profile: Profile,
+  with_reasons: Bool = false,
+  max_length: Size = 0,
+) -> Text {
   claim terminates
   claim never panics
-  claim has_lines_for(result, split_with(text, profile), with_reasons)
+  claim has_lines_for(result, split_with(text, profile, max_length), with_reasons)
 
-  lines_of(split_with(text, profile), with_reasons)
+  lines_of(split_with(text, profile, max_length), with_reasons)
 }
 
 fn lines_of(found: [Sentence], with_reasons: Bool) -> Text {

@@ -117,6 +117,9 @@ pub fn is_letter_or_digit(c: Char) -> Bool {
 // An accent may be a character of its own, after its letter.
 pub fn is_accent(c: Char) -> Bool { unicode.category(c) is :nonspacing_mark | :spacing_mark }
 
+// An accent, or a mark that goes around its character, as a keycap's does.
+pub fn is_combining(c: Char) -> Bool { is_accent(c) or unicode.category(c) == :enclosing_mark }
+
 pub fn is_word_part(c: Char) -> Bool { is_letter_or_digit(c) or is_accent(c) }
 
 // Chinese, Japanese and Korean have no apostrophes, and their quotes often stand between letters.

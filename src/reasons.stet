@@ -9,4 +9,5 @@ pub table Reason | description: Str {
   list_item      | "the next line begins an item of a list"
   blank_line     | "a blank line follows"
   end_of_text    | "the text ends"
+  too_long       | "the sentence is too long, and goes on in the next piece"
 }

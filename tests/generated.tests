@@ -135,7 +135,7 @@ fn marks_for(reason: Reason) -> Str {
     :exclamation => "!！"
     :ellipsis => ".…"
     :abbreviation | :initials => "."
-    :list_item | :blank_line | :end_of_text => ""
+    :list_item | :blank_line | :end_of_text | :too_long => ""
   }
 }
 

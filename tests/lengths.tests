@@ -1,0 +1,91 @@
+import ../sentences { Profile, Sentence }
+import ./helpers { set_of }
+
+// Returns the text's pieces, with a | between each and the next.
+fn cut(text: Str, max_length: Size) -> Text {
+  sentences.split(text, max_length: max_length).map(piece => piece.text).join("|")
+}
+
+fn reasons(text: Str, max_length: Size) -> Text {
+  sentences.split(text, max_length: max_length).map(piece => piece.reason.name).join(" ")
+}
+
+test "each piece has its own span, without the white space at a cut" {
+  expect sentences.split("We packed the car, and then we drove to the sea.", max_length: 20) == [
+    Sentence { text: "We packed the car,", start: 0, end: 18, reason: :too_long },
+    Sentence { text: "and then we drove to", start: 19, end: 39, reason: :too_long },
+    Sentence { text: "the sea.", start: 40, end: 48, reason: :end_of_text },
+  ]
+
+  expect cut("ab \u{a0}\r\n\u{feff}\t cd", each(2..11)) == "ab|cd"
+}
+
+test "a sentence that fits is left alone, and 0 is no limit" {
+  text = "It rained. We left."
+  max_length = each(10, 0)
+  expect cut(text, max_length) == "It rained.|We left."
+  expect reasons(text, max_length) == "full_stop end_of_text"
+}
+
+test "the last piece keeps the sentence's reason" {
+  expect cut("It rained. We left.", 9) == "It|rained.|We left."
+  expect reasons("It rained. We left.", 9) == "too_long full_stop end_of_text"
+}
+
+test "the last pause within the limit wins over any other space" {
+  text = "Yes, we all went home; it was late."
+  expect cut(text, 22) == "Yes, we all went home;|it was late."
+  expect cut(text, 21) == "Yes,|we all went home;|it was late."
+  expect cut("So: we all went", 12) == "So:|we all went"
+}
+
+test "a narrow pause needs white space after it" {
+  expect cut("See a,b or c:d today.", 13) == "See a,b or|c:d today."
+}
+
+test "a wide pause needs none" {
+  expect sentences.split("今天下雨，我们在家里看书喝茶。", max_length: 6) == [
+    Sentence { text: "今天下雨，", start: 0, end: 15, reason: :too_long },
+    Sentence { text: "我们在家里看", start: 15, end: 33, reason: :too_long },
+    Sentence { text: "书喝茶。", start: 33, end: 45, reason: :end_of_text },
+  ]
+
+  pause = each("，", "、", "；", "：")
+  expect cut("雨{pause}{each("", " ")}a b c", 6) == "雨{pause}|a b c"
+}
+
+test "a word that's too long is cut between characters" {
+  expect cut("abcdefghij", 4) == "abcd|efgh|ij"
+}
+
+test "a combining mark stays on its letter or sign, even past the limit" {
+  mark = each("\u{301}", "\u{93e}", "\u{20e3}", "\u{fe0f}")
+  expect cut("cafe{mark}s", 4) == "caf|e{mark}s"
+  expect cut("e{mark}a", 1) == "e{mark}|a"
+  expect cut("ae{mark}{mark}", 2) == "a|e{mark}{mark}"
+  expect cut("雨，{mark}雨", 2) == "雨|，{mark}|雨"
+}
+
+test "a combining mark after white space is on nothing" {
+  expect cut("ab \u{301}c", 3) == "ab|\u{301}c"
+}
+
+test "each piece gets a line, and its length is that in the input" {
+  expect sentences.one_per_line("One two\nthree four\n\nFive", with_reasons: true, max_length: 13)
+    == "One two three\ttoo_long\nfour\tblank_line\nFive\tend_of_text\n"
+  expect sentences.one_per_line("One two\r\nthree four\n\nFive", with_reasons: true, max_length: 13)
+    == "One two\ttoo_long\nthree four\tblank_line\nFive\tend_of_text\n"
+}
+
+test "a limit works with a profile" {
+  profile = Profile { abbreviations: set_of("usw."), starters: set_of("Danach") }
+  text = "Wir kauften Brot usw. Danach gingen wir."
+  expect sentences.split_with(text, profile, max_length: 18) == [
+    Sentence { text: "Wir kauften Brot", start: 0, end: 16, reason: :too_long },
+    Sentence { text: "usw.", start: 17, end: 21, reason: :abbreviation },
+    Sentence { text: "Danach gingen wir.", start: 22, end: 40, reason: :end_of_text },
+  ]
+
+  expect sentences.one_per_line_with(text, profile, max_length: 18)
+    == "Wir kauften Brot\nusw.\nDanach gingen wir.\n"
+}
