@@ -5,7 +5,7 @@ pub module
 must only panic explicitly
 
 import ./src/asides { Asides }
-import ./src/cuts
+import ./src/cuts { Places }
 import ./src/endings
 import ./src/learning
 import ./src/lines
@@ -123,10 +123,11 @@ fn split_by(text: Str, own: OwnWords) -> List<Sentence> {
 fn cut_to_fit(text: Str, take whole: List<Sentence>, max_length: Size) -> List<Sentence> {
   if max_length == 0 { return whole }
 
+  places = Places.find(text)
   var found = List<Sentence>()
   for sentence in whole {
     var start = sentence.start
-    while cuts.first_cut(text, start, sentence.end, max_length) is some(end) {
+    while places.first_cut(text, start, sentence.end, max_length) is some(end) {
       found.push(Sentence { text: text[start..end], start, end, reason: :too_long })
       start = spacing.skip_space(text, end)
     }

@@ -1,6 +1,13 @@
 // Finds where to cut a sentence that's too long.
+import unicode
 import ./marks
+import ./quotes { Quotes }
 import ./spacing { char_at, char_before }
+
+// What has to be found in the text as a whole, to know where it can be cut.
+pub type Places { quotes: Quotes }
+
+pub fn Places.find(text: Str) -> Places { Places { quotes: Quotes.find(text) } }
 
 // The kinds of place for a cut, from the worst to the best.
 type Kind = between_characters | space | pause
@@ -9,13 +16,13 @@ type Kind = between_characters | space | pause
 //
 // The next search reads again what follows the cut. That has only worse kinds of place in it, so
 // nothing is read more than a few times.
-pub fn first_cut(text: Str, start: Size, end: Size, max_length: Size) -> Size? {
+pub fn Places.first_cut(self, text: Str, start: Size, end: Size, max_length: Size) -> Size? {
   var best: Size? = none, best_kind = Kind.between_characters, length = 0
   for at in start..end {
     if char_at(text, at) is none { continue }
 
     kind = kind_at(text, at)
-    if at > start and Int(kind) >= Int(best_kind) and allows(text, at, end) {
+    if at > start and Int(kind) >= Int(best_kind) and @allows(text, at, end) {
       best = at
       best_kind = kind
     }
@@ -36,10 +43,22 @@ fn kind_at(text: Str, at: Size) -> Kind {
 }
 
 // Says whether a piece can end at this position, in a sentence that goes on to `end`.
-fn allows(text: Str, at: Size, end: Size) -> Bool {
+fn Places.allows(self, text: Str, at: Size, end: Size) -> Bool {
   before = char_before(text, at) else return false
   after = char_at(text, at) else return false
   if spacing.is_space(before) or marks.is_combining(after) { return false }
+  if unicode.is_digit(before) and is_numbers_period(text, at) { return false }
+  if is_numbers_period(text, at - before.utf8_size()) { return false }
 
-  spacing.skip_space(text, at) < end
+  next = spacing.skip_space(text, at)
+  is_closer = @quotes.closes_at(text, next, is_joined: next == at)
+  next < end and (not is_closer or quotes.is_apostrophe(text, at, after))
+}
+
+// True of the period in 3.14 and .5, but not of the one in Fig.5.
+fn is_numbers_period(text: Str, at: Int) -> Bool {
+  char_at(text, at) is some(c)
+    and c is '.' | '．'
+    and unicode.is_digit(char_at(text, at + c.utf8_size()) else ' ')
+    and not unicode.is_letter(char_before(text, at) else ' ')
 }

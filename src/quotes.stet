@@ -56,7 +56,7 @@ pub fn Quotes.find(text: Str) -> Quotes {
   Quotes { closers }
 }
 
-fn is_apostrophe(text: Str, at: Size, quote: Char) -> Bool {
+pub fn is_apostrophe(text: Str, at: Size, quote: Char) -> Bool {
   claim if char_at(text, at) == quote { result == is_inside_word(text, at) }
 
   quote is '\'' | '’' | '＇'
@@ -271,7 +271,7 @@ spec fn is_of_style(text: Str, at: Size, opener: Size) -> Bool {
 }
 
 // An apostrophe between two letters of a script that has apostrophes.
-spec fn is_inside_word(text: Str, at: Size) -> Bool {
+pub spec fn is_inside_word(text: Str, at: Size) -> Bool {
   char_at(text, at) is some('\'' | '’' | '＇')
     and marks.takes_apostrophe(char_before(text, at) else ' ')
     and marks.takes_apostrophe(char_after(text, at))

@@ -89,3 +89,31 @@ test "a limit works with a profile" {
   expect sentences.one_per_line_with(text, profile, max_length: 18)
     == "Wir kauften Brot\nusw.\nDanach gingen wir.\n"
 }
+
+test "a number isn't cut at its period, but can be anywhere else" {
+  expect cut("3.14", each(1, 2, 3)) == "3.1|4"
+  expect cut("价格是３．５元", each(4, 5)) == "价格是|３．５元"
+  expect cut("10.0.0.1", 3) == "1|0.0.0.1"
+  expect cut("$.50", 2) == "$|.5|0"
+  expect cut("1234567", 3) == "123|456|7"
+}
+
+test "a period that's no number's can be cut" {
+  expect cut("Fig.5", 4) == "Fig.|5"
+  expect cut("1999.", 4) == "1999|."
+}
+
+test "no piece begins with a closing mark" {
+  expect cut("(abc)", 4) == "(ab|c)"
+  expect cut("\"abc\"", 4) == "\"ab|c\""
+  expect cut("« Il pleut »", 10) == "« Il|pleut »"
+  expect cut("“走吧，”他说了。", 6) == "“走吧，”他|说了。"
+  expect cut("((a) )b", 2) == "((|a) )|b"
+}
+
+test "an apostrophe or an opening quote is no closing mark" {
+  apostrophe = each("'", "’")
+  expect cut("don{apostrophe}t", 3) == "don|{apostrophe}t"
+  expect cut("So {apostrophe}tis", 4) == "So|{apostrophe}tis"
+  expect cut("Er rief »Hallo«", 9) == "Er rief|»Hallo«"
+}
