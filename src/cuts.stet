@@ -1,13 +1,67 @@
 // Finds where to cut a sentence that's too long.
 import unicode
 import ./marks
+import ./notes
+import ./pieces
 import ./quotes { Quotes }
 import ./spacing { char_at, char_before }
+import ./trailers
 
 // What has to be found in the text as a whole, to know where it can be cut.
-pub type Places { quotes: Quotes }
+pub type Places { quotes: Quotes, held_by_notes: Set<Size> }
 
-pub fn Places.find(text: Str) -> Places { Places { quotes: Quotes.find(text) } }
+pub fn Places.find(text: Str) -> Places {
+  found = Quotes.find(text)
+  Places { held_by_notes: held_by_notes(text, found), quotes: found }
+}
+
+// Returns each position from the end of a stop to just before the end of its last note.
+fn held_by_notes(text: Str, found: Quotes) -> Set<Size> {
+  proved require found.are_found_in(text)
+
+  var held = Set<Size>(), held_until: Size = 0
+  for at in 0..text.size {
+    if at < held_until {
+      held.add(at)
+    } else if char_at(text, at) is some(c) and marks.is_stop(c) {
+      held_until = last_note_end(text, pieces.char_end(text, at), c, found)
+    }
+  }
+
+  held
+}
+
+// Returns the end of the last note of the stop that ends at `stop_end`, or else `stop_end`. As in
+// splitting, a note may follow the stop's closing marks, and those may follow spaces and symbols.
+fn last_note_end(text: Str, stop_end: Size, stop: Char, found: Quotes) -> Size {
+  proved require found.are_found_in(text)
+
+  var end = stop_end, at = stop_end, takes_note = true
+  while char_at(text, at) is some(c) {
+    decreases text.size - at
+
+    if takes_note and notes.end_of(text, at) is some(note_end) {
+      if not spacing.is_one_paragraph(text, end, at) { break }
+      end = note_end
+      at = note_end
+      continue
+    }
+
+    if found.closes_at(text, at, is_joined: not spacing.is_space(char_before(text, at) else ' ')) {
+      takes_note = true
+    } else if takes_note and marks.is_trailer(c) and not marks.is_wide_stop(stop) {
+      // Emphasis and the like are passed over, as in **Go.**[1].
+    } else if spacing.is_space(c) or marks.is_symbol(c) or trailers.is_keycap_at(text, at) {
+      takes_note = false
+    } else {
+      break
+    }
+
+    at = pieces.char_end(text, at)
+  }
+
+  end
+}
 
 // The kinds of place for a cut, from the worst to the best.
 type Kind = between_characters | space | pause
@@ -49,6 +103,7 @@ fn Places.allows(self, text: Str, at: Size, end: Size) -> Bool {
   if spacing.is_space(before) or marks.is_combining(after) { return false }
   if unicode.is_digit(before) and is_numbers_period(text, at) { return false }
   if is_numbers_period(text, at - before.utf8_size()) { return false }
+  if @held_by_notes.has(at) { return false }
 
   next = spacing.skip_space(text, at)
   is_closer = @quotes.closes_at(text, next, is_joined: next == at)

@@ -117,3 +117,24 @@ test "an apostrophe or an opening quote is no closing mark" {
   expect cut("So {apostrophe}tis", 4) == "So|{apostrophe}tis"
   expect cut("Er rief »Hallo«", 9) == "Er rief|»Hallo«"
 }
+
+test "a note stays whole with its stop" {
+  expect cut("It rained.[citation needed] We left.", 24) == "It|rained.[citation needed]|We left."
+  expect cut("Risk rose.[1, 2]", 14) == "Risk|rose.[1, 2]"
+  expect cut("Go.[see page 3]", 9) == "Go|.[see page 3]"
+}
+
+test "it does so in a row, and after closing marks" {
+  ending = each(".", "。", "?”", "！」", ".**", ". »", ". 😀)", ".[a]", ".[a])")
+  note = each("[1, 2]", "[who? Me.²]", "[a\nb]", "¹，²", "[{"1".repeat(41)}]")
+  expect cut("ab{ending}{note} cd", each(2, 3)) == "ab|{ending}{note}|cd"
+}
+
+test "brackets that are no stop's note can be cut" {
+  expect cut("Lee[ab cd]", 7) == "Lee[ab|cd]"
+  expect cut("Go. [ab cd]", 7) == "Go. [ab|cd]"
+  expect cut("Go.[ab c](d)", 7) == "Go.[ab|c](d)"
+  expect cut("Go.†[ab cd]", 7) == "Go.†[ab|cd]"
+  expect cut("好。「[ab cd]", 5) == "好。|「[ab|cd]"
+  expect cut("Go.\n\n)[ab cd]", 5) == "Go.|)[ab|cd]"
+}
