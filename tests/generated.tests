@@ -1,6 +1,6 @@
 // Tries the rules on texts that are made of the things that the package looks for.
 import unicode
-import ../sentences { Profile, Reason }
+import ../sentences { Profile, Reason, Sentence }
 
 const spaces = " | | | |\n|\r\n|\n\n|\t|\u{a0}|\r|\u{c}|\u{85}|\u{2028}|\u{2029}"
 
@@ -168,4 +168,22 @@ test "a reason names the sentence's last stop, or the item on the next line" (pi
       }
     }
   }
+}
+
+test "joining the pieces gives back the sentences, and none that fits was cut" (picks: List<u8>) {
+  (text, max_length) = (text_of(picks), each(1, 4, 15))
+  var joined = List<Sentence>(), first: Size? = none
+  for piece in sentences.split(text, max_length: max_length) {
+    expect piece.text == unicode.trim(piece.text)
+    start = first else piece.start
+    if piece.reason == :too_long {
+      first = start
+    } else {
+      expect first is none or text[start..piece.end].char_count() > max_length
+      joined.push(Sentence { ..piece, text: text[start..piece.end], start })
+      first = none
+    }
+  }
+
+  expect joined == sentences.split(text)
 }
