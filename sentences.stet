@@ -43,6 +43,8 @@ pub fn split(text: Str, abbreviations: Set<Text> = Set(), max_length: Size = 0) 
   claim terminates
   claim never panics
   claim keeps_the_rules(text, result)
+  claim only_adds_breaks(text, split_by(text, OwnWords { abbreviations }), result, max_length)
+  claim keeps_within(text, result, Places.find(text), max_length)
 
   cut_to_fit(text, split_by(text, OwnWords { abbreviations }), max_length)
 }
@@ -52,6 +54,8 @@ pub fn split_with(text: Str, profile: Profile, max_length: Size = 0) -> List<Sen
   claim terminates
   claim never panics
   claim keeps_the_rules(text, result)
+  claim only_adds_breaks(text, split_by(text, OwnWords.of(profile)), result, max_length)
+  claim keeps_within(text, result, Places.find(text), max_length)
 
   cut_to_fit(text, split_by(text, OwnWords.of(profile)), max_length)
 }
@@ -61,7 +65,7 @@ fn split_by(text: Str, own: OwnWords) -> List<Sentence> {
 
   claim terminates
   claim never panics
-  claim keeps_the_rules(text, result)
+  claim keeps_the_rules(text, result) and has_no_cuts(result)
 
   survey = Survey.of(text)
   var found = List<Sentence>(), start = spacing.skip_space(text, 0), at = start, word_end = start
@@ -78,6 +82,8 @@ fn split_by(text: Str, own: OwnWords) -> List<Sentence> {
     invariant is_gap(text, end_of_first(found, found.size), start)
     invariant every sentence in found { has_no_blank_line(text, sentence.start, sentence.end) }
     invariant has_no_blank_line(text, start, at)
+
+    invariant has_no_cuts(found)
 
     // No break so far cuts a number.
     invariant every sentence in found { not cuts_number(text, sentence.end) }
@@ -121,19 +127,67 @@ fn split_by(text: Str, own: OwnWords) -> List<Sentence> {
 }
 
 fn cut_to_fit(text: Str, take whole: List<Sentence>, max_length: Size) -> List<Sentence> {
+  proved require keeps_the_rules(text, whole) and has_no_cuts(whole)
+
+  claim keeps_the_rules(text, result)
+  claim only_adds_breaks(text, whole, result, max_length)
+  claim keeps_within(text, result, Places.find(text), max_length)
+
   if max_length == 0 { return whole }
 
   places = Places.find(text)
   var found = List<Sentence>()
-  for sentence in whole {
-    var start = sentence.start
-    while places.first_cut(text, start, sentence.end, max_length) is some(end) {
-      found.push(Sentence { text: text[start..end], start, end, reason: :too_long })
-      start = spacing.skip_space(text, end)
-    }
+  for done, sentence in whole {
+    invariant found.is_empty() == (done == 0)
+    invariant done == 0 or ends_alike(found[found.size - 1], whole[done - 1])
+    invariant done == 0 or found[0].start == whole[0].start
+    invariant every piece in found { is_sound(text, piece) }
+    invariant every i in 1..found.size { is_sound_break(text, found[i - 1], found[i].start) }
+    invariant only_adds_breaks(text, whole[..done], found, max_length)
+    invariant keeps_within(text, found, places, max_length)
 
-    found.push(Sentence { ..sentence, text: text[start..sentence.end], start })
+    found.append(pieces_of(text, sentence, places, max_length))
   }
+
+  found
+}
+
+fn pieces_of(text: Str, sentence: Sentence, places: Places, max_length: Size) -> List<Sentence> {
+  from text
+
+  proved require places.are_found_in(text) and is_sound(text, sentence) and max_length > 0
+
+  claim result.size > 0 and result[0].start == sentence.start
+  claim ends_alike(result[result.size - 1], sentence)
+  claim result.size == 1 or cuts.length_of(text, sentence.start, sentence.end) > max_length
+  claim every piece in result { is_sound(text, piece) }
+  claim every i in 1..result.size {
+    result[i - 1].reason == :too_long and is_sound_break(text, result[i - 1], result[i].start)
+  }
+
+  claim keeps_within(text, result, places, max_length)
+
+  var found = List<Sentence>(), start = sentence.start
+  while places.first_cut(text, start, sentence.end, max_length) is some(end) {
+    invariant sentence.start <= start < sentence.end and text.is_boundary(start)
+    invariant (found.first()?.start else start) == sentence.start
+    invariant found.is_empty() or cuts.length_of(text, sentence.start, sentence.end) > max_length
+    invariant every piece in found { piece.reason == :too_long and is_sound(text, piece) }
+    invariant every i in 1..found.size { is_sound_break(text, found[i - 1], found[i].start) }
+    invariant if found.last() is some(last) { is_sound_break(text, last, start) }
+    invariant keeps_within(text, found, places, max_length)
+    decreases sentence.end - start
+
+    found.push(Sentence { text: text[start..end], start, end, reason: :too_long })
+    start = spacing.skip_space(text, end)
+  }
+
+  found.push(Sentence {
+    text: text[start..sentence.end],
+    start,
+    end: sentence.end,
+    reason: sentence.reason,
+  })
 
   found
 }
@@ -252,6 +306,7 @@ fn reason_to_end(text: Str, gap: Gap, survey: Survey, own: OwnWords) -> Reason? 
   require text.is_boundary(gap.start), text.is_boundary(gap.word_end)
   require text.is_boundary(gap.end), text.is_boundary(gap.next)
 
+  claim result != :too_long
   claim (result == :end_of_text) == (gap.next == text.size)
   claim if result is some(reason) and gap.next < text.size {
     fits_gap(reason, text, gap.end, gap.next)
@@ -282,7 +337,7 @@ fn reason_to_end(text: Str, gap: Gap, survey: Survey, own: OwnWords) -> Reason? 
 
 // The claims above are written in these terms.
 
-// What's true of a text's sentences, whatever words the caller adds.
+// What's true of a text's sentences, whatever words or limit the caller adds.
 spec fn keeps_the_rules(text: Str, found: [Sentence]) -> Bool {
   // The sentences and the gaps between them are the whole text, and no ink is left in a gap.
   (every i, sentence in found {
@@ -290,9 +345,11 @@ spec fn keeps_the_rules(text: Str, found: [Sentence]) -> Bool {
   })
     and is_gap(text, end_of_first(found, found.size), text.size)
     and (every sentence in found { has_no_blank_line(text, sentence.start, sentence.end) })
-    and (every sentence in found { not cuts_number(text, sentence.end) })
+    and (every sentence in found {
+      sentence.reason == :too_long or not cuts_number(text, sentence.end)
+    })
     and (every sentence in found { not notes.cuts_note(text, sentence.end) })
-    and (every i in 1..found.size { keeps_closer(text, found[i - 1].end, found[i].start) })
+    and (every i in 1..found.size { parts_nothing(text, found[i - 1], found[i].start) })
     // A reason that's about the layout of the text is true of it.
     and (every i, sentence in found { (sentence.reason == :end_of_text) == (i == found.size - 1) })
     and every i in 1..found.size {
@@ -300,8 +357,74 @@ spec fn keeps_the_rules(text: Str, found: [Sentence]) -> Bool {
     }
 }
 
+// A cut may fall inside a word, so it has its own terms for numbers and closing marks.
+spec fn parts_nothing(text: Str, sentence: Sentence, next: Size) -> Bool {
+  if sentence.reason == :too_long {
+    cuts.is_safe(text, sentence.end, next)
+  } else {
+    keeps_closer(text, sentence.end, next)
+  }
+}
+
+// What `keeps_the_rules` asks of one sentence.
+spec fn is_sound(text: Str, sentence: Sentence) -> Bool {
+  opaque
+
+  is_part_of(text, sentence)
+    and has_no_blank_line(text, sentence.start, sentence.end)
+    and (sentence.reason == :too_long or not cuts_number(text, sentence.end))
+    and not notes.cuts_note(text, sentence.end)
+}
+
+// What it asks of the break between a sentence and another that begins at `next`.
+spec fn is_sound_break(text: Str, sentence: Sentence, next: Size) -> Bool {
+  opaque
+
+  sentence.reason != :end_of_text
+    and is_gap(text, sentence.end, next)
+    and fits_gap(sentence.reason, text, sentence.end, next)
+    and parts_nothing(text, sentence, next)
+}
+
+// Each whole sentence's end stays, with its reason, and so does its start if it fits. Any other
+// break is a cut.
+spec fn only_adds_breaks(
+  text: Str,
+  whole: [Sentence],
+  found: [Sentence],
+  max_length: Size,
+) -> Bool {
+  (every sentence in whole {
+    any piece in found { is_last_piece(text, piece, sentence, max_length) }
+  })
+    and every piece in found {
+      piece.reason == :too_long or any sentence in whole { ends_alike(piece, sentence) }
+    }
+}
+
+spec fn is_last_piece(text: Str, piece: Sentence, sentence: Sentence, max_length: Size) -> Bool {
+  ends_alike(piece, sentence)
+    and (piece.start == sentence.start
+      or 0 < max_length < cuts.length_of(text, sentence.start, sentence.end))
+}
+
+spec fn ends_alike(a: Sentence, b: Sentence) -> Bool { a.end == b.end and a.reason == b.reason }
+
+spec fn keeps_within(text: Str, found: [Sentence], places: Places, max_length: Size) -> Bool {
+  if max_length == 0 { return has_no_cuts(found) }
+  every piece in found {
+    places.is_short_enough(text, piece.start, piece.end, max_length)
+  }
+}
+
+spec fn has_no_cuts(found: [Sentence]) -> Bool {
+  every sentence in found { sentence.reason != :too_long }
+}
+
 spec fn is_part_of(text: Str, sentence: Sentence) -> Bool {
   sentence.start < sentence.end <= text.size
+    and text.is_boundary(sentence.start)
+    and text.is_boundary(sentence.end)
     and sentence.text.bytes == text.bytes[sentence.start..sentence.end]
 }
 

@@ -1,16 +1,18 @@
 // Finds where to cut a sentence that's too long.
 import unicode
 import ./marks
-import ./notes
+import ./notes { cuts_note, is_inside_note }
 import ./pieces
 import ./quotes { Quotes }
-import ./spacing { char_at, char_before }
+import ./spacing { char_at, char_before, has_ink_at, is_white }
 import ./trailers
 
 // What has to be found in the text as a whole, to know where it can be cut.
 pub type Places { quotes: Quotes, held_by_notes: Set<Size> }
 
 pub fn Places.find(text: Str) -> Places {
+  claim result.are_found_in(text)
+
   found = Quotes.find(text)
   Places { held_by_notes: held_by_notes(text, found), quotes: found }
 }
@@ -19,12 +21,21 @@ pub fn Places.find(text: Str) -> Places {
 fn held_by_notes(text: Str, found: Quotes) -> Set<Size> {
   proved require found.are_found_in(text)
 
-  var held = Set<Size>(), held_until: Size = 0
-  for at in 0..text.size {
-    if at < held_until {
-      held.add(at)
-    } else if char_at(text, at) is some(c) and marks.is_stop(c) {
-      held_until = last_note_end(text, pieces.char_end(text, at), c, found)
+  claim every at in 0..text.size { result.has(at) or not cuts_note(text, at) }
+
+  var held = Set<Size>(), at: Size = 0
+  while char_at(text, at) is some(c) {
+    invariant text.is_boundary(at) and not cuts_note(text, at)
+    invariant every done in 0..at { held.has(done) or not cuts_note(text, done) }
+    decreases text.size - at
+
+    end = pieces.char_end(text, at)
+    prove every inside in at..end { not cuts_note(text, inside) }
+    at = if marks.is_stop(c) { last_note_end(text, end, c, found) } else { end }
+    for inside in end..at {
+      invariant every done in 0..inside { held.has(done) or not cuts_note(text, done) }
+
+      held.add(inside)
     }
   }
 
@@ -35,9 +46,15 @@ fn held_by_notes(text: Str, found: Quotes) -> Set<Size> {
 // splitting, a note may follow the stop's closing marks, and those may follow spaces and symbols.
 fn last_note_end(text: Str, stop_end: Size, stop: Char, found: Quotes) -> Size {
   proved require found.are_found_in(text)
+  proved require text.is_boundary(stop_end) and not is_inside_note(text, stop_end)
+
+  claim stop_end <= result and text.is_boundary(result) and not cuts_note(text, result)
 
   var end = stop_end, at = stop_end, takes_note = true
   while char_at(text, at) is some(c) {
+    invariant stop_end <= end <= at and text.is_boundary(end) and text.is_boundary(at)
+    invariant not is_inside_note(text, at)
+    invariant if at == end { takes_note } else { not cuts_note(text, end) }
     decreases text.size - at
 
     if takes_note and notes.end_of(text, at) is some(note_end) {
@@ -71,8 +88,24 @@ type Kind = between_characters | space | pause
 // The next search reads again what follows the cut. That has only worse kinds of place in it, so
 // nothing is read more than a few times.
 pub fn Places.first_cut(self, text: Str, start: Size, end: Size, max_length: Size) -> Size? {
+  proved require @are_found_in(text)
+
+  claim if result is some(cut) { start < cut < end and @allows(text, cut, end) }
+  claim result is none or length_of(text, start, end) > max_length
+  claim @is_short_enough(text, start, result else end, max_length)
+
   var best: Size? = none, best_kind = Kind.between_characters, length = 0
   for at in start..end {
+    invariant length == length_of(text, start, at) and length <= at
+    invariant if best is some(cut) {
+      start < cut < at
+        and @allows(text, cut, end)
+        and length_of(text, start, cut) <= length <= max_length
+    } else {
+      best_kind == :between_characters
+        and every done in start + 1..at { not @is_plain_place(text, done, end) }
+    }
+
     if char_at(text, at) is none { continue }
 
     kind = kind_at(text, at)
@@ -98,6 +131,14 @@ fn kind_at(text: Str, at: Size) -> Kind {
 
 // Says whether a piece can end at this position, in a sentence that goes on to `end`.
 fn Places.allows(self, text: Str, at: Size, end: Size) -> Bool {
+  proved require @are_found_in(text)
+
+  claim if @is_plain_place(text, at, end) { result }
+  claim if result { text.is_boundary(at) and not cuts_note(text, at) }
+  claim if result {
+    spacing.skip_space(text, at) < end and is_safe(text, at, spacing.skip_space(text, at))
+  }
+
   before = char_before(text, at) else return false
   after = char_at(text, at) else return false
   if spacing.is_space(before) or marks.is_combining(after) { return false }
@@ -116,4 +157,70 @@ fn is_numbers_period(text: Str, at: Int) -> Bool {
     and c is '.' | '．'
     and unicode.is_digit(char_at(text, at + c.utf8_size()) else ' ')
     and not unicode.is_letter(char_before(text, at) else ' ')
+}
+
+// The claims about cuts are written in these terms.
+
+pub spec fn Places.are_found_in(self, text: Str) -> Bool {
+  @quotes.are_found_in(text)
+    and every at in 0..text.size { @held_by_notes.has(at) or not cuts_note(text, at) }
+}
+
+// In code points.
+pub spec fn length_of(text: Str, start: Int, end: Int) -> Int {
+  range_list(start, end).count(at => char_at(text, at) is not none)
+}
+
+// The piece is within the limit, or has nowhere to be cut.
+pub spec fn Places.is_short_enough(
+  self,
+  text: Str,
+  start: Size,
+  end: Size,
+  max_length: Size,
+) -> Bool {
+  length_of(text, start, end) <= max_length
+    or every at in start + 1..end { not @is_plain_place(text, at, end) }
+}
+
+// A place that no note holds, with ink directly before it, and more before `end` that's no quote or
+// closing bracket.
+spec fn Places.is_plain_place(self, text: Str, at: Size, end: Size) -> Bool {
+  text.is_boundary(at)
+    and not is_white(Int(char_before(text, at) else ' '))
+    and not (cuts_off_mark(text, at) or cuts_at_period(text, at) or @held_by_notes.has(at))
+    and any next in at..end {
+      has_ink_at(text, next)
+        and (every between in at..next { not has_ink_at(text, between) })
+        and not may_close(char_at(text, next) else ' ')
+    }
+}
+
+spec fn may_close(c: Char) -> Bool { marks.is_quote(c) or marks.is_closing_bracket(c) }
+
+// It harms nothing to end a piece at `at`, and begin another at `next`.
+pub spec fn is_safe(text: Str, at: Size, next: Size) -> Bool {
+  opaque
+
+  not cuts_off_mark(text, at)
+    and not cuts_at_period(text, at)
+    and (not quotes.is_closing_mark(text, next, at == next) or quotes.is_inside_word(text, at))
+}
+
+spec fn cuts_off_mark(text: Str, at: Size) -> Bool {
+  unicode.category(char_at(text, at) else ' ') is :nonspacing_mark | :spacing_mark | :enclosing_mark
+}
+
+// True on each side of the period in 3.14, and after the one in .5.
+spec fn cuts_at_period(text: Str, at: Size) -> Bool {
+  (unicode.is_digit(char_before(text, at) else ' ')
+      and (has_point(text, at, at + 1, '.') or has_point(text, at, at + 3, '．')))
+    or has_point(text, at - 1, at, '.')
+    or has_point(text, at - 3, at, '．')
+}
+
+spec fn has_point(text: Str, start: Int, end: Int, point: Char) -> Bool {
+  char_at(text, start) == point
+    and unicode.is_digit(char_at(text, end) else ' ')
+    and not unicode.is_letter(char_before(text, start) else ' ')
 }
