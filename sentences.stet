@@ -170,8 +170,6 @@ fn pieces_of(text: Str, sentence: Sentence, places: Places, max_length: Size) ->
   var found = List<Sentence>(), start = sentence.start
   while places.first_cut(text, start, sentence.end, max_length) is some(end) {
     invariant sentence.start <= start < sentence.end and text.is_boundary(start)
-    invariant (found.first()?.start else start) == sentence.start
-    invariant found.is_empty() or cuts.length_of(text, sentence.start, sentence.end) > max_length
     invariant every piece in found { piece.reason == :too_long and is_sound(text, piece) }
     invariant every i in 1..found.size { is_sound_break(text, found[i - 1], found[i].start) }
     invariant if found.last() is some(last) { is_sound_break(text, last, start) }

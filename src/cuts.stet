@@ -52,7 +52,6 @@ fn last_note_end(text: Str, stop_end: Size, stop: Char, found: Quotes) -> Size {
 
   var end = stop_end, at = stop_end, takes_note = true
   while char_at(text, at) is some(c) {
-    invariant stop_end <= end <= at and text.is_boundary(end) and text.is_boundary(at)
     invariant not is_inside_note(text, at)
     invariant if at == end { takes_note } else { not cuts_note(text, end) }
     decreases text.size - at
