@@ -57,3 +57,68 @@ These follow the ticket, README.md or NOTES.md, but could hurt a user.
   `JPG.` and `NAME.`, and the ordinal word `Replacing`. Each then hides a real ending in that license.
 - **Any Japanese word that begins with `と` joins a quotation before it.** `「寒い。」とても寒かった。` and
   `「寒い。」ところが彼は来た。` are each one sentence.
+
+## 2027-01-06, at 34cbc49
+A second review of the same code, so the four bugs above are still open. A `|` marks a break, and `⏎`
+a line feed. Each call is with no profile and no limit, unless one is given.
+
+### What I tried
+- About 360 hand-written texts, mostly on what the first review passed over: the built-in word
+  lists, references, labels, asides, ellipses, wrapped Chinese, and learning in other languages.
+- 96 real documents (Python's help topics and licenses, 6,131 sentences). Each gave the same
+  sentences with CR LF, CR, U+0085 or U+2028 for its line ends, with a byte order mark, and when
+  given twice. Each taught the same profile with CR LF.
+- 12,000 texts of up to five different long rows of marks, one after another, learned from and then
+  split at limits of 0, 7, 200 and 20,000. None panicked, and the slowest took 0.2 s.
+
+### Bugs, worst first
+1. **In Chinese, a closing quote goes to the next sentence if a line end or a space comes before
+   it.** Text that's wrapped at a fixed width has such line ends.
+   - Input: `他说：“我们走吧。⏎”她没有回答。`
+   - Right: `他说：“我们走吧。⏎”|她没有回答。` By SPEC.md, a closing quote stays with the sentence that
+     it closes, and this one has its `“`. It's right with `「` and `」`.
+   - Got: `他说：“我们走吧。|”她没有回答。` The same happens with a space, and with straight quotes. The
+     proof allows it, since it leaves out a quote that "begins a word".
+2. **A clause with a letter for its label is cut before lowercase words.**
+   - Input: `(a) The buyer pays the max. amount by Jan. of each year.`
+   - Right: one sentence, as it is with `(1)`. By README.md, no sentence ends before a lowercase
+     word. NOTES.md's exception is for one that began in lowercase, and this one's first word is `The`.
+   - Got: `(a) The buyer pays the max.|amount by Jan.|of each year.` Likewise
+     `a) Der Käufer zahlt ggf.|die Kosten bzw.|die Gebühr.`, which is whole with `1)`.
+3. **An abbreviation is cut from some of the numbers that can follow it.**
+   - Input: `See Art. V of the Constitution.`
+   - Right: one sentence, as it is with `Art. IV`. `V` is a number, and no word that begins a sentence.
+   - Got: `See Art.|V of the Constitution.` The same happens with `Art. X`, `Sec. V`, `Vol. I, p. 3`
+     and `Fig. A-1`, though `Vol. II` and `Fig. B-1` are whole. It also happens before a sign, as in
+     `c. £500`, `max. $50` and `Tel. +44 20`, though `c. 500` is whole.
+4. **An ellipsis that begins a sentence can hide the ending before it.**
+   - Input: `他走了。……“你好。”`
+   - Right: two sentences, since by README.md `。` needs no space after it. There are two without the
+     quotes, and with `——` in place of `……`.
+   - Got: one sentence. So are `“你去吗？”……“我去。”……“好。”` and `Why? ... I don't know.`
+5. **A sad smiley and a later happy one join all the sentences between them.**
+   - Input: `I lost my keys :(. I looked all day. Ann found them :) at last.`
+   - Right: three sentences, as there are with `:( again.` A smiley is no bracket.
+   - Got: one sentence. The same happens with `:'( again.` and `:(( again.`
+6. **A `v` that comes last in a unit or a flag hides the ending, even before "The".**
+   - Input: `The solution was 5% w/v. The cells were washed.`
+   - Right: two sentences, as with `w/w.` This isn't the `v.` of "Roe v. Wade".
+   - Got: one sentence. The same happens with `v/v.`, `Ctrl+v.` and `the flag -v.`
+
+### For the owner to decide
+These follow README.md or NOTES.md, or look deliberate, but could hurt a user.
+- **A title or an aside that ends with a stop cuts its sentence**, unless a lowercase word follows.
+  Chinese and Japanese have no such words: `我读了《谁动了我的奶酪？》|这本书。` and
+  `映画『君の名は。』|を見た。` In English, there's `When I was young (in the U.S.)|I played ball.`
+- **Some words that always carry a period aren't learned**, since their sentences don't "seem to go
+  on". `Byli tam prof. Nowak, prof. Kowalski i prof. Lis.` teaches nothing, so `prof.|Nowak` is cut.
+  The same goes for `проф.` and `dott.`, though `sig.` is learned, and for `gem.` before `§`. Neither
+  README.md nor NOTES.md gives these limits.
+- **Learning `No.` hides real endings.** With the profile of `See No. 1, No. 2 and No. 3.`,
+  `Did it work? No. Ann tried again.` has no break after `No.`
+- **Capitals match the built-in lowercase abbreviations.** `He was born in CA. Ann was not.`,
+  `The meeting is at 5 PM EST. Bring a pen.` and `He has CF. The doctors know.` are each one
+  sentence, and a caller can't take a built-in word out.
+- **A sentence's first word makes `Dr.` a street**, as in `When Dr.|He arrived, we began.`
+- **Turkish's `İ` keeps a starter from being learned.** `Çok iyi, çok iyi, çok iyi. İyi olur.` doesn't
+  teach `İyi`, though the same sample with `güzel` teaches `Güzel`.
