@@ -10,10 +10,18 @@ pub fn reasons(text: Str) -> Text {
   sentences.split(text).map(sentence => sentence.reason.name).join(" ")
 }
 
+// Returns the start and the end of each of the text's sentences.
+pub fn spans(text: Str) -> List<(Size, Size)> {
+  sentences.split(text).map(sentence => (sentence.start, sentence.end))
+}
+
 // Expects the text to be split at each | and nowhere else. A | stands for one space.
 pub fn expect_split(example: Str) { expect marked(example.replace("|", " ")) == example }
 
-// Expects the same, when the text is split with a profile.
+// Expects the same, where a | stands for nothing.
+pub fn expect_unspaced_split(example: Str) { expect marked(example.replace("|", "")) == example }
+
+// Expects what `expect_split` does, when the text is split with a profile.
 pub fn expect_split_with(profile: Profile, example: Str) {
   text = example.replace("|", " ")
   expect sentences.split_with(text, profile).map(sentence => sentence.text).join("|") == example

@@ -111,6 +111,10 @@ test "no piece begins with a closing mark" {
   expect cut("((a) )b", 2) == "((|a) )|b"
 }
 
+test "nor does one begin with a closing quote that wrapping left before a word" {
+  expect cut("“我们走，好吧。\n”她来了。", 8) == "“我们走，|好吧。\n”|她来了。"
+}
+
 test "an apostrophe or an opening quote is no closing mark" {
   apostrophe = each("'", "’")
   expect cut("don{apostrophe}t", 3) == "don|{apostrophe}t"

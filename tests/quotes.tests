@@ -1,4 +1,4 @@
-import ./helpers { expect_split, marked }
+import ./helpers { expect_split, expect_unspaced_split, marked, reasons, spans }
 
 test "closing quotes and brackets stay with the sentence that they close" {
   expect_split(
@@ -162,4 +162,24 @@ test "a quote that's left open doesn't reach into the next paragraph" {
 
 test "a blank line ends a sentence even before a closing mark" {
   expect marked("(It rained.\n\n) It froze.") == "(It rained.|) It froze."
+}
+
+test "a curly quote closes its quotation even between white space and a word" {
+  text = "他说：“我们走吧。\n”她没有回答。"
+  expect spans(text) == [(0, 31), (31, 49)]
+  expect reasons(text) == "full_stop end_of_text"
+  expect_unspaced_split(
+    each(
+      "他说：“我们走吧。 ”|她没有回答。",
+      "他说：‘我们走吧。\n’|她没有回答。",
+      "他说：“她说：‘走吧。’\n”|她没有回答。",
+    )
+  )
+}
+
+test "a quote there begins the next sentence if it may not be a closing one" {
+  expect marked("他说：“我们走吧。\n\n”她没有回答。") == "他说：“我们走吧。|”她没有回答。"
+  expect reasons("他说：“我们走吧。\n\n”她没有回答。") == "blank_line end_of_text"
+  expect marked("\"第一段。\n\"第二段。\"他说。") == `"第一段。|"第二段。"|他说。`
+  expect_split(each("‘We left.|’Tis so.’|He came.", "Han gick.|”Nej”, sa hon."))
 }
