@@ -122,6 +122,19 @@ pub fn is_combining(c: Char) -> Bool { is_accent(c) or unicode.category(c) == :e
 
 pub fn is_word_part(c: Char) -> Bool { is_letter_or_digit(c) or is_accent(c) }
 
+// Unicode gives 〆 and the half-width voicing marks no one script, as it does ー.
+pub fn is_chinese_or_japanese_letter(c: Char) -> Bool {
+  unicode.is_letter(c)
+    and (unicode.script(c) is :han | :bopomofo | :hiragana | :katakana
+      or is_long_vowel(c)
+      or c is '〆' | '\u{ff9e}' | '\u{ff9f}')
+}
+
+// A Chinese, Japanese or Korean letter.
+pub fn is_cjk_letter(c: Char) -> Bool {
+  is_chinese_or_japanese_letter(c) or (unicode.is_letter(c) and unicode.script(c) == :hangul)
+}
+
 // Chinese, Japanese and Korean have no apostrophes, and their quotes often stand between letters.
 pub fn takes_apostrophe(c: Char) -> Bool {
   is_word_part(c)

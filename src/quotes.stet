@@ -27,6 +27,14 @@ fn style_of(c: Char) -> Style? {
   }
 }
 
+// The marks of a curly quotation. German opens with `low`, and closes with `opener`.
+table Curly | opener: Char | closer: Char | low: Char {
+  double | '“' | '”' | '„'
+  single | '‘' | '’' | '‚'
+}
+
+fn Curly.has(self, c: Char) -> Bool { c == @opener or c == @closer or c == @low }
+
 pub fn Quotes.find(text: Str) -> Quotes {
   claim result.are_found_in(text)
 
@@ -181,7 +189,8 @@ pub fn Quotes.closes_at(self, text: Str, at: Size, is_joined: Bool) -> Bool {
 
 // The claims about quotes are written in these terms.
 
-// A closing bracket, or a closing quote that doesn't begin a word or a German quotation.
+// A closing bracket, a closing quote that doesn't begin a word or a German quotation, or the end of a
+// curly quotation.
 pub spec fn is_closing_mark(text: Str, at: Size, is_joined: Bool) -> Bool {
   opaque
 
@@ -191,6 +200,26 @@ pub spec fn is_closing_mark(text: Str, at: Size, is_joined: Bool) -> Bool {
   unicode.category(c) == :close_punctuation
     or (unicode.category(c) == :final_punctuation and not starts_word)
     or is_closing_quote(text, at)
+    or ends_curly_quotation(text, at, :double)
+    or ends_curly_quotation(text, at, :single)
+}
+
+// The last quote of its style in the paragraph is its opening one, which has no German quotation to
+// close. A ’ may be an apostrophe, except before a script that has none.
+spec fn ends_curly_quotation(text: Str, at: Size, curly: Curly) -> Bool {
+  char_at(text, at) == curly.closer
+    and (curly == :double or marks.is_cjk_letter(char_after(text, at)))
+    and any opener in 0..at {
+      is_open_until(text, opener, at, curly) and has_no_blank_line(text, opener, at)
+    }
+}
+
+spec fn is_open_until(text: Str, opener: Size, end: Size, curly: Curly) -> Bool {
+  char_at(text, opener) == curly.opener
+    and (every at in 0..opener { char_at(text, at) != curly.low })
+    and every at in opener + 1..end {
+      not curly.has(char_at(text, at) else ' ') or is_inside_word(text, at)
+    }
 }
 
 // It's a » or › with ink directly after it, and before the next one comes a « or ‹ that's attached.
