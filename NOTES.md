@@ -11,7 +11,7 @@
    a gap is only ever white space.
 2. No sentence runs across a blank line.
 3. No number is cut at its period.
-4. A closing quote or bracket stays with the sentence that it closes.
+4. A closing quote or bracket stays with the sentence that it closes, even after a line end.
 5. A word is only learned as an abbreviation if it nearly always carries a period in my sample.
 6. With one sentence per line, each line is one whole sentence, and only white space changes.
 7. A note that's joined to a stop stays whole, in that stop's sentence.
@@ -53,6 +53,10 @@ The rules about splitting hold with any profile and any limit. A piece counts as
 - A straight quote, or one of German's closing `“ ‘ « ‹`, closes the last quotation of its style if
   that's still open in its paragraph, unless it begins a word. It begins one if it has a space
   before it, and a letter or a digit before the next space.
+- A `”` whose `“` is still open in its paragraph is a closing quote, whatever follows it. So is a `’`
+  whose `‘` is still open, if a Chinese, Japanese or Korean letter follows it. These quotations can
+  nest. A `“` or `‘` that closes a German one opens none, and the `’` of `’Tis` closes none.
+- A Chinese or Japanese letter is a Han, Bopomofo or kana one, or `ー`, `ｰ`, `ﾞ`, `ﾟ` or `〆`.
 - A `'` between two letters is an apostrophe, unless one of them is Chinese, Japanese or Korean.
 - After a space, `»` and `›` open a German quotation if a letter or a digit comes next. Before
   another mark, as in `»›Geh‹ …«`, they open one if its `«` or `‹` comes later in the paragraph,

@@ -136,11 +136,7 @@ pub fn is_cjk_letter(c: Char) -> Bool {
 }
 
 // Chinese, Japanese and Korean have no apostrophes, and their quotes often stand between letters.
-pub fn takes_apostrophe(c: Char) -> Bool {
-  is_word_part(c)
-    and unicode.script(c) is not :han | :hiragana | :katakana | :hangul
-    and not is_long_vowel(c)
-}
+pub fn takes_apostrophe(c: Char) -> Bool { is_word_part(c) and not is_cjk_letter(c) }
 
 // What may stand before a sentence's first word without being any part of it.
 pub fn is_lead_in(c: Char) -> Bool {

@@ -6,8 +6,9 @@ import ./spacing { char_at, char_before, has_no_blank_line, is_white }
 import ./words
 
 // A straight quote looks the same at both ends, and German closes with the marks that English and
-// French open with. So it takes a pass over the text to tell which end one of those is.
-pub type Quotes { closers: Set<Int> }
+// French open with. So it takes a pass over the text to tell which end one of those is. It takes
+// another to find the `curly_closers`, which would look like the start of ”Nej” or ’Tis.
+pub type Quotes { closers: Set<Int>, curly_closers: Set<Int> }
 
 // Each style of quotation is paired up by itself. `low` is „this“, and `inward` is »this«.
 type Style = double | single | wide_double | wide_single | low | low_single | inward | inward_single
@@ -29,9 +30,12 @@ fn style_of(c: Char) -> Style? {
 
 // The marks of a curly quotation. German opens with `low`, and closes with `opener`.
 table Curly | opener: Char | closer: Char | low: Char {
-  double | '“' | '”' | '„'
-  single | '‘' | '’' | '‚'
+  double    | '“'          | '”'          | '„'
+  single    | '‘'          | '’'          | '‚'
 }
+
+// All six begin with this in UTF-8, which saves decoding the rest of the text.
+const curly_first_byte = 0xe2
 
 fn Curly.has(self, c: Char) -> Bool { c == @opener or c == @closer or c == @low }
 
@@ -61,7 +65,57 @@ pub fn Quotes.find(text: Str) -> Quotes {
     if role == :closes { closers.add(at) }
   }
 
-  Quotes { closers }
+  var curly_closers = find_curly_closers(text, :double, closers)
+  curly_closers.add_all(find_curly_closers(text, :single, closers))
+  Quotes { closers, curly_closers }
+}
+
+// Returns the positions of the quotes that surely close a curly quotation of one style. Those can
+// nest. `closers` shows which of the opening marks may be German's closing ones.
+fn find_curly_closers(text: Str, curly: Curly, closers: Set<Int>) -> Set<Int> {
+  claim every at in 0..text.size {
+    if ends_curly_quotation(text, at, curly) { result.has(at) }
+  }
+
+  var found = Set<Int>(), open = List<Char>(), last: Size = 0
+  for at in 0..text.size {
+    invariant every done in 0..at {
+      if ends_curly_quotation(text, done, curly) { found.has(done) }
+    }
+
+    invariant every opener in 0..at {
+      if is_open_until(text, opener, at, curly) { last == opener and open.last() == curly.opener }
+    }
+
+    invariant if open.has(curly.low) {
+      any low in 0..at { char_at(text, low) == curly.low }
+    }
+
+    if text[at] != curly_first_byte { continue }
+    quote = char_at(text, at) else continue
+    if not curly.has(quote) or is_apostrophe(text, at, quote) { continue }
+    if not (open.is_empty() or spacing.is_one_paragraph(text, last, at)) { open.clear() }
+    last = at
+
+    after = char_at(text, at + quote.utf8_size()) else ' '
+    if quote == curly.opener and open.last() == curly.low and closers.has(at) {
+      _ = open.pop()
+    } else if quote != curly.closer {
+      open.push(quote)
+    } else if curly == :double or marks.is_cjk_letter(after) {
+      if open.pop() == curly.opener { found.add(at) }
+    } else if not (stands_free(text, at) and marks.is_letter_or_digit(after)) {
+      _ = open.pop()
+    }
+  }
+
+  found
+}
+
+// Says whether a space, an opening bracket or nothing comes before this position.
+fn stands_free(text: Str, at: Size) -> Bool {
+  before = char_before(text, at) else ' '
+  spacing.is_space(before) or marks.is_opening_bracket(before)
 }
 
 pub fn is_apostrophe(text: Str, at: Size, quote: Char) -> Bool {
@@ -72,7 +126,7 @@ pub fn is_apostrophe(text: Str, at: Size, quote: Char) -> Bool {
     and marks.takes_apostrophe(char_at(text, at + quote.utf8_size()) else ' ')
 }
 
-// An English or French opening quote is `unpaired`, since its closing one is known by sight.
+// English quotes and French opening ones are `unpaired`, since they don't take turns.
 type Role = opens | closes | unpaired
 
 // The spacing around a quote usually shows its role. If it doesn't, quotes take turns.
@@ -87,13 +141,13 @@ fn role_of(text: Str, at: Size, quote: Char, is_open: Bool) -> Role {
 
   before = char_before(text, at) else ' '
   after = char_at(text, at + quote.utf8_size()) else ' '
-  is_free_before = spacing.is_space(before) or marks.is_opening_bracket(before)
+  is_free_before = stands_free(text, at)
   is_free_after =
     spacing.is_space(after) or marks.is_closing_bracket(after) or marks.is_pause(after)
 
   match quote {
     '„' | '‚' => :opens
-    '”' | '’' => :closes
+    '”' | '’' => :unpaired
     '»' | '›' => if is_free_before and is_opening_end(text, at, quote) { :opens } else { :closes }
     _ if is_free_after and not is_free_before => :closes
     _ if not is_open => if quote is '"' | '\'' | '\u{ff02}' | '＇' { :opens } else { :unpaired }
@@ -182,15 +236,15 @@ pub fn Quotes.closes_at(self, text: Str, at: Size, is_joined: Bool) -> Bool {
 
   match unicode.category(c) {
     :close_punctuation => true
-    :final_punctuation => is_joined or not is_opening_end(text, at, c)
+    :final_punctuation => is_joined or @curly_closers.has(at) or not is_opening_end(text, at, c)
     else => marks.is_quote(c) and @closers.has(at)
   }
 }
 
 // The claims about quotes are written in these terms.
 
-// A closing bracket, a closing quote that doesn't begin a word or a German quotation, or the end of a
-// curly quotation.
+// A closing bracket, a closing quote that doesn't begin a word or a German quotation, or the end of
+// a curly quotation.
 pub spec fn is_closing_mark(text: Str, at: Size, is_joined: Bool) -> Bool {
   opaque
 
@@ -200,8 +254,11 @@ pub spec fn is_closing_mark(text: Str, at: Size, is_joined: Bool) -> Bool {
   unicode.category(c) == :close_punctuation
     or (unicode.category(c) == :final_punctuation and not starts_word)
     or is_closing_quote(text, at)
-    or ends_curly_quotation(text, at, :double)
-    or ends_curly_quotation(text, at, :single)
+    or is_curly_closer(text, at)
+}
+
+spec fn is_curly_closer(text: Str, at: Size) -> Bool {
+  ends_curly_quotation(text, at, :double) or ends_curly_quotation(text, at, :single)
 }
 
 // The last quote of its style in the paragraph is its opening one, which has no German quotation to
@@ -237,7 +294,8 @@ pub spec fn Quotes.are_found_in(self, text: Str) -> Bool {
   opaque
 
   every at in 0..text.size {
-    if is_closing_quote(text, at) { @closers.has(at) }
+    (if is_closing_quote(text, at) { @closers.has(at) })
+      and (if is_curly_closer(text, at) { @curly_closers.has(at) })
   }
 }
 

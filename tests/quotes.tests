@@ -183,3 +183,10 @@ test "a quote there begins the next sentence if it may not be a closing one" {
   expect marked("\"第一段。\n\"第二段。\"他说。") == `"第一段。|"第二段。"|他说。`
   expect_split(each("‘We left.|’Tis so.’|He came.", "Han gick.|”Nej”, sa hon."))
 }
+
+test "a curly quote can begin a word once no quotation of its style is open" {
+  closed =
+    each("“Go.”", "“Say “go” now.”", "„Geh.“", "„Sag „geh“ doch.“", "„Sag “go” doch.“", "‘Go.")
+  expect_split("{closed}|Han gick.|”Nej”, sa hon.")
+  expect_split("{each("‘Go.’", "‚Geh.‘", "“Go.")}|好。|’她来了。")
+}
