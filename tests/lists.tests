@@ -95,3 +95,15 @@ test "a list inside another may have just one item" {
   expect marked("1. Mix\n{inner}\n2. Bake") == "1. Mix|{inner}|2. Bake"
   expect marked("- Mix\n1. salt\n1. flour") == "- Mix|1. salt|1. flour"
 }
+
+test "a lettered clause isn't cut before its lowercase words" {
+  start = "{each("(a)", "a)", "a.", "(iv)", "(1)")} {each("The", "the")}"
+  expect_split("{start} buyer pays the max. amount by Jan. of each year.")
+  expect_split("a) Der Käufer zahlt ggf. die Kosten bzw. die Gebühr.")
+  expect_split("(a) it rained. we left.")
+}
+
+test "a letter that's no label still begins its sentence in lowercase" {
+  expect_split(each("a dog barked.|we left.", "i left.|it rained."))
+  expect_split("{each("i.e.", "a.b", "(ab)", "(ill)", "é)", "[a]", "(a )")} it rained.|we left.")
+}
