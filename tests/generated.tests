@@ -92,6 +92,18 @@ test "a symbol after a stop changes no break and no reason" (before: List<u8>, a
   expect_same_breaks(head, "", each("😀", "—"), rest)
 }
 
+// The label isn't first on its line, where its kind would decide which other lines are items.
+test "a clause is split the same way whether its label is a letter or a number" (
+  pick: u8,
+  after: List<u8>,
+) {
+  labels = "a b c d e f g h i j k l m n o p q r s t u v w x y z ii iv vii ix xiv xxx".words().list()
+  label = labels[pick % labels.size]
+  start = "好。{each("^) ", "(^) ", "“(^)", "——————————(^) ", "^. ", "**^.\u{a0}", "“^.\n")}"
+  (numbered, lettered) = (start.replace("^", "1".repeat(label.size)), start.replace("^", label))
+  expect_same_breaks("", numbered, lettered, "pay the max. amount{text_of(after)}")
+}
+
 type Enclosure = bare | double | single | curly | round | square | french
 type Stop = period | question | exclamation
 
