@@ -37,6 +37,9 @@ The rules about splitting hold with any profile and any limit. A piece counts as
   They aren't white space.
 - A lowercase word can begin a sentence if the one before began in lowercase too, if it has a
   capital inside it, as "iPhone" does, or if it follows a period and is in quotes or italics.
+- A sentence that begins with a lettered label, after any opening marks, never counts as having begun
+  in lowercase. That's one letter from a to z, or a Roman numeral of i, v and x, and then `)`, or a
+  period and white space.
 - An ellipsis ends a sentence only before a capital other than "I", or a word that has no case.
 - "etc." and units such as "lbs." end a sentence before any capital, and so does any abbreviation
   that's followed by a closing quote.

@@ -154,9 +154,11 @@ fn is_set_off(rest: Str) -> Bool {
 // Japanese joins a quotation to the rest of its sentence with one of these.
 fn is_quoting_particle(rest: Str) -> Bool { rest.starts_with("と") or rest.starts_with("って") }
 
-// If a writer began this sentence in lowercase, then the next one may begin that way too.
+// If a writer began this sentence in lowercase, then the next one may begin that way too. A label
+// shows nothing of how they write.
 fn is_written_in_lowercase(sentence: Str) -> Bool {
   words.next_word(sentence.first_bytes(longest_word)).case == :lowercase
+    and not lists.begins_with_lettered_label(sentence)
 }
 
 // How many bytes are read to judge a word. This keeps a long sentence from being read over and

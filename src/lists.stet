@@ -96,6 +96,15 @@ pub fn is_label(sentence: Str) -> Bool {
     or words.is_roman_number(label)
 }
 
+// Says whether a sentence begins with a label such as "a)", "(iv)" or "b.".
+pub fn begins_with_lettered_label(sentence: Str) -> Bool {
+  first = words.next_word(sentence.first_bytes(marks.longest_lead_in + longest_label))
+  if not is_lowercase_label(first.text) { return false }
+
+  after_period = first.rest.strip_prefix(".") else return first.rest.starts_with(")")
+  spacing.is_space(words.first_char(after_period) else ' ')
+}
+
 const longest_label = 24  // In bytes.
 
 // A number with four digits is more likely a year.
