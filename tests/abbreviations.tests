@@ -41,6 +41,42 @@ test "an ordinary word is only an abbreviation before a number" {
   )
 }
 
+test "an abbreviation isn't cut from a number that's a letter or has a sign" {
+  expect_split(
+    each(
+      "See Art. V of the Constitution.",
+      "See Sec. X of it.",
+      "See Vol. I, p. 3 now.",
+      "See Fig. A-1 for it.",
+      "It cost c. £500 then.",
+      "Pay max. $50 now.",
+      "Call Tel. +44 20 now.",
+      "See No. #5 now.",
+      "See Art. V.|It says so.",
+      "She said no. $50 was too much.",
+    )
+  )
+}
+
+test "the same letters and signs can begin a sentence elsewhere" {
+  expect_split(
+    each(
+      "She said no.|I left.",
+      "She said no.|X-rays were taken.",
+      "She said no.|X\u{2011}rays were taken.",
+      "She said no.|X's dog ran.",
+      "She said no.|V.I.P. guests came.",
+      "She said no.|A-list guests came.",
+      "She said no.|#MeToo began.",
+      "She said no.|+ 5 more did.",
+      "He works at Acme Inc.|A friend does too.",
+      "It rained.|$50 was lost.",
+      "It rained.|I, for one, left.",
+      "See Art.|I of it.",
+    )
+  )
+}
+
 test "initials stay with their name" {
   expect_split(
     each(
