@@ -43,6 +43,11 @@ The rules about splitting hold with any profile and any limit. A piece counts as
 - An ellipsis ends a sentence only before a capital other than "I", or a word that has no case.
 - "etc." and units such as "lbs." end a sentence before any capital, and so does any abbreviation
   that's followed by a closing quote.
+- After an abbreviation or initials, these are numbers as `IV` is:
+  - `V` or `X`, unless a hyphen, an apostrophe or a period joins it to a letter, as in `X-rays`.
+  - `I` with `,`, `;`, `:` or `)` directly after it, and one capital with a hyphen and a digit, as in
+    `A-1`. Neither is a starter there, even if a profile lists its letter.
+- There too, a number with one currency sign, `+` or `#` joined to its front counts as the bare one.
 - "Dr." can only end a sentence after a word with a capital or a digit, as in "Elm Dr.".
 - After an abbreviation or initials, a `(` or `[` that closes in its paragraph begins a sentence
   only if its first word could, and a stop comes last in it. Closing marks may follow that stop, and

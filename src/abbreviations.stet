@@ -15,7 +15,7 @@ pub fn kind_at_end(text: Str, own: OwnWords) -> Kind? {
   if ends_with_own_compound(text, word, own.abbreviations) { return :plain }
   if ends_with_own_compound(text, word, own.titles) { return :plain }
   if word.is_empty() { return none }
-  if is_capital_letter(word) {
+  if words.is_capital_letter(word) {
     // The letter isn't an initial in 20°C, AT&T or I/O.
     return if words.last_char(before) is some('°' | '&' | '/') { none } else { :initials }
   }
@@ -34,7 +34,7 @@ pub fn kind_at_end(text: Str, own: OwnWords) -> Kind? {
 // initials. It is after "Gov" or "Eric A", but not after "U.S" or "vitamin D".
 pub fn leads_to_name(text: Str, own: OwnWords) -> Bool {
   (before, word) = words.split_last_word(text)
-  ends_with_title(text, own) or (is_capital_letter(word) and leads_to_initial(before, own))
+  ends_with_title(text, own) or (words.is_capital_letter(word) and leads_to_initial(before, own))
 }
 
 fn ends_with_title(text: Str, own: OwnWords) -> Bool {
@@ -52,7 +52,7 @@ fn leads_to_initial(text: Str, own: OwnWords) -> Bool {
   (_, word) = words.split_last_word(shortened)
   is_leading = is_listed(english.leading_abbreviations, word, unicode.lower(word))
   ends_with_title(shortened, own)
-    or is_capital_letter(word)
+    or words.is_capital_letter(word)
     or (words.case_of(word) == :capital and (is_leading or is_dotted(word)))
 }
 
@@ -91,13 +91,6 @@ const longest_compound = 64  // In bytes. Each of its endings is looked up, so i
 fn ends_with_name(text: Str) -> Bool {
   (_, word) = words.split_last_word(unicode.split_suffix_where(text, spacing.is_space).0)
   words.case_of(word) is :capital | :digit
-}
-
-// The letter may be followed by its accents.
-fn is_capital_letter(word: Str) -> Bool {
-  var rest = word
-  first = rest.next_char() else return false
-  unicode.is_upper(first) and rest.char_list().all(marks.is_accent)
 }
 
 // True of U.S, Ph.D and a.m, but not of 3.5, example.com or app.js.

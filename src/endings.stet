@@ -38,7 +38,8 @@ pub fn weigh(sentence: Str, closers: Str, rest: Str, own: OwnWords) -> Reason? {
   if is_before_ordinal_word and words.before_ordinal(sentence) is not none { return none }
 
   if ending.stop == :period and abbreviations.kind_at_end(ending.before, own) is some(kind) {
-    if kind != :numbered or next.is_number() { return weigh_abbreviation(kind, ending, next, own) }
+    bare = next.as_bare_number()
+    if kind != :numbered or bare.is_number() { return weigh_abbreviation(kind, ending, bare, own) }
   }
 
   goes_on = next.case == :lowercase and (ending.is_quoted or not is_written_in_lowercase(sentence))
@@ -60,6 +61,7 @@ fn weigh_abbreviation(kind: Kind, ending: Ending, next: NextWord, own: OwnWords)
   is_own_starter =
     next.is_starter_in(own.starters) and not abbreviations.leads_to_name(ending.before, own)
   is_starter = (next.is_starter() or is_own_starter)
+    and not next.is_reference()
     and not (next.text == "I" and is_opening_phrase(ending.before))
   is_ending = match kind {
     _ if ending.is_quoted => next.case == :capital or is_starter

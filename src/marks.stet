@@ -28,6 +28,11 @@ pub fn is_pause(c: Char) -> Bool { c is ',' | ';' | ':' | '、' | '，' | '；' 
 
 pub fn is_comma(c: Char) -> Bool { c is ',' | '，' | '、' | '،' }
 
+pub fn is_hyphen(c: Char) -> Bool { c is '-' | '\u{2010}' | '\u{2011}' }
+
+// What may be joined to the front of a number, as in $50, +44 and #5.
+pub fn is_number_sign(c: Char) -> Bool { c is '+' | '#' or unicode.category(c) == :currency_symbol }
+
 // German's low quotes count as brackets, since they only ever open.
 pub fn is_opening_bracket(c: Char) -> Bool { unicode.category(c) == :open_punctuation }
 

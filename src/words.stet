@@ -58,7 +58,43 @@ pub fn NextWord.is_in(self, listed: Set<Text>) -> Bool {
 // Says whether nothing led into the word in the text that it was read from.
 pub fn NextWord.begins(self, text: Str) -> Bool { @onward.size == text.size }
 
-pub fn NextWord.is_number(self) -> Bool { @case == :digit or is_roman_number(@text) }
+// Reads the bare number in "$50", "+44", "#5" or ".5". Any other word is returned as it is.
+pub fn NextWord.as_bare_number(self) -> NextWord {
+  var unsigned = @onward
+  bare = if marks.is_number_sign(unsigned.next_char() else ' ') { unsigned } else { @onward }
+  if unicode.is_digit(first_char(bare.trim_prefix(".")) else ' ') { next_word(bare) } else { self }
+}
+
+// Says whether a word is a number, given that it follows an abbreviation or initials.
+pub fn NextWord.is_number(self) -> Bool {
+  @case == :digit
+    or is_roman_number(@text)
+    or (@text is "V" | "X" and not goes_on_with_word(@rest))
+    or @is_reference()
+}
+
+// True if what follows a capital shows that it's no word, as in "Vol. I, p. 3" and "Fig. A-1".
+pub fn NextWord.is_reference(self) -> Bool {
+  var rest = @rest
+  mark = rest.next_char() else return false
+  if mark is ',' | ';' | ':' | ')' { return @text == "I" }
+  marks.is_hyphen(mark) and is_capital_letter(@text) and unicode.is_digit(first_char(rest) else ' ')
+}
+
+// True of what follows the first letter of "X-rays", "X's" or "V.I.P.".
+fn goes_on_with_word(text: Str) -> Bool {
+  var rest = text
+  mark = rest.next_char() else return false
+  (marks.is_hyphen(mark) or can_be_inside_word(mark))
+    and unicode.is_letter(first_char(rest) else ' ')
+}
+
+// The letter may be followed by its accents.
+pub fn is_capital_letter(word: Str) -> Bool {
+  var rest = word
+  first = rest.next_char() else return false
+  unicode.is_upper(first) and rest.char_list().all(marks.is_accent)
+}
 
 // One letter isn't enough, since "I" is more likely the pronoun.
 pub fn is_roman_number(word: Str) -> Bool {

@@ -50,6 +50,7 @@ test "an abbreviation isn't cut from a number that's a letter or has a sign" {
       "See Fig. A-1 for it.",
       "It cost c. £500 then.",
       "Pay max. $50 now.",
+      "Add max. (.5 g) now.",
       "Call Tel. +44 20 now.",
       "See No. #5 now.",
       "See Art. V.|It says so.",
