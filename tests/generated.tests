@@ -92,6 +92,11 @@ test "a symbol after a stop changes no break and no reason" (before: List<u8>, a
   expect_same_breaks(head, "", each("😀", "—"), rest)
 }
 
+test "nor do smileys, whatever brackets are open around them" (before: List<u8>, after: List<u8>) {
+  head = "{text_of(before)} (a) rain{each(".", "?", "。", ".”", ". )[1]")}"
+  expect_same_breaks(head, "", each(" :)", ";(", "\n:-D :P"), " {text_of(after)}")
+}
+
 // The label isn't first on its line, where its kind would decide which other lines are items.
 test "a clause is split the same way whether its label is a letter or a number" (
   pick: u8,

@@ -129,7 +129,7 @@ test "a note stays whole with its stop" {
 }
 
 test "it does so in a row, and after closing marks" {
-  ending = each(".", "。", "?”", "！」", ".**", ". »", ". 😀)", ".[a]", ".[a])")
+  ending = each(".", "。", "?”", "！」", ".**", ". »", ". 😀)", ". :D )", ".[a]", ".[a])")
   note = each("[1, 2]", "[who? Me.²]", "[a\nb]", "¹，²", "[{"1".repeat(41)}]")
   expect cut("ab{ending}{note} cd", each(2, 3)) == "ab|{ending}{note}|cd"
 }

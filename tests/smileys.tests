@@ -1,4 +1,5 @@
-import ./helpers { expect_split, marked, reasons, spans }
+import ../sentences { Profile }
+import ./helpers { expect_split, expect_split_with, marked, reasons, reasons_with, set_of, spans }
 
 test "a smiley doesn't hide the ending before it" {
   expect spans("It was great! :) We left.") == [(0, 16), (17, 25)]
@@ -29,4 +30,41 @@ test "a blank line ends a sentence on either side of a smiley" {
   expect marked("Great!\n\n:) We left.") == "Great!|:) We left."
   expect marked("Great! :)\n\n:) We left.") == "Great! :)|:) We left."
   expect reasons("Great! :)\n\nwe left.") == "blank_line end_of_text"
+}
+
+// The smileys go at the ^.
+test "an ending is judged as if its smileys weren't there" {
+  example = each(
+    "it rained.^|we left.",
+    "Why?!^|We left.",
+    "Well . . .^|We left.",
+    "Well…^ I left.",
+    "Ask Yahoo!^ , Bob said.",
+    "Ask Acme Inc.^|We left.",
+    "It's the U.S.^|We left.",
+    "See No.^ 5 now.",
+    "Es war am 3.^ Oktober.",
+    "Es war am 3.[a]^|Oktober ist kalt.",
+    "1.^ Mix it.",
+    "“Why?”^ Ann asked.",
+    "“Why?^ ”^ Ann asked.",
+    "It rained.[a b]😀^|We left.",
+    "**Go!**^|We left.",
+    "« Viens.^ »[1]^|Il part.",
+    "(Go. 😀)^|We left.",
+    "He left (tired.^ Very) at six.",
+    "He left (so (tired. 😀)^ Very) at six.",
+    "It rained.^|It froze.|Take b) now.",
+    "Ask Acme Inc.^ (The Firm) now.",
+    "Ask Acme Inc.|(See below.^ )|It's new.",
+    "好。^|他说。",
+    "「好！」^ と言った。",
+  )
+
+  smiley = "{each(":", ";")}{each("", "-")}{each(")", "(", "D", "P")}"
+  with_smileys = example.replace("^", each(smiley, " {smiley}", "\n{smiley}\u{a0}{smiley}"))
+  profile = Profile { ordinal_words: set_of("Oktober") }
+  expect_split_with(profile, with_smileys)
+  expect reasons_with(profile, with_smileys.replace("|", " "))
+    == reasons_with(profile, example.replace("^", "").replace("|", " "))
 }
