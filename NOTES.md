@@ -85,6 +85,11 @@ The rules about splitting hold with any profile and any limit. A piece counts as
   it if they lead up to white space or a closing mark. The ending is judged as if they weren't
   there. An emoji is whatever Unicode calls one, so `©` and `1️⃣` are, and `♪` isn't. Other marks, as
   in `./` or `.</p>`, end nothing.
+- A smiley is `:` or `;`, perhaps `-`, and then `)`, `(`, `D` or `P`, with white space or the text's
+  end after it. Smileys that follow a stop, or its closing marks or notes, stay in its sentence, with
+  or without white space before them, unless that has a blank line. The ending and its reason are
+  judged as if they weren't there, so their `(` or `)` is no bracket.
+- After a stop's emoji, dagger or dash, a smiley needs white space before it.
 - A symbol before a note hides the ending, so `It froze.†[1] We left.` is one sentence. `.[1]†` ends
   one.
 - After a stop, a row of `ー` or the half-width `ｰ` counts as dashes.
@@ -114,7 +119,8 @@ The rules about splitting hold with any profile and any limit. A piece counts as
 
 ## Rules for profiles
 Here "follows" means that nothing but white space comes between, with no blank line, in one
-document. So a quote, a note, an emoji or an invisible mark between two words parts them.
+document. So a quote, a note, an emoji or an invisible mark between two words parts them. A
+stop's smiley does in learning, but not in splitting.
 - A word may have apostrophes and lone periods inside it, so `Don't` is learned whole.
 - A starter is a word of the sample with two or more letters, whose first character is its only
   capital. Of the uses of it and its lowercase form that follow a word or a comma, at least three,

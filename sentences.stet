@@ -112,7 +112,9 @@ fn split_by(text: Str, own: OwnWords) -> List<Sentence> {
     word_end = piece.word_end
     end = piece.end
     at = spacing.skip_space(text, end)
-    is_closer = survey.quotes.closes_at(text, at, is_joined: at == end) or survey.is_tail(text, at)
+    is_closer = survey.quotes.closes_at(text, at, is_joined: at == end)
+      or survey.is_tail(text, at)
+      or pieces.is_stops_smiley(text, at, word_end)
 
     gap = Gap { start, word_end, end, next: at, is_closer }
     if reason_to_end(text, gap, survey, own) is some(reason) {
@@ -277,9 +279,10 @@ fn Survey.of(text: Str) -> Survey {
   claim result.quotes.are_found_in(text)
 
   (found, item_starts) = (Quotes.find(text), lists.item_starts(text))
+  found_tails = tails.find(text, found, item_starts)
   Survey {
-    tails: tails.find(text, found, item_starts),
-    asides: Asides.find(text, found),
+    asides: Asides.find(text, found, found_tails),
+    tails: found_tails,
     quotes: found,
     item_starts,
   }
@@ -294,8 +297,8 @@ fn Survey.is_tail(self, text: Str, at: Size) -> Bool {
 }
 
 // The space from `end` to `next`, which may be empty, in a sentence that began at `start`. Only
-// trailers, closing marks and tails come between `word_end` and `end`, and `is_closer` says that a
-// closing mark or a tail is at `next`.
+// trailers, closing marks, tails and a stop's smileys come between `word_end` and `end`, and
+// `is_closer` says that one of the last three is at `next`.
 data Gap { start: Size, word_end: Size, end: Size, next: Size, is_closer: Bool }
   where start <= word_end <= end <= next
 

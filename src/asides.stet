@@ -3,6 +3,7 @@
 import ./marks
 import ./pieces
 import ./quotes { Quotes }
+import ./smileys
 import ./spacing { char_at }
 import ./trailers
 
@@ -13,21 +14,27 @@ data Change { at: Size, opener: Size? }
 // `stopped` those of them in which a stop comes last.
 pub type Asides { changes: List<Change>, closed: Set<Size>, stopped: Set<Size> }
 
-// Any closing bracket matches any opening one, as it has to in the interval [0, 1).
-pub fn Asides.find(text: Str, quotes: Quotes) -> Asides {
+// Any closing bracket matches any opening one, as it has to in the interval [0, 1). The mouth of a
+// stop's smiley is no bracket.
+pub fn Asides.find(text: Str, quotes: Quotes, tails: Set<Size>) -> Asides {
   proved require quotes.are_found_in(text)
 
   var changes = List<Change>(), closed = Set<Size>(), stopped = Set<Size>(), open = List<Size>()
 
-  // This is read forward from each stop, since reading back from each of many brackets is slow.
-  var ending_end: Size = 0
+  // These are read forward from each stop, since reading back from each of many brackets is slow.
+  // What stays with the stop runs to `ending_end`, and has no tail before `tail_start`.
+  var ending_end: Size = 0, tail_start: Size = 0
+  may_have_smileys = smileys.may_be_among_brackets(text)
   spacing.each_char(text, (at, c, is_new_paragraph) => {
     if is_new_paragraph { open.clear() }
-    if not open.is_empty() and at >= ending_end and marks.is_stop(c) {
-      ending_end = past_ending(text, at, quotes)
+    if (may_have_smileys or not open.is_empty()) and at >= ending_end and marks.is_stop(c) {
+      ending_end = past_closers(text, trailers.past_row(text, pieces.char_end(text, at)), quotes)
+      tail_start = ending_end
+    } else if at > 0 and at == ending_end and tails.has(at) {
+      ending_end = past_closers(text, pieces.char_end(text, at), quotes)
     }
 
-    if not marks.is_bracket(c) { return }
+    if not marks.is_bracket(c) or (at < ending_end and smileys.is_mouth_at(text, at)) { return }
 
     if marks.is_opening_bracket(c) {
       if is_frown(text, at) { return }
@@ -35,7 +42,7 @@ pub fn Asides.find(text: Str, quotes: Quotes) -> Asides {
       changes.push(Change { at, opener: at })
     } else if open.pop() is some(opener) {
       closed.add(opener)
-      if at < ending_end { stopped.add(opener) }
+      if at < tail_start { stopped.add(opener) }
       changes.push(Change { at, opener: open.last() })
     }
   })
@@ -43,17 +50,21 @@ pub fn Asides.find(text: Str, quotes: Quotes) -> Asides {
   Asides { changes, closed, stopped }
 }
 
-// Returns the end of the trailers and closing marks, spaced or not, that follow the stop at `stop`.
-fn past_ending(text: Str, stop: Size, quotes: Quotes) -> Size {
+// Passes over closing marks with their trailers, smileys, and white space that has no blank line.
+fn past_closers(text: Str, from: Size, quotes: Quotes) -> Size {
   proved require quotes.are_found_in(text)
 
-  var mark = stop, end = stop
-  while mark < text.size {
-    decreases text.size - mark
+  var end = from
+  while end < text.size {
+    decreases text.size - end
 
-    end = trailers.past_row(text, pieces.char_end(text, mark))
-    mark = spacing.skip_space(text, end)
-    if not quotes.closes_at(text, mark, is_joined: mark == end) { break }
+    next = spacing.skip_space(text, end)
+    if spacing.has_blank_line(text, end, next) { break }
+    if quotes.closes_at(text, next, is_joined: next == end) {
+      end = trailers.past_row(text, pieces.char_end(text, next))
+    } else {
+      end = smileys.end_of(text, next) else return next
+    }
   }
 
   end

@@ -4,6 +4,7 @@ import ./marks
 import ./notes { cuts_note, is_inside_note }
 import ./pieces
 import ./quotes { Quotes }
+import ./smileys
 import ./spacing { char_at, char_before, has_ink_at, is_white }
 import ./trailers
 
@@ -43,7 +44,8 @@ fn held_by_notes(text: Str, found: Quotes) -> Set<Size> {
 }
 
 // Returns the end of the last note of the stop that ends at `stop_end`, or else `stop_end`. As in
-// splitting, a note may follow the stop's closing marks, and those may follow spaces and symbols.
+// splitting, a note may follow the stop's closing marks, and those may follow spaces, symbols and
+// smileys.
 fn last_note_end(text: Str, stop_end: Size, stop: Char, found: Quotes) -> Size {
   proved require found.are_found_in(text)
   proved require text.is_boundary(stop_end) and not is_inside_note(text, stop_end)
@@ -60,6 +62,11 @@ fn last_note_end(text: Str, stop_end: Size, stop: Char, found: Quotes) -> Size {
       if not spacing.is_one_paragraph(text, end, at) { break }
       end = note_end
       at = note_end
+      continue
+    }
+
+    if smileys.end_of(text, at) is some(smiley_end) {
+      at = smiley_end
       continue
     }
 

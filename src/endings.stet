@@ -7,6 +7,7 @@ import ./marks { Stop }
 import ./notes
 import ./profiles { OwnWords }
 import ./reasons { Reason }
+import ./smileys
 import ./spacing
 import ./trailers
 import ./words { NextWord, first_char }
@@ -34,7 +35,7 @@ pub fn weigh(sentence: Str, closers: Str, rest: Str, own: OwnWords) -> Reason? {
   // After a stop, long vowels lead into the next word as dashes do.
   next = words.next_word(unicode.split_prefix_where(rest, marks.is_long_vowel).1)
   is_before_ordinal_word =
-    closers.is_empty() and next.begins(rest) and next.is_in(own.ordinal_words)
+    next.begins(rest) and next.is_in(own.ordinal_words) and smileys.trim_end(closers).is_empty()
   if is_before_ordinal_word and words.before_ordinal(sentence) is not none { return none }
 
   if ending.stop == :period and abbreviations.kind_at_end(ending.before, own) is some(kind) {
@@ -96,12 +97,13 @@ fn ending_of(sentence: Str, closers: Str) -> Ending? {
   last = try words.last_char(stops)
 
   // A stop ends nothing at the start of a sentence or a bracket, as in "... And", "[...]" or "(!)".
-  if marks.is_opening_bracket(try words.last_char(before)) { return none }
+  previous = try words.last_char(before)
+  if marks.is_opening_bracket(previous) { return none }
 
   // French puts a space before some stops, and an ellipsis may be spaced out as ". . .".
-  (unspaced, space) = unicode.split_suffix_where(before, spacing.is_space)
+  is_spaced_period = stops == "." and spacing.is_space(previous)
   is_ellipsis =
-    stops.ends_with("..") or (stops == "." and not space.is_empty() and unspaced.ends_with("."))
+    stops.ends_with("..") or (is_spaced_period and smileys.trim_end(before).ends_with("."))
   stop: Stop = if is_ellipsis { :ellipsis } else { try marks.stop_of(last) }
   Ending { before, stop, is_quoted: trailers.has_quote(closers) }
 }

@@ -2,6 +2,7 @@
 import unicode
 import ./marks
 import ./notes { cuts_note }
+import ./smileys
 import ./spacing { char_at, char_before, has_ink_at, is_unbroken }
 import ./trailers
 
@@ -35,18 +36,35 @@ pub fn piece_at(text: Str, start: Size) -> Piece {
   Piece { word_end, end }
 }
 
-// Reads the closing mark or the tail at `start`, which follows the word that ends at `word_end`.
-// It's a piece by itself, since the next sentence may be joined to it, as in 「はい。」彼は.
+// Reads the closing mark, tail or smiley at `start`, which follows the word that ends at
+// `word_end`. It's a piece by itself, since the next sentence may be joined to it, as in
+// 「はい。」彼は.
 pub fn closer_at(text: Str, start: Size, word_end: Size) -> Piece {
   proved require is_mark_at(text, start) and not cuts_note(text, start)
 
   claim result.word_end == word_end and is_piece(text, start, result.end)
 
+  if smileys.end_of(text, start) is some(smiley_end) { return Piece { word_end, end: smiley_end } }
+
   // A keycap's digit takes the next character along, so that no piece ends inside a number.
   last = if trailers.is_keycap_at(text, start) { start + 1 } else { start }
   end = char_end(text, last)
-  follows_stop = char_before(text, word_end) is some(c) and marks.is_stop(c)
-  Piece { word_end, end: if follows_stop { notes.past_row(text, end) } else { end } }
+  Piece {
+    word_end,
+    end: if follows_stop(text, word_end) { notes.past_row(text, end) } else { end },
+  }
+}
+
+// Says whether a smiley begins at `at`, and the word that ends at `word_end` has a stop for it to
+// stay with.
+pub fn is_stops_smiley(text: Str, at: Size, word_end: Size) -> Bool {
+  claim if result { is_mark_at(text, at) }
+
+  smileys.end_of(text, at) is not none and follows_stop(text, word_end)
+}
+
+fn follows_stop(text: Str, at: Size) -> Bool {
+  char_before(text, at) is some(c) and marks.is_stop(c)
 }
 
 // Returns the end of the character at `start`.

@@ -2,6 +2,7 @@
 import ./marks
 import ./notes { cuts_note, is_inside_note }
 import ./pieces
+import ./smileys
 import ./spacing { char_at, is_unbroken }
 
 // Returns the end of the row of trailers that begins at `from`, which may be empty.
@@ -39,7 +40,9 @@ fn marks_end(text: Str, start: Size) -> Size? {
 
   first = try char_at(text, start)
   if marks.is_trailer(first) { return pieces.char_end(text, start) }
-  if first != '[' { return ornaments_end(text, start) }
+  if first != '[' {
+    return smileys.end_of(text, start) else ornaments_end(text, start)
+  }
 
   // A footnote's number is passed over even if its closing bracket is missing.
   number_end = text.bytes.skip(start + 1, digits)

@@ -15,6 +15,9 @@ const awkward_pairs = "„|„\"'‚»a|(\"| '\"|“ |。[1]|。[1|²|—(a. B|�
 const awkward_notes =
   ".[|.[a b]|[a b]|[.]|.[a](|。[a](|。[a b]|¹,|.¹,|,|. )[a]|»*.[»*.]|😀*|.😀 |—)|ー|。ー|1\u{20e3}"
 
+// These are aimed at the pairing of curly quotes, and the reading of smileys, labels and numbers.
+const awkward_words = "“|“a| ”a|“。 ”雨|‘。 ’雨|„“| :)|.:) |. :) . a |;( |) :D |😀) :) |)[a.]\n\n|i|i) a. |No. $|Fig. A-1|雨．1|\"．1"
+
 fn main() {
   book = paragraph.repeat(250_000)
   abbreviations = sentences.learn(book)
@@ -23,7 +26,7 @@ fn main() {
   count = sentences.one_per_line(book, abbreviations).count("\n")
   if count != 750_000 { fail error.other("the book has {count} sentences") }
 
-  for unit in "{awkward}|{awkward_pairs}|{awkward_notes}".split('|') {
+  for unit in "{awkward}|{awkward_pairs}|{awkward_notes}|{awkward_words}".split('|') {
     text = "Go. {unit.repeat(500_000)} End.{unit.repeat(100_000)} End."
     began = Clock.monotonic()
     found = sentences.split(text, sentences.learn(text))
@@ -36,6 +39,14 @@ fn main() {
   aside_began = Clock.monotonic()
   if sentences.split(aside).size != 1 { fail error.other("a long aside was split") }
   if Clock.monotonic() - aside_began > 30s { fail error.other("a long aside took too long") }
+
+  // Each closing quote's partner is far behind it, and each of these symbols is far from its
+  // bracket.
+  (openers, closers) = ("“雨".repeat(500_000), " ”雨。".repeat(500_000))
+  far = "{openers}。{closers} {"😀".repeat(500_000)}♪) :) End."
+  far_began = Clock.monotonic()
+  if sentences.split(far).size != 500_002 { fail error.other("deep quotations were split wrongly") }
+  if Clock.monotonic() - far_began > 30s { fail error.other("deep quotations took too long") }
 
   // Each of these brackets asks whether a stop comes last in it.
   nest = "{"Acme Inc. (The ".repeat(500_000)}Firm{") ".repeat(500_000)}is here."

@@ -8,11 +8,14 @@ const paragraph = "We packed the car, and then we drove to the sea.[1, 2] It rai
 const awkward =
   "a|a |a, |雨，| |\u{301}| \u{301}|1.|)| )|\"| »(|’|a’|😀|*|[1]|¹,|.[a b]|.[a](|. )[a]|.😀 "
 
+// These are aimed at closing quotes before a word, smileys, and wide periods.
+const awkward_marks = "“ ”a| :D|. :) | :) )[a]|\"．1"
+
 fn main() {
   count = sentences.one_per_line(paragraph.repeat(250_000), max_length: 20).count("\n")
   if count != 1_000_000 { fail error.other("the book has {count} pieces") }
 
-  for unit in awkward.split('|') {
+  for unit in "{awkward}|{awkward_marks}".split('|') {
     row = unit.repeat(300_000)
     text = "So, we go{row} on.{row} to the end"
     for max_length in [1, 200, 100_000] {

@@ -26,6 +26,10 @@ test "what's only like a smiley still goes on with the sentence" {
   expect_split("It was great!{each("", " ")}{other} We left.")
 }
 
+test "after a stop's emoji, a smiley needs white space before it" {
+  expect_split(each("Great!😀 :)|We left.", "Great!😀:) We left."))
+}
+
 test "a blank line ends a sentence on either side of a smiley" {
   expect marked("Great!\n\n:) We left.") == "Great!|:) We left."
   expect marked("Great! :)\n\n:) We left.") == "Great! :)|:) We left."
@@ -48,7 +52,7 @@ test "an ending is judged as if its smileys weren't there" {
     "1.^ Mix it.",
     "“Why?”^ Ann asked.",
     "“Why?^ ”^ Ann asked.",
-    "It rained.[a b]😀^|We left.",
+    "It rained.[a b]^|We left.",
     "**Go!**^|We left.",
     "« Viens.^ »[1]^|Il part.",
     "(Go. 😀)^|We left.",
