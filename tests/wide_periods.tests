@@ -1,0 +1,20 @@
+import ./helpers { expect_unspaced_split, reasons }
+
+test "a wide period ends a Japanese sentence before a digit" {
+  example = "本研究は重要である．|{each("2020", "２０２０")}年に調査を行った．|結果を示す．"
+  expect_unspaced_split(example)
+  expect reasons(example.replace("|", "")) == "full_stop full_stop end_of_text"
+  expect_unspaced_split(
+    each(
+      "重要である（山田）．|2020年に調べた．",
+      "これはコンピューター．|3台ある．",
+      "図．|1を見よ．",
+    )
+  )
+}
+
+test "no other period ends one there" {
+  expect_unspaced_split(
+    each("値は３．１４である．|次へ．", "Ｖｅｒ．２を使う．", "重要である.2020年に調査した.")
+  )
+}
