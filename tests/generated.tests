@@ -97,6 +97,15 @@ test "nor do smileys, whatever brackets are open around them" (before: List<u8>,
   expect_same_breaks(head, "", each(" :)", ";(", "\n:-D :P"), " {text_of(after)}")
 }
 
+test "a wide full stop ends a sentence before a digit as it does before a letter" (
+  before: List<u8>,
+  after: List<u8>,
+) {
+  head =
+    "{text_of(before)}{each("雨", "である", "ユーザー", "（山田）", "[1]", "「雨」", "“雨”")}．"
+  expect_same_breaks("", "{head}去年", "{head}３年", text_of(after))
+}
+
 // The label isn't first on its line, where its kind would decide which other lines are items.
 test "a clause is split the same way whether its label is a letter or a number" (
   pick: u8,

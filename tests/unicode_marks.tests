@@ -60,3 +60,14 @@ test "every emoji and dash stays with the stop that it's joined to, and hides no
     expect_split("Wow!^|“Go.^”|(好。^)|好！^|Ask Dr.^ Lee.".replace("^", "{symbol}"))
   }
 }
+
+test "only a Chinese or Japanese letter or a closing mark lets ． end a sentence before a digit" {
+  scripts = ["Han", "Bopomofo", "Hiragana", "Katakana"].flat_map(name => chars_with("sc={name}"))
+  letters =
+    Set.of(scripts + "ーｰ〆\u{ff9e}\u{ff9f}".char_list()).intersection(Set.of(chars_with("L")))
+  closers = Set.of(chars_with("Pe") + chars_with("Pf"))
+  for code in 0..0x2_0100 {
+    c = Char.of(u32(code)) else continue
+    expect (c, marked("{c}．2").ends_with("．|2")) == (c, letters.has(c) or closers.has(c))
+  }
+}

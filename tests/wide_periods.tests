@@ -1,3 +1,4 @@
+import ../sentences
 import ./helpers { expect_unspaced_split, reasons }
 
 test "a wide period ends a Japanese sentence before a digit" {
@@ -17,4 +18,27 @@ test "no other period ends one there" {
   expect_unspaced_split(
     each("値は３．１４である．|次へ．", "Ｖｅｒ．２を使う．", "重要である.2020年に調査した.")
   )
+}
+
+test "a wide period is a number's after an opening mark, and a full stop after a closing one" {
+  enclosed = each(
+    `"^"`,
+    "'^'",
+    "\u{ff02}^\u{ff02}",
+    "“^”",
+    "‘^’",
+    "„^“",
+    "«^»",
+    "「^」",
+    "（^）",
+    "[^]",
+    "“^\n”",
+  )
+
+  expect_unspaced_split("値は{enclosed.replace("^", "．５")}．|2020年だ．|".repeat(2) + "次へ．")
+}
+
+test "a limit can cut after a wide period that's no number's" {
+  pieces = sentences.split("雨（雨（雨）．2020）", max_length: 7)
+  expect pieces.map(piece => piece.text).join("|") == "雨（雨（雨）．|2020）"
 }
