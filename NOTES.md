@@ -10,7 +10,7 @@
 1. I get all of my text back: the sentences and the gaps between them join to make the input, and
    a gap is only ever white space.
 2. No sentence runs across a blank line.
-3. No number is cut at its period.
+3. No number is cut at its period, wide or narrow.
 4. A closing quote or bracket stays with the sentence that it closes, even after a line end.
 5. A word is only learned as an abbreviation if it nearly always carries a period in my sample.
 6. With one sentence per line, each line is one whole sentence, and only white space changes.
@@ -32,7 +32,9 @@ The rules about splitting hold with any profile and any limit. A piece counts as
 - A blank line wins over a closing mark after it, which then begins the next sentence.
 - A quotation of several sentences is several. Its closing quote stays with the last of them.
 - A period with no space after it ends nothing, so "example.com" is whole, and so is "ended.Then".
-- `．` is never an abbreviation's period. Outside a number or a label it's a full stop.
+- `．` is never an abbreviation's period. Outside a number or a label it's a full stop. Directly after a
+  Chinese or Japanese letter, or a closing quote or bracket, it's no number's, and ends a sentence
+  before a digit as it does before a letter.
 - Invisible marks, such as U+200F and U+200B, are passed over after a stop and before the next word.
   They aren't white space.
 - A lowercase word can begin a sentence if the one before began in lowercase too, if it has a
@@ -150,8 +152,8 @@ stop's smiley does in learning, but not in splitting.
 The rules in the two sections above say where sentences end. Only these keep a limit from cutting.
 - A combining mark is any of Unicode's marks (Mn, Mc or Me). One that follows white space is on no
   letter or sign, so that white space can be cut.
-- A number's period has a digit after it and no letter before it. It isn't cut from a digit on
-  either side. A number can be cut anywhere else.
+- A number's period has a digit after it and no letter before it, and isn't a `．` after a closing
+  quote or bracket. It isn't cut from a digit on either side. A number can be cut anywhere else.
 - There's no cut before a closing quote or bracket, even at white space or in mid-sentence. An
   apostrophe between two letters is no quote.
 - There's no cut from a stop to the end of its last note, whatever closing marks come between them.

@@ -304,6 +304,7 @@ data Gap { start: Size, word_end: Size, end: Size, next: Size, is_closer: Bool }
 
 // Decides whether a sentence ends at a gap. The firm rules come first, and the guesswork after.
 fn reason_to_end(text: Str, gap: Gap, survey: Survey, own: OwnWords) -> Reason? {
+  proved require survey.quotes.are_found_in(text)
   require text.is_boundary(gap.start), text.is_boundary(gap.word_end)
   require text.is_boundary(gap.end), text.is_boundary(gap.next)
 
@@ -318,7 +319,7 @@ fn reason_to_end(text: Str, gap: Gap, survey: Survey, own: OwnWords) -> Reason? 
   }
 
   claim if result is not none and is_gap(text, gap.end, gap.next) {
-    not pieces.parts_period_from_digit(text, gap.end)
+    not pieces.parts_numbers_period_from_digit(text, gap.end)
   }
 
   claim if result is not none and gap.is_closer {
@@ -328,7 +329,7 @@ fn reason_to_end(text: Str, gap: Gap, survey: Survey, own: OwnWords) -> Reason? 
   Gap { start, word_end, end, next, is_closer } = gap
   if next == text.size { return :end_of_text }
   if spacing.has_blank_line(text, end, next) { return :blank_line }
-  if is_closer or pieces.is_inside_number(text, end) { return none }
+  if is_closer or pieces.is_inside_number(text, end, survey.quotes) { return none }
   if survey.item_starts.has(next) { return :list_item }
 
   reason = try endings.weigh(text[start..word_end], text[word_end..end], text[next..], own)
@@ -440,7 +441,7 @@ spec fn is_gap(text: Str, start: Int, end: Int) -> Bool {
 
 // True on each side of the period in 3.14.
 spec fn cuts_number(text: Str, at: Size) -> Bool {
-  pieces.parts_digit_from_ink(text, at) or pieces.parts_period_from_digit(text, at)
+  pieces.parts_digit_from_ink(text, at) or pieces.parts_numbers_period_from_digit(text, at)
 }
 
 // `blank_line` is given exactly when the gap holds one.

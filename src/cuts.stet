@@ -149,7 +149,11 @@ fn Places.allows(self, text: Str, at: Size, end: Size) -> Bool {
   after = char_at(text, at) else return false
   if spacing.is_space(before) or marks.is_combining(after) { return false }
   if unicode.is_digit(before) and is_numbers_period(text, at) { return false }
-  if is_numbers_period(text, at - before.utf8_size()) { return false }
+  last = at - before.utf8_size()
+  if is_numbers_period(text, last) and not pieces.is_wide_full_stop(text, last, @quotes) {
+    return false
+  }
+
   if @held_by_notes.has(at) { return false }
 
   next = spacing.skip_space(text, at)
@@ -161,7 +165,7 @@ fn Places.allows(self, text: Str, at: Size, end: Size) -> Bool {
 fn is_numbers_period(text: Str, at: Int) -> Bool {
   char_at(text, at) is some(c)
     and c is '.' | '．'
-    and unicode.is_digit(char_at(text, at + c.utf8_size()) else ' ')
+    and unicode.category(char_at(text, at + c.utf8_size()) else ' ') == :decimal_number
     and not unicode.is_letter(char_before(text, at) else ' ')
 }
 
@@ -209,7 +213,7 @@ pub spec fn is_safe(text: Str, at: Size, next: Size) -> Bool {
   opaque
 
   not cuts_off_mark(text, at)
-    and not cuts_at_period(text, at)
+    and (not cuts_at_period(text, at) or pieces.may_be_full_stop(text, at - 3))
     and (not quotes.is_closing_mark(text, next, at == next) or quotes.is_inside_word(text, at))
 }
 
@@ -222,11 +226,11 @@ spec fn cuts_at_period(text: Str, at: Size) -> Bool {
   (unicode.is_digit(char_before(text, at) else ' ')
       and (has_point(text, at, at + 1, '.') or has_point(text, at, at + 3, '．')))
     or has_point(text, at - 1, at, '.')
-    or has_point(text, at - 3, at, '．')
+    or (has_point(text, at - 3, at, '．') and not pieces.is_plain_full_stop(text, at - 3))
 }
 
 spec fn has_point(text: Str, start: Int, end: Int, point: Char) -> Bool {
   char_at(text, start) == point
-    and unicode.is_digit(char_at(text, end) else ' ')
+    and pieces.is_digit(char_at(text, end))
     and not unicode.is_letter(char_before(text, start) else ' ')
 }

@@ -2,6 +2,7 @@
 import unicode
 import ./marks
 import ./notes { cuts_note }
+import ./quotes { Quotes }
 import ./smileys
 import ./spacing { char_at, char_before, has_ink_at, is_unbroken }
 import ./trailers
@@ -83,12 +84,31 @@ pub fn char_end(text: Str, start: Size) -> Size {
 }
 
 // Says whether a position comes just after a period that's inside a number, as in 3.14 or ３．１４.
-pub fn is_inside_number(text: Str, at: Size) -> Bool {
-  claim result == parts_period_from_digit(text, at)
+pub fn is_inside_number(text: Str, at: Size, found: Quotes) -> Bool {
+  proved require found.are_found_in(text)
+
+  claim if parts_numbers_period_from_digit(text, at) { result }
+  claim if result {
+    parts_period_from_digit(text, at) and not is_plain_full_stop(text, at - 3)
+  }
 
   (char_at(text, at - 1) == '.' or char_at(text, at - 3) == '．')
     and char_at(text, at) is some(c)
     and unicode.category(c) == :decimal_number
+    and not is_wide_full_stop(text, at - 3, found)
+}
+
+// True of a ． that's no number's period even if a digit follows it, as in である．2020年.
+pub fn is_wide_full_stop(text: Str, at: Int, found: Quotes) -> Bool {
+  proved require found.are_found_in(text)
+
+  claim if is_plain_full_stop(text, at) { result }
+  claim if result and is_digit(char_at(text, at + 3)) { may_be_full_stop(text, at) }
+
+  if char_at(text, at) != '．' { return false }
+  before = char_before(text, at) else return false
+  marks.is_chinese_or_japanese_letter(before)
+    or found.closes_at(text, at - before.utf8_size(), is_joined: true)
 }
 
 // The claims about pieces and numbers are written in these terms.
@@ -111,6 +131,28 @@ pub spec fn is_mark_at(text: Str, at: Size) -> Bool {
 
 pub spec fn parts_period_from_digit(text: Str, at: Size) -> Bool {
   char_before(text, at) is some('.' | '．') and is_digit(char_at(text, at))
+}
+
+pub spec fn parts_numbers_period_from_digit(text: Str, at: Size) -> Bool {
+  parts_period_from_digit(text, at) and not may_be_full_stop(text, at - 3)
+}
+
+// A ． directly after a Chinese or Japanese letter, or a mark that's a closing one by sight.
+pub spec fn is_plain_full_stop(text: Str, at: Int) -> Bool {
+  char_at(text, at) == '．'
+    and char_before(text, at) is some(c)
+    and (marks.is_chinese_or_japanese_letter(c)
+      or unicode.category(c) is :close_punctuation | :final_punctuation)
+}
+
+// That, or a ． directly after a straight or German quote that may be a closing one.
+pub spec fn may_be_full_stop(text: Str, at: Int) -> Bool {
+  opaque
+
+  is_plain_full_stop(text, at)
+    or (char_at(text, at) == '．'
+      and char_before(text, at) is some(c)
+      and quotes.may_end_quotation(text, at - c.utf8_size()))
 }
 
 pub spec fn parts_digit_from_ink(text: Str, at: Size) -> Bool {

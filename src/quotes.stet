@@ -54,6 +54,16 @@ pub fn Quotes.find(text: Str) -> Quotes {
       }
     }
 
+    invariant every done in 0..text.size {
+      if closers.has(done) and is_before_wide_number(text, done) { may_end_quotation(text, done) }
+    }
+
+    invariant every style: Style {
+      if openers[Int(style)] is not none {
+        any opener in 0..at { style_of(partner_at(text, opener) else ' ') == style }
+      }
+    }
+
     quote = char_at(text, at) else continue
     style = style_of(quote) else continue
     if is_apostrophe(text, at, quote) { continue }
@@ -131,7 +141,7 @@ type Role = opens | closes | unpaired
 
 // The spacing around a quote usually shows its role. If it doesn't, quotes take turns.
 fn role_of(text: Str, at: Size, quote: Char, is_open: Bool) -> Role {
-  proved require char_at(text, at) == quote
+  proved require char_at(text, at) == quote and style_of(quote) is not none
 
   claim if plainly_opens(text, at) { result == :opens }
   claim if can_open_too(quote)
@@ -139,11 +149,24 @@ fn role_of(text: Str, at: Size, quote: Char, is_open: Bool) -> Role {
     result == :closes
   }
 
+  claim if result == :opens { is_open or partner_at(text, at) is not none }
+  claim if result == :closes and is_before_wide_number(text, at) {
+    is_open and is_attached(text, at)
+  }
+
   before = char_before(text, at) else ' '
   after = char_at(text, at + quote.utf8_size()) else ' '
   is_free_before = stands_free(text, at)
   is_free_after =
     spacing.is_space(after) or marks.is_closing_bracket(after) or marks.is_pause(after)
+
+  // No space comes between the quote and the digit of ．５, so that's a word for it to begin.
+  spec digit = at + quote.utf8_size() + 3
+  prove if is_before_wide_number(text, at) {
+    marks.is_letter_or_digit(char_at(text, digit) else ' ') and every between in at..digit {
+      char_at(text, between) is none or between == at or between == digit - 3
+    }
+  }
 
   match quote {
     '„' | '‚' => :opens
@@ -228,6 +251,7 @@ pub fn Quotes.closes_at(self, text: Str, at: Size, is_joined: Bool) -> Bool {
 
   claim if is_closing_mark(text, at, is_joined) { result }
   claim if result { pieces.is_mark_at(text, at) }
+  claim if result and is_before_wide_number(text, at) { may_end_quotation(text, at) }
 
   c = char_at(text, at) else return false
   prove if can_open_too(c) {
@@ -296,6 +320,7 @@ pub spec fn Quotes.are_found_in(self, text: Str) -> Bool {
   every at in 0..text.size {
     (if is_closing_quote(text, at) { @closers.has(at) })
       and (if is_curly_closer(text, at) { @curly_closers.has(at) })
+      and (if @closers.has(at) and is_before_wide_number(text, at) { may_end_quotation(text, at) })
   }
 }
 
@@ -306,6 +331,21 @@ spec fn is_closing_quote(text: Str, at: Size) -> Bool {
     and can_open_too(quote)
     and not is_inside_word(text, at)
     and (ends_word(text, at) or (has_partner(text, at) and not begins_word(text, at)))
+}
+
+// A mark that isn't a closing one by sight, and then ． and a digit.
+spec fn is_before_wide_number(text: Str, at: Size) -> Bool {
+  char_at(text, at) is some(c)
+    and unicode.category(c) is not :close_punctuation | :final_punctuation
+    and char_after(text, at) == '．'
+    and pieces.is_digit(char_at(text, at + c.utf8_size() + 3))
+}
+
+// A straight or German quote that's attached, and comes after a quote that it could close.
+pub spec fn may_end_quotation(text: Str, at: Int) -> Bool {
+  char_at(text, at) is some(quote)
+    and is_attached(text, at)
+    and any opener in 0..at { partner_at(text, opener) == quote }
 }
 
 spec fn can_open_too(closer: Char) -> Bool {

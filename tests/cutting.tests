@@ -2,7 +2,7 @@
 import unicode
 import ../sentences { Reason }
 
-const fragments: List<Text> = "a|rain|The|雨|😀| | |  |\r\n|\n\n|\u{a0}|,|, |; |: |،|，|、|；|：|. |.|。|1|3.1|\u{301}|\u{20e3}".split(
+const fragments: List<Text> = "a|rain|The|雨|😀| | |  |\r\n|\n\n|\u{a0}|,|, |; |: |،|，|、|；|：|. |.|。|．|1|3.1|\u{301}|\u{20e3}".split(
   '|'
 ).map(it => "{it}")
 
@@ -10,8 +10,13 @@ const fragments: List<Text> = "a|rain|The|雨|😀| | |  |\r\n|\n\n|\u{a0}|,|, |
 fn kind_of_place(chars: [Char], at: Size) -> Int? {
   (before, after) = (chars[at - 1], chars[at])
   if before.is_space() or after is '\u{301}' | '\u{20e3}' { return none }
-  if before.is_digit() and after == '.' and (chars.get(at + 1) else ' ').is_digit() { return none }
-  if before == '.' and after.is_digit() and not unicode.is_letter(chars.get(at - 2) else ' ') {
+  if before.is_digit() and after is '.' | '．' and (chars.get(at + 1) else ' ').is_digit() {
+    return none
+  }
+
+  if before is '.' | '．'
+      and after.is_digit()
+      and not unicode.is_letter(chars.get(at - 2) else ' ') {
     return none
   }
 
