@@ -62,7 +62,7 @@ The rules about splitting hold with any profile and any limit. A piece counts as
 - The mark in `boys'` or `5"` is taken to close a quotation.
 - A straight quote, or one of German's closing `“ ‘ « ‹`, closes the last quotation of its style if
   that's still open in its paragraph, unless it begins a word. It begins one if it has a space
-  before it, and a letter or a digit before the next space.
+  before it, and a letter or a digit before the next space. A smiley's letter doesn't count.
 - A `”` whose `“` is still open in its paragraph is a closing quote, whatever follows it. So is a `’`
   whose `‘` is still open, if a Chinese, Japanese or Korean letter follows it. These quotations can
   nest. A `“` or `‘` that closes a German one opens none, and the `’` of `’Tis` closes none.
@@ -90,7 +90,7 @@ The rules about splitting hold with any profile and any limit. A piece counts as
 - A smiley is `:` or `;`, perhaps `-`, and then `)`, `(`, `D` or `P`, with white space or the text's
   end after it. Smileys that follow a stop, or its closing marks or notes, stay in its sentence, with
   or without white space before them, unless that has a blank line. The ending and its reason are
-  judged as if they weren't there, so their `(` or `)` is no bracket.
+  judged as if they weren't there, so their `(` or `)` pairs with no bracket.
 - After a stop's emoji, dagger or dash, a smiley needs white space before it.
 - A symbol before a note hides the ending, so `It froze.†[1] We left.` is one sentence. `.[1]†` ends
   one.

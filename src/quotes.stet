@@ -2,6 +2,7 @@
 import unicode
 import ./marks
 import ./pieces
+import ./smileys
 import ./spacing { char_at, char_before, has_no_blank_line, is_white }
 import ./words
 
@@ -232,12 +233,13 @@ fn follows_quoted_text(text: Str, opener: Size, at: Size) -> Bool {
   marks.is_stop(end) or (marks.is_word_part(end) and last is not '\'' | '’')
 }
 
+// The D of :D is no word.
 fn has_word_before_space(text: Str, from: Size) -> Bool {
   claim result == leads_to_word(text, from)
 
   for at in from..text.size {
     c = char_at(text, at) else continue
-    if spacing.is_space(c) { return false }
+    if spacing.is_space(c) or smileys.end_of(text, at) is not none { return false }
     if marks.is_letter_or_digit(c) { return true }
   }
 
@@ -418,6 +420,7 @@ spec fn leads_to_word(text: Str, from: Size) -> Bool {
   any at in from..text.size {
     marks.is_letter_or_digit(char_at(text, at) else ' ')
       and every between in from..at { not (char_at(text, between) is some(c) and is_white(Int(c))) }
+      and every between in from..at { smileys.end_of(text, between) is none }
   }
 }
 

@@ -53,6 +53,7 @@ test "an ending is judged as if its smileys weren't there" {
     "“Why?”^ Ann asked.",
     "“Why?^ ”^ Ann asked.",
     "It rained.[a b]^|We left.",
+    `"He said, 'Go. '"^|We left.`,
     "**Go!**^|We left.",
     "« Viens.^ »[1]^|Il part.",
     "(Go. 😀)^|We left.",
