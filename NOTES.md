@@ -1,10 +1,7 @@
 # Notes
 
 ## Open questions
-- **May a length limit cut a number at its period, or cut off a closing mark or a stop's note?** The
-  ticket's places would, but it doesn't name rules 3, 4 and 7, so I keep them. The cut goes
-  elsewhere, or else the piece runs over the limit. With 2, `3.14` gives `3.1` and `4`. With 4,
-  `(abc)` gives `(ab` and `c)`. With 9, `Go.[see page 3]` gives `Go` and `.[see page 3]`.
+None.
 
 ## Rules that must always hold
 1. I get all of my text back: the sentences and the gaps between them join to make the input, and

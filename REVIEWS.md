@@ -1,4 +1,6 @@
 # Reviews
+Of the bugs below, the first review's 1 and 4 and the second's 4, 5 and 6 are still open. The others
+are fixed, apart from straight quotes and `:smile:`, which are among README.md's limits.
 
 ## 2027-01-06, at d39cbe2
 A `|` marks a break. Each call is with no profile and no limit, unless one is given.

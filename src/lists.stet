@@ -96,7 +96,8 @@ pub fn is_label(sentence: Str) -> Bool {
     or words.is_roman_number(label)
 }
 
-// Says whether a sentence begins with a label such as "a)", "(iv)" or "b.".
+// Says whether a sentence begins with a label such as "a)", "(iv)" or "b.". The end of the text
+// counts as white space.
 pub fn begins_with_lettered_label(sentence: Str) -> Bool {
   first = words.next_word(sentence.first_bytes(marks.longest_lead_in + longest_label))
   if not is_lowercase_label(first.text) { return false }
