@@ -161,14 +161,6 @@ fn role_of(text: Str, at: Size, quote: Char, is_open: Bool) -> Role {
   is_free_after =
     spacing.is_space(after) or marks.is_closing_bracket(after) or marks.is_pause(after)
 
-  // No space comes between the quote and the digit of ．５, so that's a word for it to begin.
-  spec digit = at + quote.utf8_size() + 3
-  prove if is_before_wide_number(text, at) {
-    marks.is_letter_or_digit(char_at(text, digit) else ' ') and every between in at..digit {
-      char_at(text, between) is none or between == at or between == digit - 3
-    }
-  }
-
   match quote {
     '„' | '‚' => :opens
     '”' | '’' => :unpaired
