@@ -29,23 +29,23 @@ The rules about splitting hold with any profile and any limit. A piece counts as
 - A blank line wins over a closing mark after it, which then begins the next sentence.
 - A quotation of several sentences is several. Its closing quote stays with the last of them.
 - A period with no space after it ends nothing, so "example.com" is whole, and so is "ended.Then".
-- `．` is never an abbreviation's period. Outside a number or a label it's a full stop. Directly after a
-  Chinese or Japanese letter, or a closing quote or bracket, it's no number's, and ends a sentence
-  before a digit as it does before a letter.
+- `．` is never an abbreviation's period. Outside a number or a label it's a full stop. Directly
+  after a Chinese or Japanese letter, or a closing quote or bracket, it's no number's, and ends a
+  sentence before a digit as it does before a letter.
 - Invisible marks, such as U+200F and U+200B, are passed over after a stop and before the next word.
   They aren't white space.
 - A lowercase word can begin a sentence if the one before began in lowercase too, if it has a
   capital inside it, as "iPhone" does, or if it follows a period and is in quotes or italics.
-- A sentence that begins with a lettered label, after any opening marks, never counts as having begun
-  in lowercase. That's one letter from a to z, or a Roman numeral of i, v and x, and then `)`, or a
-  period and white space.
+- A sentence that begins with a lettered label, after any opening marks, never counts as having
+  begun in lowercase. That's one letter from a to z, or a Roman numeral of i, v and x, and then `)`,
+  or a period and white space.
 - An ellipsis ends a sentence only before a capital other than "I", or a word that has no case.
 - "etc." and units such as "lbs." end a sentence before any capital, and so does any abbreviation
   that's followed by a closing quote.
 - After an abbreviation or initials, these are numbers as `IV` is:
   - `V` or `X`, unless a hyphen, an apostrophe or a period joins it to a letter, as in `X-rays`.
-  - `I` with `,`, `;`, `:` or `)` directly after it, and one capital with a hyphen and a digit, as in
-    `A-1`. Neither is a starter there, even if a profile lists its letter.
+  - `I` with `,`, `;`, `:` or `)` directly after it, and one capital with a hyphen and a digit, as
+    in `A-1`. Neither is a starter there, even if a profile lists its letter.
 - There too, a number with one currency sign, `+` or `#` joined to its front counts as the bare one.
 - "Dr." can only end a sentence after a word with a capital or a digit, as in "Elm Dr.".
 - After an abbreviation or initials, a `(` or `[` that closes in its paragraph begins a sentence
@@ -60,9 +60,9 @@ The rules about splitting hold with any profile and any limit. A piece counts as
 - A straight quote, or one of German's closing `“ ‘ « ‹`, closes the last quotation of its style if
   that's still open in its paragraph, unless it begins a word. It begins one if it has a space
   before it, and a letter or a digit before the next space. A smiley's letter doesn't count.
-- A `”` whose `“` is still open in its paragraph is a closing quote, whatever follows it. So is a `’`
-  whose `‘` is still open, if a Chinese, Japanese or Korean letter follows it. These quotations can
-  nest. A `“` or `‘` that closes a German one opens none, and the `’` of `’Tis` closes none.
+- A `”` whose `“` is still open in its paragraph is a closing quote, whatever follows it. So is a
+  `’` whose `‘` is still open, if a Chinese, Japanese or Korean letter follows it. These quotations
+  can nest. A `“` or `‘` that closes a German one opens none, and the `’` of `’Tis` closes none.
 - A Chinese or Japanese letter is a Han, Bopomofo or kana one, or `ー`, `ｰ`, `ﾞ`, `ﾟ` or `〆`.
 - A `'` between two letters is an apostrophe, unless one of them is Chinese, Japanese or Korean.
 - After a space, `»` and `›` open a German quotation if a letter or a digit comes next. Before
@@ -85,9 +85,9 @@ The rules about splitting hold with any profile and any limit. A piece counts as
   there. An emoji is whatever Unicode calls one, so `©` and `1️⃣` are, and `♪` isn't. Other marks, as
   in `./` or `.</p>`, end nothing.
 - A smiley is `:` or `;`, perhaps `-`, and then `)`, `(`, `D` or `P`, with white space or the text's
-  end after it. Smileys that follow a stop, or its closing marks or notes, stay in its sentence, with
-  or without white space before them, unless that has a blank line. The ending and its reason are
-  judged as if they weren't there, so their `(` or `)` pairs with no bracket.
+  end after it. Smileys that follow a stop, or its closing marks or notes, stay in its sentence,
+  with or without white space before them, unless that has a blank line. The ending and its reason
+  are judged as if they weren't there, so their `(` or `)` pairs with no bracket.
 - After a stop's emoji, dagger or dash, a smiley needs white space before it.
 - A symbol before a note hides the ending, so `It froze.†[1] We left.` is one sentence. `.[1]†` ends
   one.

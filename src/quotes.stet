@@ -110,12 +110,14 @@ fn find_curly_closers(text: Str, curly: Curly, closers: Set<Int>) -> Set<Int> {
 
     after = char_at(text, at + quote.utf8_size()) else ' '
     if quote == curly.opener and open.last() == curly.low and closers.has(at) {
+      // It ends a German quotation.
       _ = open.pop()
     } else if quote != curly.closer {
       open.push(quote)
     } else if curly == :double or marks.is_cjk_letter(after) {
       if open.pop() == curly.opener { found.add(at) }
     } else if not (stands_free(text, at) and marks.is_letter_or_digit(after)) {
+      // Any other ’ is known by sight. It ends a quotation unless it begins a word, as in ’Tis.
       _ = open.pop()
     }
   }
@@ -293,7 +295,8 @@ spec fn is_open_until(text: Str, opener: Size, end: Size, curly: Curly) -> Bool 
   char_at(text, opener) == curly.opener
     and (every at in 0..opener { char_at(text, at) != curly.low })
     and every at in opener + 1..end {
-      not curly.has(char_at(text, at) else ' ') or is_inside_word(text, at)
+      c = char_at(text, at)
+      (c != curly.opener and c != curly.closer and c != curly.low) or is_inside_word(text, at)
     }
 }
 
@@ -410,9 +413,10 @@ spec fn begins_word(text: Str, at: Size) -> Bool {
 
 spec fn leads_to_word(text: Str, from: Size) -> Bool {
   any at in from..text.size {
-    marks.is_letter_or_digit(char_at(text, at) else ' ')
-      and every between in from..at { not (char_at(text, between) is some(c) and is_white(Int(c))) }
-      and every between in from..at { smileys.end_of(text, between) is none }
+    marks.is_letter_or_digit(char_at(text, at) else ' ') and every between in from..at {
+      not (char_at(text, between) is some(c) and is_white(Int(c)))
+        and smileys.end_of(text, between) is none
+    }
   }
 }
 

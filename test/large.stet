@@ -15,8 +15,11 @@ const awkward_pairs = "„|„\"'‚»a|(\"| '\"|“ |。[1]|。[1|²|—(a. B|�
 const awkward_notes =
   ".[|.[a b]|[a b]|[.]|.[a](|。[a](|。[a b]|¹,|.¹,|,|. )[a]|»*.[»*.]|😀*|.😀 |—)|ー|。ー|1\u{20e3}"
 
-// These are aimed at the pairing of curly quotes, and the reading of smileys, labels and numbers.
-const awkward_words = "“|“a| ”a|“。 ”雨|‘。 ’雨|„“| :)|.:) |. :) . a |;( |) :D |😀) :) |)[a.]\n\n|i|i) a. |No. $|Fig. A-1|雨．1|\"．1"
+// These are aimed at the searches forward and back over smileys.
+const awkward_smileys = " :)|.:) |. :) . a |;( |) :D |😀) :) |)[a.] :)\n\n"
+
+// These are aimed at the pairing of curly quotes, and the reading of labels and numbers.
+const awkward_words = "“|“a| ”a|“。 ”雨|‘。 ’雨|„“|i|i) a. |No. $|Fig. A-1|雨．1|\"．1"
 
 fn main() {
   book = paragraph.repeat(250_000)
@@ -26,7 +29,9 @@ fn main() {
   count = sentences.one_per_line(book, abbreviations).count("\n")
   if count != 750_000 { fail error.other("the book has {count} sentences") }
 
-  for unit in "{awkward}|{awkward_pairs}|{awkward_notes}|{awkward_words}".split('|') {
+  for unit in "{awkward}|{awkward_pairs}|{awkward_notes}|{awkward_smileys}|{awkward_words}".split(
+    '|'
+  ) {
     text = "Go. {unit.repeat(500_000)} End.{unit.repeat(100_000)} End."
     began = Clock.monotonic()
     found = sentences.split(text, sentences.learn(text))
