@@ -1,5 +1,5 @@
 import ../sentences
-import ./helpers { expect_split, marked, reasons }
+import ./helpers { expect_split, marked, reasons, spans }
 
 test "a label stays with its item" {
   expect_split(
@@ -106,4 +106,65 @@ test "a lettered clause isn't cut before its lowercase words" {
 test "a letter that's no label still begins its sentence in lowercase" {
   expect_split(each("a dog barked.|we left.", "i left.|it rained."))
   expect_split("{each("i.e.", "a.b", "(ab)", "(ill)", "é)", "[a]", "(a )")} it rained.|we left.")
+}
+
+test "clauses with a letter and a bracket come apart at their stops" {
+  contract =
+    "(a) The buyer pays.|(b) The seller delivers.|(c) Both sign.".replace("|", each(" ", "\n"))
+  expect spans(contract) == [(0, 19), (20, 44), (45, 59)]
+  expect reasons(contract) == "full_stop full_stop end_of_text"
+  expect reasons("(a) Is it paid? (b) Is it signed! (iv) Yes.")
+    == "question exclamation end_of_text"
+  expect_full_stop(
+    each(
+      "a) The buyer pays.|b) The seller delivers.",
+      "(i) the buyer pays.|(ii) the seller delivers.",
+      "It is agreed.|(a) The buyer pays.",
+      "“The buyer pays.”|(b) The seller delivers.",
+      "(a) It rose.[1]|(b) It fell.",
+      "(a) The buyer pays the max. amount.|(b) The seller delivers.",
+      "See subs.|(b) of the Act.",
+    )
+  )
+}
+
+test "so do those with a letter and a period, after another such clause" {
+  expect_full_stop(
+    each(
+      "a. The buyer pays.|b. The seller delivers.",
+      "i. the buyer pays.|ii. the seller delivers.",
+      "It is agreed. a.|The buyer pays.",
+    )
+  )
+}
+
+fn expect_full_stop(example: Str) {
+  expect_split(example)
+  expect reasons(example.replace("|", " ")) == "full_stop end_of_text"
+}
+
+test "a lettered label begins no sentence where a number wouldn't" {
+  expect_split(
+    each(
+      "See para. (b) of the Act.",
+      "Ask Acme Inc. (b) The seller delivers.",
+      "He left (tired. (b) Very tired) at six.",
+      "(a) The buyer pays;\n(b) The seller delivers.",
+    )
+  )
+}
+
+test "nor does a letter that may be no label" {
+  expect_split(
+    each(
+      "It rained. (ab) Then it froze.",
+      "It was in Acme Mfg. v. Jones.",
+      "(a) See Acme Mfg. v. Jones now.",
+      "a) Der Käufer zahlt ggf. u. a. die Kosten.",
+      "a. Der Käufer zahlt ggf. z.B. die Kosten.",
+      "a. It is in subs. b.",
+      "“a.” v. Jones",
+      "好！(a) The buyer pays.",
+    )
+  )
 }
