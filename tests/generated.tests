@@ -106,16 +106,49 @@ test "a wide full stop ends a sentence before a digit as it does before a letter
   expect_same_breaks("", "{head}去年", "{head}３年", text_of(after))
 }
 
+fn lettered_label(pick: u8) -> Text {
+  labels = "a b c d e f g h i j k l m n o p q r s t u v w x y z ii iv vii ix xiv xxx".words().list()
+  labels[pick % labels.size]
+}
+
+// Expects the same sentences with this label as with a number, in place of each ^ in `start`.
+fn expect_breaks_of_a_number(label: Str, start: Str, rest: Str) {
+  expect_same_breaks(
+    "",
+    start.replace("^", "1".repeat(label.size)),
+    start.replace("^", label),
+    rest,
+  )
+}
+
 // The label isn't first on its line, where its kind would decide which other lines are items.
 test "a clause is split the same way whether its label is a letter or a number" (
   pick: u8,
   after: List<u8>,
 ) {
-  labels = "a b c d e f g h i j k l m n o p q r s t u v w x y z ii iv vii ix xiv xxx".words().list()
-  label = labels[pick % labels.size]
   start = "好。{each("^) ", "(^) ", "“(^)", "——————————(^) ", "^. ", "**^.\u{a0}", "“^.\n")}"
-  (numbered, lettered) = (start.replace("^", "1".repeat(label.size)), start.replace("^", label))
-  expect_same_breaks("", numbered, lettered, "pay the max. amount{text_of(after)}")
+  expect_breaks_of_a_number(lettered_label(pick), start, "pay the max. amount{text_of(after)}")
+}
+
+test "so is any ending before a label with a bracket" (
+  before: List<u8>,
+  pick: u8,
+  after: List<u8>,
+) {
+  ending = each("rain.", "rain?", "rain!”", "rain…", "雨！", "rain.[1] :)", "etc.", "No.", "J.")
+  start = "{text_of(before)} {ending}{each(" ^)", "\n(^)", "\u{a0}“ *(^)")}"
+  expect_breaks_of_a_number(lettered_label(pick), start, " The{text_of(after)}")
+}
+
+test "a row of clauses comes apart at their stops, and nowhere else" (picks: List<(u8, u8, u8)>) {
+  form = each("(^) ", "^) ", "^. ", "**^.\u{a0}", "— (^)")
+  bodies = ["The buyer pays", "the buyer pays the max. amount", "See para. (b) of it", "雨"]
+  stops = [".", "?", "!", ".[1]", ". :)"]
+  clauses = picks.map(((label, body, stop)) => {
+    form.replace("^", lettered_label(label)) + bodies[body % bodies.size] + stops[stop % stops.size]
+  })
+
+  expect sentences.split(clauses.join(" ")).map(sentence => copy sentence.text) == clauses
 }
 
 type Enclosure = bare | double | single | curly | round | square | french
