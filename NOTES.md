@@ -39,6 +39,9 @@ The rules about splitting hold with any profile and any limit. A piece counts as
 - A sentence that begins with a lettered label, after any opening marks, never counts as having
   begun in lowercase. That's one letter from a to z, or a Roman numeral of i, v and x, and then `)`,
   or a period and white space.
+- If such a label comes next after a stop and white space, perhaps behind opening marks, that ending
+  is judged as if the label were the number 1. One with a period only counts if the stop's own
+  sentence began with a lettered label and a period. The text's end isn't white space here.
 - An ellipsis ends a sentence only before a capital other than "I", or a word that has no case.
 - "etc." and units such as "lbs." end a sentence before any capital, and so does any abbreviation
   that's followed by a closing quote.

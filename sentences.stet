@@ -332,7 +332,8 @@ fn reason_to_end(text: Str, gap: Gap, survey: Survey, own: OwnWords) -> Reason? 
   if is_closer or pieces.is_inside_number(text, end, survey.quotes) { return none }
   if survey.item_starts.has(next) { return :list_item }
 
-  reason = try endings.weigh(text[start..word_end], text[word_end..end], text[next..], own)
+  (sentence, closers, rest) = (text[start..word_end], text[word_end..end], text[next..])
+  reason = try endings.weigh(sentence, closers, is_spaced: end < next, rest, own)
   if reason is :abbreviation | :initials and survey.asides.opens_phrase(text, next) { return none }
   if survey.asides.covers(text, end, start) { none } else { reason }
 }

@@ -18,8 +18,9 @@ data Ending { before: Str, stop: Stop, is_quoted: Bool }
 
 // Says why a sentence ends, or returns none if it goes on. `sentence` is what it has so far,
 // apart from any `closers`, notes and the like that follow its stop, and `rest` is the text from
-// the next ink on. `own` has the caller's words.
-pub fn weigh(sentence: Str, closers: Str, rest: Str, own: OwnWords) -> Reason? {
+// the next ink on. `is_spaced` says that white space comes before that, and `own` has the caller's
+// words.
+pub fn weigh(sentence: Str, closers: Str, is_spaced: Bool, rest: Str, own: OwnWords) -> Reason? {
   claim result is not some(:list_item | :blank_line | :end_of_text)
 
   // This comes first so that a long row of marks is read back only once, from its end.
@@ -33,9 +34,18 @@ pub fn weigh(sentence: Str, closers: Str, rest: Str, own: OwnWords) -> Reason? {
   if has_period and not ending.is_quoted and lists.is_label(ending.before) { return none }
 
   // After a stop, long vowels lead into the next word as dashes do.
-  next = words.next_word(unicode.split_prefix_where(rest, marks.is_long_vowel).1)
+  written = words.next_word(unicode.split_prefix_where(rest, marks.is_long_vowel).1)
+
+  // A label's letter is no lowercase word, so it's read as a number.
+  is_before_label = is_spaced and lists.is_next_label(sentence, written)
+  next = if is_before_label {
+    NextWord { ..words.next_word("1"), rest: written.rest }
+  } else {
+    written
+  }
+
   is_before_ordinal_word =
-    next.begins(rest) and next.is_in(own.ordinal_words) and smileys.trim_end(closers).is_empty()
+    written.begins(rest) and next.is_in(own.ordinal_words) and smileys.trim_end(closers).is_empty()
   if is_before_ordinal_word and words.before_ordinal(sentence) is not none { return none }
 
   if ending.stop == :period and abbreviations.kind_at_end(ending.before, own) is some(kind) {

@@ -2,7 +2,7 @@
 import unicode
 import ./marks
 import ./spacing
-import ./words
+import ./words { NextWord }
 
 type Kind = bullet | number | letters
 
@@ -99,11 +99,30 @@ pub fn is_label(sentence: Str) -> Bool {
 // Says whether a sentence begins with a label such as "a)", "(iv)" or "b.". The end of the text
 // counts as white space.
 pub fn begins_with_lettered_label(sentence: Str) -> Bool {
-  first = words.next_word(sentence.first_bytes(marks.longest_lead_in + longest_label))
-  if not is_lowercase_label(first.text) { return false }
+  first = first_word(sentence)
+  mark_after_label(first) is not none or (first.rest == "." and is_lowercase_label(first.text))
+}
 
-  after_period = first.rest.strip_prefix(".") else return first.rest.starts_with(")")
-  spacing.is_space(words.first_char(after_period) else ' ')
+// Says whether the word after a sentence's stop is a lettered label. One with a period could be the
+// "v." of a case's name, so it only counts if that sentence began with such a label too.
+pub fn is_next_label(sentence: Str, next: NextWord) -> Bool {
+  mark = mark_after_label(next) else return false
+  mark == ')' or mark_after_label(first_word(sentence)) == '.'
+}
+
+// If a word is a lettered label, returns the bracket or the period that makes it one.
+fn mark_after_label(word: NextWord) -> Char? {
+  if not is_lowercase_label(word.text) { return none }
+
+  var rest = word.rest
+  mark = try rest.next_char()
+  is_spaced = words.first_char(rest) is some(c) and spacing.is_space(c)
+  if mark == ')' or (mark == '.' and is_spaced) { mark } else { none }
+}
+
+// This reads only as far as a label could reach.
+fn first_word(sentence: Str) -> NextWord {
+  words.next_word(sentence.first_bytes(marks.longest_lead_in + longest_label))
 }
 
 const longest_label = 24  // In bytes.

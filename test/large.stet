@@ -19,7 +19,8 @@ const awkward_notes =
 const awkward_smileys = " :)|.:) |. :) . a |;( |) :D |😀) :) |)[a.] :)\n\n"
 
 // These are aimed at the pairing of curly quotes, and the reading of labels and numbers.
-const awkward_words = "“|“a| ”a|“。 ”雨|‘。 ’雨|„“|i|i) a. |No. $|Fig. A-1|雨．1|\"．1"
+const awkward_words =
+  "“|“a| ”a|“。 ”雨|‘。 ’雨|„“|i|i) a. |(a) A. |i. ii. |a. A. b|No. $|Fig. A-1|雨．1|\"．1"
 
 fn main() {
   book = paragraph.repeat(250_000)
