@@ -15,12 +15,14 @@ fail() {
   exit 1
 }
 
-# Releases the program in the first file, and expects it to print what's in the second.
+# Releases the program in the first file, and expects it to print what's in the second. Blank
+# lines at the end don't count, since README.md can't show them.
 expect_release() {
   cp "$1" src/main.stet
   rm -rf proofs
   stet release --fresh || fail "$(basename "$1") can't be released"
-  out/main | diff "$2" - || fail "$(basename "$1") printed something else"
+  printed=$(out/main)
+  [ "$printed" = "$(cat "$2")" ] || fail "$(basename "$1") printed: $printed"
 }
 
 cd "$work"
@@ -57,5 +59,40 @@ fn main() { Console.print("{count_sentences("It rained. We left.")}") }
 END
 echo 2 >"$work/claims.txt"
 expect_release "$work/claims.stet" "$work/claims.txt"
+
+# A release only proves the claims of the code that it reaches, so this reaches all of it.
+cat >"$work/every_call.stet" <<'END'
+import prose/sentences { Learner }
+
+fn count_with_all(text: Str, max_length: Size) -> List<Size> {
+  claim never panics
+  claim terminates
+
+  (abbreviations, profile) = (sentences.learn(text), sentences.learn_profile(text))
+  [
+    sentences.split(text, abbreviations, max_length).size,
+    sentences.split_with(text, profile, max_length).size,
+    sentences.one_per_line(text, abbreviations, true, max_length).count("\n"),
+    sentences.one_per_line_with(text, profile, true, max_length).count("\n"),
+  ]
+}
+
+fn main() {
+  text = "Insp. Morse met\nInsp. Lewis and Insp. Frost."
+  var learner = Learner.new()
+  learner.read(text)
+  Console.print("{learner.abbreviations().size} {learner.profile().titles.size}")
+  Console.print("{count_with_all(text, 30)}")
+  for sentence in sentences.split(text, learner.abbreviations()) {
+    Console.print("{sentence.on_one_line()} {sentence.reason.name}")
+  }
+}
+END
+cat >"$work/every_call.txt" <<'END'
+1 1
+[2, 2, 2, 2]
+Insp. Morse met Insp. Lewis and Insp. Frost. end_of_text
+END
+expect_release "$work/every_call.stet" "$work/every_call.txt"
 
 echo "passed"
