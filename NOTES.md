@@ -19,6 +19,7 @@ None.
 10. A piece is longer than my limit only if it can't be cut.
 11. A limit only adds breaks. Each break that's there without it stays, with its reason, and a
     sentence that fits comes back as it was.
+12. A program that adds the package can be released, with nothing copied by hand.
 
 The rules about splitting hold with any profile and any limit. A piece counts as a sentence.
 

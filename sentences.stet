@@ -4,6 +4,8 @@ pub module
 
 must only panic explicitly
 
+part src/proofs/sentences
+
 import ./src/asides { Asides }
 import ./src/cuts { Places }
 import ./src/endings
@@ -144,12 +146,18 @@ fn cut_to_fit(text: Str, take whole: List<Sentence>, max_length: Size) -> List<S
     invariant done == 0 or ends_alike(found[found.size - 1], whole[done - 1])
     invariant done == 0 or found[0].start == whole[0].start
     invariant every piece in found { is_sound(text, piece) }
-    invariant every i in 1..found.size { is_sound_break(text, found[i - 1], found[i].start) }
+    invariant has_sound_breaks(text, found)
     invariant only_adds_breaks(text, whole[..done], found, max_length)
     invariant keeps_within(text, found, places, max_length)
 
-    found.append(pieces_of(text, sentence, places, max_length))
+    proof sentence_is_sound(text, whole, done)
+    more = pieces_of(text, sentence, places, max_length)
+    proof sound_breaks_join(text, found, more)
+    proof pieces_only_add_breaks(text, whole, done, found, more, max_length)
+    found.append(more)
   }
+
+  proof if not whole.is_empty() { sound_pieces_keep_the_rules(text, whole, found) }
 
   found
 }
@@ -163,32 +171,35 @@ fn pieces_of(text: Str, sentence: Sentence, places: Places, max_length: Size) ->
   claim ends_alike(result[result.size - 1], sentence)
   claim result.size == 1 or cuts.length_of(text, sentence.start, sentence.end) > max_length
   claim every piece in result { is_sound(text, piece) }
-  claim every i in 1..result.size {
-    result[i - 1].reason == :too_long and is_sound_break(text, result[i - 1], result[i].start)
-  }
-
+  claim every i in 1..result.size { result[i - 1].reason == :too_long }
+  claim has_sound_breaks(text, result)
   claim keeps_within(text, result, places, max_length)
 
   var found = List<Sentence>(), start = sentence.start
   while places.first_cut(text, start, sentence.end, max_length) is some(end) {
     invariant sentence.start <= start < sentence.end and text.is_boundary(start)
     invariant every piece in found { piece.reason == :too_long and is_sound(text, piece) }
-    invariant every i in 1..found.size { is_sound_break(text, found[i - 1], found[i].start) }
+    invariant has_sound_breaks(text, found)
     invariant if found.last() is some(last) { is_sound_break(text, last, start) }
     invariant keeps_within(text, found, places, max_length)
     decreases sentence.end - start
 
-    found.push(Sentence { text: text[start..end], start, end, reason: :too_long })
+    piece = Sentence { text: text[start..end], start, end, reason: :too_long }
     start = spacing.skip_space(text, end)
+    prove is_sound(text, piece) by {
+      unfold is_sound(text, piece)
+      unfold is_sound(text, sentence)
+    }
+
+    prove not holds_blank_line(text, end, start) by { unfold is_sound(text, sentence) }
+    prove is_sound_break(text, piece, start) by { unfold is_sound_break(text, piece, start) }
+    proof sound_breaks_join(text, found, [piece])
+    found.push(piece)
   }
 
-  found.push(Sentence {
-    text: text[start..sentence.end],
-    start,
-    end: sentence.end,
-    reason: sentence.reason,
-  })
-
+  rest = Sentence { ..sentence, text: text[start..sentence.end], start }
+  proof sound_breaks_join(text, found, [rest])
+  found.push(rest)
   found
 }
 
@@ -327,6 +338,7 @@ fn reason_to_end(text: Str, gap: Gap, survey: Survey, own: OwnWords) -> Reason? 
   }
 
   Gap { start, word_end, end, next, is_closer } = gap
+  proof pieces.digits_are_ink(char_at(text, end) else ' ')
   if next == text.size { return :end_of_text }
   if spacing.has_blank_line(text, end, next) { return :blank_line }
   if is_closer or pieces.is_inside_number(text, end, survey.quotes) { return none }
@@ -342,6 +354,8 @@ fn reason_to_end(text: Str, gap: Gap, survey: Survey, own: OwnWords) -> Reason? 
 
 // What's true of a text's sentences, whatever words or limit the caller adds.
 spec fn keeps_the_rules(text: Str, found: [Sentence]) -> Bool {
+  opaque
+
   // The sentences and the gaps between them are the whole text, and no ink is left in a gap.
   (every i, sentence in found {
     is_part_of(text, sentence) and is_gap(text, end_of_first(found, i), sentence.start)
@@ -397,6 +411,8 @@ spec fn only_adds_breaks(
   found: [Sentence],
   max_length: Size,
 ) -> Bool {
+  opaque
+
   (every sentence in whole {
     any piece in found { is_last_piece(text, piece, sentence, max_length) }
   })

@@ -31,7 +31,8 @@ fn held_by_notes(text: Str, found: Quotes) -> Set<Size> {
     decreases text.size - at
 
     end = pieces.char_end(text, at)
-    prove every inside in at..end { not cuts_note(text, inside) }
+    proof notes.no_note_in_char(text, at, end)
+    proof if not marks.is_stop(c) { notes.no_stop_no_note(text, at, end) }
     at = if marks.is_stop(c) { last_note_end(text, end, c, found) } else { end }
     for inside in end..at {
       invariant every done in 0..inside { held.has(done) or not cuts_note(text, done) }
@@ -55,7 +56,13 @@ fn last_note_end(text: Str, stop_end: Size, stop: Char, found: Quotes) -> Size {
   var end = stop_end, at = stop_end, takes_note = true
   while char_at(text, at) is some(c) {
     invariant not is_inside_note(text, at)
-    invariant if at == end { takes_note } else { not cuts_note(text, end) }
+    invariant end <= at and text.is_boundary(at)
+    invariant if at == end {
+      takes_note
+    } else {
+      not cuts_note(text, end) and not cuts_note(text, at)
+    }
+
     decreases text.size - at
 
     if takes_note and notes.end_of(text, at) is some(note_end) {
@@ -66,6 +73,7 @@ fn last_note_end(text: Str, stop_end: Size, stop: Char, found: Quotes) -> Size {
     }
 
     if smileys.end_of(text, at) is some(smiley_end) {
+      proof notes.no_stop_no_note(text, at, smiley_end)
       at = smiley_end
       continue
     }
@@ -80,7 +88,10 @@ fn last_note_end(text: Str, stop_end: Size, stop: Char, found: Quotes) -> Size {
       break
     }
 
-    at = pieces.char_end(text, at)
+    next = pieces.char_end(text, at)
+    prove not marks.is_stop(c)
+    proof notes.no_stop_no_note(text, at, next)
+    at = next
   }
 
   end
@@ -178,7 +189,9 @@ pub spec fn Places.are_found_in(self, text: Str) -> Bool {
 
 // In code points.
 pub spec fn length_of(text: Str, start: Int, end: Int) -> Int {
-  range_list(start, end).count(at => char_at(text, at) is not none)
+  opaque
+
+  range_list(start, end).count(at => 0 <= at < text.size and text.is_boundary(at))
 }
 
 // The piece is within the limit, or has nowhere to be cut.
@@ -189,6 +202,8 @@ pub spec fn Places.is_short_enough(
   end: Size,
   max_length: Size,
 ) -> Bool {
+  opaque
+
   length_of(text, start, end) <= max_length
     or every at in start + 1..end { not @is_plain_place(text, at, end) }
 }

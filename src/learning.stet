@@ -121,19 +121,31 @@ fn count_use(edit tallies: Map<Text, Tally>, use: Use, limit: ProofOnly<Int>) {
   claim are_within(tallies, limit + 1)
   claim never panics
 
-  edit tally = tallies.get_or_insert(use.word, Tally {})
-  if use.is_after_word { count_one(edit tally.after_word) }
-  if use.is_after_ordinal { count_one(edit tally.after_ordinal) }
+  tallies.get_or_insert(use.word, Tally {}).count(use, limit)
+}
+
+fn Tally.count(edit self, use: Use, limit: ProofOnly<Int>) {
+  proved require @is_within(limit) and limit < 1 << 56
+
+  spec periods = if has_period_at(use.after, 0) { 1 } else { 0 }
+  claim @with_period == old @with_period + periods
+  claim @without_period == old @without_period + 1 - periods
+  claim @after_word == old @after_word + if use.is_after_word { 1 } else { 0 }
+  claim @is_within(limit + 1)
+  claim never panics
+
+  if use.is_after_word { count_one(edit @after_word) }
+  if use.is_after_ordinal { count_one(edit @after_ordinal) }
   if use.after.strip_prefix(".") is some(after_period) and not after_period.starts_with(".") {
-    count_one(edit tally.with_period)
-    if seems_to_go_on(use.word, after_period) { count_one(edit tally.mid_sentence) }
-    if is_before_name(after_period) { count_one(edit tally.before_name) }
+    count_one(edit @with_period)
+    if seems_to_go_on(use.word, after_period) { count_one(edit @mid_sentence) }
+    if is_before_name(after_period) { count_one(edit @before_name) }
   } else {
-    count_one(edit tally.without_period)
+    count_one(edit @without_period)
   }
 }
 
-// `count_use` is proved never to reach this panic. A plain `+= 1` would do as well, but
+// `Tally.count` is proved never to reach this panic. A plain `+= 1` would do as well, but
 // `stet add` reads no claims, and would report it to users as an unproved guard.
 fn count_one(edit count: Size) { count = Size.of(count + 1) else read_too_much() }
 
@@ -362,13 +374,15 @@ spec fn has_period_at(sample: Str, at: Int) -> Bool {
 spec fn tally_of(tallies: Map<Text, Tally>, word: Text) -> Tally { tallies.get(word) else Tally {} }
 
 spec fn are_within(tallies: Map<Text, Tally>, limit: Int) -> Bool {
-  every _, tally in tallies {
-    tally.mid_sentence <= tally.with_period
-      and tally.before_name <= tally.with_period
-      and tally.with_period + tally.without_period <= limit
-      and tally.after_word <= limit
-      and tally.after_ordinal <= limit
-  }
+  every _, tally in tallies { tally.is_within(limit) }
+}
+
+spec fn Tally.is_within(self, limit: Int) -> Bool {
+  @mid_sentence <= @with_period
+    and @before_name <= @with_period
+    and @with_period + @without_period <= limit
+    and @after_word <= limit
+    and @after_ordinal <= limit
 }
 
 // The word's tally has grown by its uses before `limit`.

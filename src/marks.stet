@@ -21,7 +21,11 @@ pub fn stop_of(c: Char) -> Stop? {
 pub fn is_stop(c: Char) -> Bool { stop_of(c) is not none }
 
 // Chinese and Japanese put no space after a stop.
-pub fn is_wide_stop(c: Char) -> Bool { c is '。' | '｡' | '．' | '？' | '！' }
+pub fn is_wide_stop(c: Char) -> Bool {
+  claim if result { unicode.category(c) == :other_punctuation }
+
+  c is '。' | '｡' | '．' | '？' | '！'
+}
 
 // A comma or its like, with which no sentence begins.
 pub fn is_pause(c: Char) -> Bool { c is ',' | ';' | ':' | '、' | '，' | '；' | '：' | '،' }

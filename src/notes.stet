@@ -153,8 +153,9 @@ spec fn is_bracketed_note(text: Str, start: Int, end: Int) -> Bool {
     and every at in start + 1..end - 1 { not is_barred(char_at(text, at) else ' ') }
 }
 
+// A user's release can't assume that `char_at` returns inside a closure, so this doesn't call it.
 spec fn count_chars(text: Str, start: Int, end: Int) -> Int {
-  range_list(start, end).count(at => char_at(text, at) is not none)
+  range_list(start, end).count(at => 0 <= at < text.size and text.is_boundary(at))
 }
 
 spec fn is_barred(c: Char) -> Bool {
@@ -171,4 +172,23 @@ spec fn is_raised_note(text: Str, start: Int, end: Int) -> Bool {
     and every at in start..end {
       if char_at(text, at) is some(c) { marks.is_raised_digit(c) or marks.is_comma_or_dash(c) }
     }
+}
+
+// A stop's note can only begin directly after a stop.
+pub proof fn no_stop_no_note(text: Str, start: Size, end: Size) {
+  require start <= end <= text.size, text.is_boundary(start), not cuts_note(text, start)
+  require every at in start..end { not marks.is_stop(char_at(text, at) else ' ') }
+
+  claim not cuts_note(text, end) and not is_inside_note(text, end)
+
+  prove every at in start + 1..end + 1 { not marks.is_stop(char_before(text, at) else ' ') }
+}
+
+// Nor can one begin inside the character from `start` to `end`.
+pub proof fn no_note_in_char(text: Str, start: Size, end: Size) {
+  require start < end, not cuts_note(text, start)
+  require every at in start + 1..end { not text.is_boundary(at) }
+
+  claim every at in start..end { not cuts_note(text, at) }
+  claim not is_inside_note(text, end)
 }

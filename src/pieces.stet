@@ -27,11 +27,21 @@ pub fn piece_at(text: Str, start: Size) -> Piece {
     decreases text.size - end
 
     word_end = char_end(text, end)
+    proof {
+      notes.no_note_in_char(text, end, word_end)
+      if not marks.is_stop(c) { notes.no_stop_no_note(text, end, word_end) }
+      spacing.ink_is_unbroken(text, end, word_end)
+      spacing.unbroken_parts_join(text, start, end, word_end)
+    }
+
     if marks.is_wide_stop(c) {
-      return Piece { word_end, end: notes.past_row(text, word_end) }
+      end = notes.past_row(text, word_end)
+      proof spacing.unbroken_parts_join(text, start, word_end, end)
+      break
     }
 
     end = if marks.is_stop(c) { trailers.past_row(text, word_end) } else { word_end }
+    proof spacing.unbroken_parts_join(text, start, word_end, end)
   }
 
   Piece { word_end, end }
@@ -107,6 +117,7 @@ pub fn is_wide_full_stop(text: Str, at: Int, found: Quotes) -> Bool {
 
   if char_at(text, at) != '．' { return false }
   before = char_before(text, at) else return false
+  proof spacing.char_before_has_its_size(text, at, before)
   marks.is_chinese_or_japanese_letter(before)
     or found.closes_at(text, at - before.utf8_size(), is_joined: true)
 }
@@ -161,3 +172,7 @@ pub spec fn parts_digit_from_ink(text: Str, at: Size) -> Bool {
 
 // The digit may be of any script.
 pub spec fn is_digit(c: Char?) -> Bool { unicode.category(c else ' ') == :decimal_number }
+
+pub proof fn digits_are_ink(c: Char) {
+  claim if is_digit(c) { not spacing.is_white(Int(c)) }
+}

@@ -1,4 +1,6 @@
 // Tells the marks that close a quotation or a bracket from those that open one.
+part proofs/quotes
+
 import unicode
 import ./marks
 import ./pieces
@@ -43,26 +45,30 @@ fn Curly.has(self, c: Char) -> Bool { c == @opener or c == @closer or c == @low 
 pub fn Quotes.find(text: Str) -> Quotes {
   claim result.are_found_in(text)
 
+  closers = find_closers(text)
+  var curly_closers = find_curly_closers(text, :double, closers)
+  curly_closers.add_all(find_curly_closers(text, :single, closers))
+  Quotes { closers, curly_closers }
+}
+
+// Returns the positions of the straight and German quotes that close a quotation.
+fn find_closers(text: Str) -> Set<Int> {
+  claim every at in 0..text.size { is_judged_rightly(text, at, result.has(at)) }
+
   var closers = Set<Int>(), openers: [Size?; 8] = [none; 8]
   for at in 0..text.size {
-    invariant every done in 0..at {
-      if is_closing_quote(text, done) { closers.has(done) }
+    invariant every done in 0..at { is_judged_rightly(text, done, closers.has(done)) }
+    invariant every later in at..text.size { not closers.has(later) }
+    invariant every style: Style { is_tracked(text, at, style, openers[Int(style)]) }
+
+    prove every other: Style {
+      is_quote_of(text, at, other) or is_tracked(text, at + 1, other, openers[Int(other)])
+    } by {
+      others_change_nothing(text, at, other, openers[Int(other)])
     }
 
-    invariant every opener in 0..at {
-      if opens_until(text, opener, at) and style_of(char_at(text, opener) else ' ') is some(style) {
-        openers[Int(style)] == opener
-      }
-    }
-
-    invariant every done in 0..text.size {
-      if closers.has(done) and is_before_wide_number(text, done) { may_end_quotation(text, done) }
-    }
-
-    invariant every style: Style {
-      if openers[Int(style)] is not none {
-        any opener in 0..at { style_of(partner_at(text, opener) else ' ') == style }
-      }
+    prove if style_of(char_at(text, at) else ' ') is none or is_inside_word(text, at) {
+      is_judged_rightly(text, at, false)
     }
 
     quote = char_at(text, at) else continue
@@ -70,15 +76,18 @@ pub fn Quotes.find(text: Str) -> Quotes {
     if is_apostrophe(text, at, quote) { continue }
 
     // A speech that runs on into the next paragraph is opened again there, and never closed here.
-    is_open = openers[Int(style)] is some(opener) and spacing.is_one_paragraph(text, opener, at)
+    last = openers[Int(style)]
+    is_open = last is some(opener) and spacing.is_one_paragraph(text, opener, at)
     role = role_of(text, at, quote, is_open)
     openers[Int(style)] = if role == :opens { at } else { none }
     if role == :closes { closers.add(at) }
+
+    proof quote_takes_over(text, at, style, last, openers[Int(style)])
+    proof partner_is_tracked(text, at, style, last)
+    prove is_judged_rightly(text, at, role == :closes)
   }
 
-  var curly_closers = find_curly_closers(text, :double, closers)
-  curly_closers.add_all(find_curly_closers(text, :single, closers))
-  Quotes { closers, curly_closers }
+  closers
 }
 
 // Returns the positions of the quotes that surely close a curly quotation of one style. Those can
@@ -154,7 +163,7 @@ fn role_of(text: Str, at: Size, quote: Char, is_open: Bool) -> Role {
 
   claim if result == :opens { is_open or partner_at(text, at) is not none }
   claim if result == :closes and is_before_wide_number(text, at) {
-    is_open and is_attached(text, at)
+    is_open and is_attached(text, at) and can_open_too(quote)
   }
 
   before = char_before(text, at) else ' '
@@ -250,9 +259,8 @@ pub fn Quotes.closes_at(self, text: Str, at: Size, is_joined: Bool) -> Bool {
   claim if result and is_before_wide_number(text, at) { may_end_quotation(text, at) }
 
   c = char_at(text, at) else return false
-  prove if can_open_too(c) {
-    unicode.category(c) is :other_punctuation | :initial_punctuation
-  }
+  proof closers_are_marks(c)
+  proof found_at(self, text, at, c)
 
   match unicode.category(c) {
     :close_punctuation => true
@@ -278,6 +286,8 @@ pub spec fn is_closing_mark(text: Str, at: Size, is_joined: Bool) -> Bool {
 }
 
 spec fn is_curly_closer(text: Str, at: Size) -> Bool {
+  opaque
+
   ends_curly_quotation(text, at, :double) or ends_curly_quotation(text, at, :single)
 }
 
@@ -315,15 +325,24 @@ pub spec fn Quotes.are_found_in(self, text: Str) -> Bool {
   opaque
 
   every at in 0..text.size {
-    (if is_closing_quote(text, at) { @closers.has(at) })
+    is_judged_rightly(text, at, @closers.has(at))
       and (if is_curly_closer(text, at) { @curly_closers.has(at) })
-      and (if @closers.has(at) and is_before_wide_number(text, at) { may_end_quotation(text, at) })
   }
+}
+
+// A quote that plainly closes is taken to, and one before a number only if it may.
+spec fn is_judged_rightly(text: Str, at: Size, is_closer: Bool) -> Bool {
+  opaque
+
+  if not is_closer { return not is_closing_quote(text, at) }
+  not is_before_wide_number(text, at) or may_end_quotation(text, at)
 }
 
 // A straight or German quote that any reader would take for a closing one. It either has ink before
 // it and a space after, or it's the partner of an opening quote and doesn't begin a word.
 spec fn is_closing_quote(text: Str, at: Size) -> Bool {
+  opaque
+
   char_at(text, at) is some(quote)
     and can_open_too(quote)
     and not is_inside_word(text, at)
@@ -340,6 +359,8 @@ spec fn is_before_wide_number(text: Str, at: Size) -> Bool {
 
 // A straight or German quote that's attached, and comes after a quote that it could close.
 pub spec fn may_end_quotation(text: Str, at: Int) -> Bool {
+  opaque
+
   char_at(text, at) is some(quote)
     and is_attached(text, at)
     and any opener in 0..at { partner_at(text, opener) == quote }

@@ -210,3 +210,40 @@ pub spec fn is_unbroken(text: Str, start: Int, end: Int) -> Bool {
     }
   }
 }
+
+// The proofs of other modules cite these lemmas.
+
+// A character takes up its size in bytes, and no other begins inside it.
+pub proof fn char_has_its_size(text: Str, at: Int, c: Char) {
+  require char_at(text, at) == c
+
+  claim text.is_boundary(at + c.utf8_size())
+  claim every inside in at + 1..at + c.utf8_size() { char_at(text, inside) is none }
+}
+
+pub proof fn char_before_has_its_size(text: Str, end: Size, c: Char) {
+  require text.is_boundary(end) and char_before(text, end) == c
+
+  claim char_at(text, end - c.utf8_size()) == c
+
+  prove every start in 0..end {
+    if char_at(text, start) == c
+        and every inside in start + 1..end { char_at(text, inside) is none } {
+      start == end - c.utf8_size()
+    }
+  } by {
+    char_has_its_size(text, start, c)
+  }
+}
+
+pub proof fn unbroken_parts_join(text: Str, start: Int, middle: Int, end: Int) {
+  require start <= middle <= end, is_unbroken(text, start, middle), is_unbroken(text, middle, end)
+
+  claim is_unbroken(text, start, end)
+}
+
+pub proof fn ink_is_unbroken(text: Str, start: Int, end: Int) {
+  require has_ink_at(text, start), every at in start + 1..end { not text.is_boundary(at) }
+
+  claim is_unbroken(text, start, end)
+}

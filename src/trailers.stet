@@ -60,6 +60,8 @@ fn ornaments_end(text: Str, start: Size) -> Size? {
 
   var end = text.size
   for at in start..text.size {
+    invariant end == text.size and every done in start..at { is_plain_at(text, done) }
+
     c = char_at(text, at) else continue
     if spacing.is_space(c) or can_close(c) {
       end = at
