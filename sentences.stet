@@ -152,9 +152,10 @@ fn cut_to_fit(text: Str, take whole: List<Sentence>, max_length: Size) -> List<S
 
     proof sentence_is_sound(text, whole, done)
     more = pieces_of(text, sentence, places, max_length)
-    proof sound_breaks_join(text, found, more)
     proof pieces_only_add_breaks(text, whole, done, found, more, max_length)
+    spec (before, added) = (found, more)
     found.append(more)
+    proof sound_breaks_join(text, before, added, found)
   }
 
   proof if not whole.is_empty() { sound_pieces_keep_the_rules(text, whole, found) }
@@ -193,13 +194,15 @@ fn pieces_of(text: Str, sentence: Sentence, places: Places, max_length: Size) ->
 
     prove not holds_blank_line(text, end, start) by { unfold is_sound(text, sentence) }
     prove is_sound_break(text, piece, start) by { unfold is_sound_break(text, piece, start) }
-    proof sound_breaks_join(text, found, [piece])
+    spec before = found
     found.push(piece)
+    proof sound_breaks_join(text, before, [piece], found)
   }
 
   rest = Sentence { ..sentence, text: text[start..sentence.end], start }
-  proof sound_breaks_join(text, found, [rest])
+  spec before = found
   found.push(rest)
+  proof sound_breaks_join(text, before, [rest], found)
   found
 }
 

@@ -156,14 +156,14 @@ pub spec fn is_plain_full_stop(text: Str, at: Int) -> Bool {
       or unicode.category(c) is :close_punctuation | :final_punctuation)
 }
 
-// That, or a ． directly after a straight or German quote that may be a closing one.
+// That, or a ． directly after a straight or German quote that's taken for a closing one.
 pub spec fn may_be_full_stop(text: Str, at: Int) -> Bool {
   opaque
 
   is_plain_full_stop(text, at)
     or (char_at(text, at) == '．'
       and char_before(text, at) is some(c)
-      and quotes.may_end_quotation(text, at - c.utf8_size()))
+      and quotes.ends_quotation(text, at - c.utf8_size()))
 }
 
 pub spec fn parts_digit_from_ink(text: Str, at: Size) -> Bool {

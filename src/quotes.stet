@@ -256,7 +256,7 @@ pub fn Quotes.closes_at(self, text: Str, at: Size, is_joined: Bool) -> Bool {
 
   claim if is_closing_mark(text, at, is_joined) { result }
   claim if result { pieces.is_mark_at(text, at) }
-  claim if result and is_before_wide_number(text, at) { may_end_quotation(text, at) }
+  claim if result and is_before_wide_number(text, at) { ends_quotation(text, at) }
 
   c = char_at(text, at) else return false
   proof closers_are_marks(c)
@@ -326,6 +326,7 @@ pub spec fn Quotes.are_found_in(self, text: Str) -> Bool {
 
   every at in 0..text.size {
     is_judged_rightly(text, at, @closers.has(at))
+      and (if @closers.has(at) { is_taken_to_close(text, at) })
       and (if is_curly_closer(text, at) { @curly_closers.has(at) })
   }
 }
@@ -357,8 +358,20 @@ spec fn is_before_wide_number(text: Str, at: Size) -> Bool {
     and pieces.is_digit(char_at(text, at + c.utf8_size() + 3))
 }
 
+// A straight or German quote that could be a closing one, and that the package takes for one.
+pub spec fn ends_quotation(text: Str, at: Int) -> Bool {
+  may_end_quotation(text, at) and is_taken_to_close(text, at)
+}
+
+// This is the code's own judgment, which also decides the sentence that a quote goes with.
+spec fn is_taken_to_close(text: Str, at: Int) -> Bool {
+  opaque
+
+  if find_closers(text) returns closers { closers.has(at) }
+}
+
 // A straight or German quote that's attached, and comes after a quote that it could close.
-pub spec fn may_end_quotation(text: Str, at: Int) -> Bool {
+spec fn may_end_quotation(text: Str, at: Int) -> Bool {
   opaque
 
   char_at(text, at) is some(quote)

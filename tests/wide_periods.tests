@@ -38,6 +38,11 @@ test "a wide period is a number's after an opening mark, and a full stop after a
   expect_unspaced_split("値は{enclosed.replace("^", "．５")}．|2020年だ．|".repeat(2) + "次へ．")
 }
 
+test "a number stays whole after a quote that opens a second quotation, with any limit" {
+  text = "^甲^は^．５^".replace("^", each(`"`, "'", "\u{ff02}"))
+  expect sentences.split(text, max_length: each(0..9)).any(piece => piece.text.contains("．５"))
+}
+
 test "a limit can cut after a wide period that's no number's" {
   pieces = sentences.split("雨（雨（雨）．2020）", max_length: 7)
   expect pieces.map(piece => piece.text).join("|") == "雨（雨（雨）．|2020）"
