@@ -1,6 +1,7 @@
 // Writes passages with no spaces between their words, in which wrapping may have left white space
 // before any closing mark. The writer knows where each of those marks is.
 import ../sentences
+import ./helpers { marked }
 
 table Style    | opener: Str | closer: Str {
   curly        | "“"         | "”"
@@ -55,4 +56,8 @@ test "no sentence or piece begins with a closing quote, wherever its line is wra
   for max_length in [1, 3, 8] {
     expect not sentences.split(text, max_length: max_length).any(piece => closers.has(piece.start))
   }
+}
+
+test "an opening quote that's last on its line stays with the stop that it's joined to" {
+  expect marked("他走了。“\n你好。”") == "他走了。“|你好。”"
 }
