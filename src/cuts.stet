@@ -32,7 +32,6 @@ fn held_by_notes(text: Str, found: Quotes) -> Set<Size> {
 
     end = pieces.char_end(text, at)
     proof notes.no_note_in_char(text, at, end)
-    proof if not marks.is_stop(c) { notes.no_stop_no_note(text, at, end) }
     at = if marks.is_stop(c) { last_note_end(text, end, c, found) } else { end }
     for inside in end..at {
       invariant every done in 0..inside { held.has(done) or not cuts_note(text, done) }

@@ -180,8 +180,6 @@ pub proof fn no_stop_no_note(text: Str, start: Size, end: Size) {
   require every at in start..end { not marks.is_stop(char_at(text, at) else ' ') }
 
   claim not cuts_note(text, end) and not is_inside_note(text, end)
-
-  prove every at in start + 1..end + 1 { not marks.is_stop(char_before(text, at) else ' ') }
 }
 
 // Nor can one begin inside the character from `start` to `end`.

@@ -21,27 +21,20 @@ pub fn piece_at(text: Str, start: Size) -> Piece {
 
   var word_end = start, end = start
   while char_at(text, end) is some(c) and not spacing.is_space(c) {
-    invariant start <= word_end <= end and (end == start or start < word_end)
-    invariant text.is_boundary(word_end) and text.is_boundary(end)
     invariant is_unbroken(text, start, end) and not cuts_note(text, end)
     decreases text.size - end
 
     word_end = char_end(text, end)
     proof {
       notes.no_note_in_char(text, end, word_end)
-      if not marks.is_stop(c) { notes.no_stop_no_note(text, end, word_end) }
-      spacing.ink_is_unbroken(text, end, word_end)
       spacing.unbroken_parts_join(text, start, end, word_end)
     }
 
     if marks.is_wide_stop(c) {
-      end = notes.past_row(text, word_end)
-      proof spacing.unbroken_parts_join(text, start, word_end, end)
-      break
+      return Piece { word_end, end: notes.past_row(text, word_end) }
     }
 
     end = if marks.is_stop(c) { trailers.past_row(text, word_end) } else { word_end }
-    proof spacing.unbroken_parts_join(text, start, word_end, end)
   }
 
   Piece { word_end, end }

@@ -211,10 +211,10 @@ pub spec fn is_unbroken(text: Str, start: Int, end: Int) -> Bool {
   }
 }
 
-// The proofs of other modules cite these lemmas.
+// These lemmas keep the proofs of other modules short.
 
 // A character takes up its size in bytes, and no other begins inside it.
-pub proof fn char_has_its_size(text: Str, at: Int, c: Char) {
+proof fn char_has_its_size(text: Str, at: Int, c: Char) {
   require char_at(text, at) == c
 
   claim text.is_boundary(at + c.utf8_size())
@@ -238,12 +238,6 @@ pub proof fn char_before_has_its_size(text: Str, end: Size, c: Char) {
 
 pub proof fn unbroken_parts_join(text: Str, start: Int, middle: Int, end: Int) {
   require start <= middle <= end, is_unbroken(text, start, middle), is_unbroken(text, middle, end)
-
-  claim is_unbroken(text, start, end)
-}
-
-pub proof fn ink_is_unbroken(text: Str, start: Int, end: Int) {
-  require has_ink_at(text, start), every at in start + 1..end { not text.is_boundary(at) }
 
   claim is_unbroken(text, start, end)
 }

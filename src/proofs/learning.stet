@@ -45,9 +45,6 @@ proof fn counts_next(sample: Str, word: [u8], setting: Setting, at: Int) {
 
   claim times(sample, word, setting, at + 1)
     == times(sample, word, setting, at) + if is_use(sample, word, setting, at) { 1 } else { 0 }
-
-  unfold times(sample, word, setting, at)
-  unfold times(sample, word, setting, at + 1)
 }
 
 proof fn counts_none(sample: Str, word: [u8], setting: Setting, from: Int, end: Int) {

@@ -25,8 +25,6 @@ proof fn others_change_nothing(text: Str, at: Size, style: Style, opener: Size?)
 
   claim is_quote_of(text, at, style) or is_tracked(text, at + 1, style, opener)
 
-  unfold is_tracked(text, at, style, opener)
-  unfold is_tracked(text, at + 1, style, opener)
   word_parts_are_attached(char_before(text, at) else ' ')
 }
 
@@ -42,14 +40,6 @@ proof fn quote_takes_over(text: Str, at: Size, style: Style, before: Size?, afte
   require after is none or before is not none or partner_at(text, at) is not none
 
   claim is_tracked(text, at + 1, style, after)
-
-  unfold is_tracked(text, at, style, before)
-  unfold is_tracked(text, at + 1, style, after)
-  prove every earlier in 0..at {
-    if plainly_opens(text, earlier) and style_of(char_at(text, earlier) else ' ') == style {
-      is_of_style(text, at, earlier)
-    }
-  }
 }
 
 proof fn partner_is_tracked(text: Str, at: Size, style: Style, opener: Size?) {
@@ -62,8 +52,6 @@ proof fn partner_is_tracked(text: Str, at: Size, style: Style, opener: Size?) {
       and is_attached(text, at) {
     may_end_quotation(text, at)
   }
-
-  unfold is_tracked(text, at, style, opener)
 }
 
 // `Quotes.closes_at` goes by Unicode's categories, where the claims name the marks themselves.
@@ -85,7 +73,4 @@ proof fn found_at(found: Quotes, text: Str, at: Size, c: Char) {
   claim if is_closing_quote(text, at) { can_open_too(c) and found.closers.has(at) }
   claim if is_curly_closer(text, at) { c is '”' | '’' and found.curly_closers.has(at) }
   claim if found.closers.has(at) and is_before_wide_number(text, at) { ends_quotation(text, at) }
-
-  unfold found.are_found_in(text)
-  unfold is_judged_rightly(text, at, found.closers.has(at))
 }

@@ -35,8 +35,6 @@ proof fn sound_pieces_keep_the_rules(text: Str, whole: [Sentence], found: [Sente
   require has_sound_breaks(text, found), every piece in found { is_sound(text, piece) }
 
   claim keeps_the_rules(text, found)
-
-  unfold has_sound_breaks(text, found)
 }
 
 proof fn pieces_only_add_breaks(
