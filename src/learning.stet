@@ -124,7 +124,8 @@ fn count_use(edit tallies: Map<Text, Tally>, use: Use, limit: ProofOnly<Int>) {
   tallies.get_or_insert(use.word, Tally {}).count(use, limit)
 }
 
-fn Tally.count(edit self, use: Use, limit: ProofOnly<Int>) {
+// This runs for every word, and is only apart from `count_use` to keep their proofs short.
+inline fn Tally.count(edit self, use: Use, limit: ProofOnly<Int>) {
   proved require @is_within(limit) and limit < 1 << 56
 
   spec periods = if has_period_at(use.after, 0) { 1 } else { 0 }
