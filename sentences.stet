@@ -45,6 +45,7 @@ pub fn split(text: Str, abbreviations: Set<Text> = Set(), max_length: Size = 0) 
   claim terminates
   claim never panics
   claim keeps_the_rules(text, result)
+  claim keeps_wide_numbers(text, result, Quotes.find(text))
   claim only_adds_breaks(text, split_by(text, OwnWords { abbreviations }), result, max_length)
   claim keeps_within(text, result, Places.find(text), max_length)
 
@@ -56,6 +57,7 @@ pub fn split_with(text: Str, profile: Profile, max_length: Size = 0) -> List<Sen
   claim terminates
   claim never panics
   claim keeps_the_rules(text, result)
+  claim keeps_wide_numbers(text, result, Quotes.find(text))
   claim only_adds_breaks(text, split_by(text, OwnWords.of(profile)), result, max_length)
   claim keeps_within(text, result, Places.find(text), max_length)
 
@@ -68,6 +70,7 @@ fn split_by(text: Str, own: OwnWords) -> List<Sentence> {
   claim terminates
   claim never panics
   claim keeps_the_rules(text, result) and has_no_cuts(result)
+  claim keeps_wide_numbers(text, result, Quotes.find(text))
 
   survey = Survey.of(text)
   var found = List<Sentence>(), start = spacing.skip_space(text, 0), at = start, word_end = start
@@ -89,6 +92,7 @@ fn split_by(text: Str, own: OwnWords) -> List<Sentence> {
 
     // No break so far cuts a number.
     invariant every sentence in found { not cuts_number(text, sentence.end) }
+    invariant keeps_wide_numbers(text, found, survey.quotes)
 
     // Nor a note, and no piece begins in one.
     invariant every sentence in found { not notes.cuts_note(text, sentence.end) }
@@ -136,6 +140,9 @@ fn cut_to_fit(text: Str, take whole: List<Sentence>, max_length: Size) -> List<S
   claim keeps_the_rules(text, result)
   claim only_adds_breaks(text, whole, result, max_length)
   claim keeps_within(text, result, Places.find(text), max_length)
+  claim if keeps_wide_numbers(text, whole, Quotes.find(text)) {
+    keeps_wide_numbers(text, result, Quotes.find(text))
+  }
 
   if max_length == 0 { return whole }
 
@@ -149,6 +156,9 @@ fn cut_to_fit(text: Str, take whole: List<Sentence>, max_length: Size) -> List<S
     invariant has_sound_breaks(text, found)
     invariant only_adds_breaks(text, whole[..done], found, max_length)
     invariant keeps_within(text, found, places, max_length)
+    invariant if keeps_wide_numbers(text, whole, places.quotes) {
+      keeps_wide_numbers(text, found, places.quotes)
+    }
 
     proof sentence_is_sound(text, whole, done)
     more = pieces_of(text, sentence, places, max_length)
@@ -175,6 +185,9 @@ fn pieces_of(text: Str, sentence: Sentence, places: Places, max_length: Size) ->
   claim every i in 1..result.size { result[i - 1].reason == :too_long }
   claim has_sound_breaks(text, result)
   claim keeps_within(text, result, places, max_length)
+  claim if not pieces.cuts_wide_number(text, sentence.end, places.quotes) {
+    keeps_wide_numbers(text, result, places.quotes)
+  }
 
   var found = List<Sentence>(), start = sentence.start
   while places.first_cut(text, start, sentence.end, max_length) is some(end) {
@@ -183,6 +196,7 @@ fn pieces_of(text: Str, sentence: Sentence, places: Places, max_length: Size) ->
     invariant has_sound_breaks(text, found)
     invariant if found.last() is some(last) { is_sound_break(text, last, start) }
     invariant keeps_within(text, found, places, max_length)
+    invariant keeps_wide_numbers(text, found, places.quotes)
     decreases sentence.end - start
 
     piece = Sentence { text: text[start..end], start, end, reason: :too_long }
@@ -291,6 +305,7 @@ data Survey { quotes: Quotes, asides: Asides, item_starts: Set<Size>, tails: Set
 
 fn Survey.of(text: Str) -> Survey {
   claim result.quotes.are_found_in(text)
+  claim identical(result.quotes, Quotes.find(text))
 
   (found, item_starts) = (Quotes.find(text), lists.item_starts(text))
   found_tails = tails.find(text, found, item_starts)
@@ -334,6 +349,7 @@ fn reason_to_end(text: Str, gap: Gap, survey: Survey, own: OwnWords) -> Reason? 
 
   claim if result is not none and is_gap(text, gap.end, gap.next) {
     not pieces.parts_numbers_period_from_digit(text, gap.end)
+      and not pieces.cuts_wide_number(text, gap.end, survey.quotes)
   }
 
   claim if result is not none and gap.is_closer {
@@ -462,6 +478,13 @@ spec fn is_gap(text: Str, start: Int, end: Int) -> Bool {
 // True on each side of the period in 3.14.
 spec fn cuts_number(text: Str, at: Size) -> Bool {
   pieces.parts_digit_from_ink(text, at) or pieces.parts_numbers_period_from_digit(text, at)
+}
+
+// No break falls between the period and the digit of ．５, after a quote that isn't taken to close.
+spec fn keeps_wide_numbers(text: Str, found: [Sentence], found_quotes: Quotes) -> Bool {
+  every sentence in found {
+    not pieces.cuts_wide_number(text, sentence.end, found_quotes)
+  }
 }
 
 // `blank_line` is given exactly when the gap holds one.

@@ -9,10 +9,11 @@ import ./spacing { char_at, char_before, has_ink_at, is_white }
 import ./trailers
 
 // What has to be found in the text as a whole, to know where it can be cut.
-pub type Places { quotes: Quotes, held_by_notes: Set<Size> }
+pub type Places { pub readonly quotes: Quotes, held_by_notes: Set<Size> }
 
 pub fn Places.find(text: Str) -> Places {
   claim result.are_found_in(text)
+  claim identical(result.quotes, Quotes.find(text))
 
   found = Quotes.find(text)
   Places { held_by_notes: held_by_notes(text, found), quotes: found }
@@ -48,18 +49,17 @@ fn held_by_notes(text: Str, found: Quotes) -> Set<Size> {
 // smileys.
 fn last_note_end(text: Str, stop_end: Size, stop: Char, found: Quotes) -> Size {
   proved require found.are_found_in(text)
-  proved require text.is_boundary(stop_end) and not is_inside_note(text, stop_end)
+  proved require text.is_boundary(stop_end)
 
-  claim stop_end <= result and text.is_boundary(result) and not cuts_note(text, result)
+  claim stop_end <= result and text.is_boundary(result)
+  claim is_inside_note(text, stop_end) or not cuts_note(text, result)
 
   var end = stop_end, at = stop_end, takes_note = true
   while char_at(text, at) is some(c) {
-    invariant not is_inside_note(text, at)
-    invariant end <= at and text.is_boundary(at)
-    invariant if at == end {
-      takes_note
-    } else {
-      not cuts_note(text, end) and not cuts_note(text, at)
+    invariant end <= at and text.is_boundary(at) and (at > end or takes_note)
+    invariant if not is_inside_note(text, stop_end) {
+      not is_inside_note(text, at)
+        and (at == end or not (cuts_note(text, end) or cuts_note(text, at)))
     }
 
     decreases text.size - at
@@ -151,6 +151,7 @@ fn Places.allows(self, text: Str, at: Size, end: Size) -> Bool {
 
   claim if @is_plain_place(text, at, end) { result }
   claim if result { text.is_boundary(at) and not cuts_note(text, at) }
+  claim if result { not pieces.cuts_wide_number(text, at, @quotes) }
   claim if result {
     spacing.skip_space(text, at) < end and is_safe(text, at, spacing.skip_space(text, at))
   }

@@ -6,15 +6,16 @@ import ./spacing { char_at, char_before, has_no_blank_line, is_unbroken }
 
 // Returns the end of the row of notes that begins at `from`, which may be empty.
 pub fn past_row(text: Str, from: Size) -> Size {
-  proved require text.is_boundary(from) and not is_inside_note(text, from)
+  proved require text.is_boundary(from)
 
   claim from <= result and text.is_boundary(result) and is_unbroken(text, from, result)
   claim result == from or not pieces.is_digit(char_before(text, result))
-  claim not cuts_note(text, result)
+  claim is_inside_note(text, from) or not cuts_note(text, result)
 
   var end = from
   while end_of(text, end) is some(next) {
     invariant from <= end and text.is_boundary(end) and is_unbroken(text, from, end)
+    invariant is_inside_note(text, from) or not is_inside_note(text, end)
     decreases text.size - end
 
     end = next
@@ -97,7 +98,7 @@ fn has_address(text: Str, start: Size) -> Bool {
 }
 
 fn raised_end(text: Str, start: Size) -> Size {
-  proved require char_at(text, start) is some(first) and marks.is_raised_digit(first)
+  require char_at(text, start) is some(first) and marks.is_raised_digit(first)
 
   claim start < result and is_raised_note(text, start, result)
   claim every end in result + 1..text.size + 1 { not is_raised_note(text, start, end) }
@@ -176,10 +177,10 @@ spec fn is_raised_note(text: Str, start: Int, end: Int) -> Bool {
 
 // A stop's note can only begin directly after a stop.
 pub proof fn no_stop_no_note(text: Str, start: Size, end: Size) {
-  require start <= end <= text.size, text.is_boundary(start), not cuts_note(text, start)
+  require start <= end <= text.size, text.is_boundary(start)
   require every at in start..end { not marks.is_stop(char_at(text, at) else ' ') }
 
-  claim not cuts_note(text, end) and not is_inside_note(text, end)
+  claim cuts_note(text, start) or not (cuts_note(text, end) or is_inside_note(text, end))
 }
 
 // Nor can one begin inside the character from `start` to `end`.

@@ -14,19 +14,25 @@ pub data Piece { word_end: Size, end: Size }
 // Reads the piece that begins at `start`. It runs to the next white space that isn't inside a
 // stop's note, unless a stop that needs no space after it comes first.
 pub fn piece_at(text: Str, start: Size) -> Piece {
-  proved require has_ink_at(text, start) and not cuts_note(text, start)
+  proved require text.is_boundary(start)
 
-  claim start < result.word_end <= result.end and text.is_boundary(result.word_end)
-  claim is_piece(text, start, result.end)
+  claim start <= result.word_end <= result.end
+  claim text.is_boundary(result.word_end) and text.is_boundary(result.end)
+  claim if has_ink_at(text, start) {
+    start < result.word_end and is_piece(text, start, result.end)
+  }
+
+  claim cuts_note(text, start) or not cuts_note(text, result.end)
 
   var word_end = start, end = start
   while char_at(text, end) is some(c) and not spacing.is_space(c) {
-    invariant is_unbroken(text, start, end) and not cuts_note(text, end)
+    invariant is_unbroken(text, start, end)
+    invariant cuts_note(text, start) or not cuts_note(text, end)
     decreases text.size - end
 
     word_end = char_end(text, end)
     proof {
-      notes.no_note_in_char(text, end, word_end)
+      if not cuts_note(text, end) { notes.no_note_in_char(text, end, word_end) }
       spacing.unbroken_parts_join(text, start, end, word_end)
     }
 
@@ -44,9 +50,11 @@ pub fn piece_at(text: Str, start: Size) -> Piece {
 // `word_end`. It's a piece by itself, since the next sentence may be joined to it, as in
 // 「はい。」彼は.
 pub fn closer_at(text: Str, start: Size, word_end: Size) -> Piece {
-  proved require is_mark_at(text, start) and not cuts_note(text, start)
+  proved require start < text.size and text.is_boundary(start)
 
-  claim result.word_end == word_end and is_piece(text, start, result.end)
+  claim result.word_end == word_end and start < result.end and text.is_boundary(result.end)
+  claim if is_mark_at(text, start) { is_piece(text, start, result.end) }
+  claim if is_mark_at(text, start) { cuts_note(text, start) or not cuts_note(text, result.end) }
 
   if smileys.end_of(text, start) is some(smiley_end) { return Piece { word_end, end: smiley_end } }
 
@@ -91,6 +99,7 @@ pub fn is_inside_number(text: Str, at: Size, found: Quotes) -> Bool {
   proved require found.are_found_in(text)
 
   claim if parts_numbers_period_from_digit(text, at) { result }
+  claim if cuts_wide_number(text, at, found) { result }
   claim if result {
     parts_period_from_digit(text, at) and not is_plain_full_stop(text, at - 3)
   }
@@ -107,6 +116,7 @@ pub fn is_wide_full_stop(text: Str, at: Int, found: Quotes) -> Bool {
 
   claim if is_plain_full_stop(text, at) { result }
   claim if result and is_digit(char_at(text, at + 3)) { may_be_full_stop(text, at) }
+  claim if result { not cuts_wide_number(text, at + 3, found) }
 
   if char_at(text, at) != '．' { return false }
   before = char_before(text, at) else return false
@@ -122,7 +132,6 @@ pub spec fn is_piece(text: Str, start: Size, end: Size) -> Bool {
     and text.is_boundary(end)
     and is_unbroken(text, start, end)
     and not parts_digit_from_ink(text, end)
-    and not cuts_note(text, end)
 }
 
 // Ink that's no stop, and no digit but a keycap's.
@@ -149,14 +158,26 @@ pub spec fn is_plain_full_stop(text: Str, at: Int) -> Bool {
       or unicode.category(c) is :close_punctuation | :final_punctuation)
 }
 
-// That, or a ． directly after a straight or German quote that's taken for a closing one.
+// That, or a ． directly after a straight or German quote that may be a closing one.
 pub spec fn may_be_full_stop(text: Str, at: Int) -> Bool {
   opaque
 
   is_plain_full_stop(text, at)
     or (char_at(text, at) == '．'
       and char_before(text, at) is some(c)
-      and quotes.ends_quotation(text, at - c.utf8_size()))
+      and quotes.may_end_quotation(text, at - c.utf8_size()))
+}
+
+// True just after the period of ．５, unless a letter comes directly before that, or a mark that
+// the package takes for a closing one. This covers the quotes that only may be closing ones.
+pub spec fn cuts_wide_number(text: Str, at: Int, found: Quotes) -> Bool {
+  opaque
+
+  char_at(text, at - 3) == '．'
+    and is_digit(char_at(text, at))
+    and char_before(text, at - 3) is some(c)
+    and not unicode.is_letter(c)
+    and not found.takes_to_close(text, at - 3 - c.utf8_size())
 }
 
 pub spec fn parts_digit_from_ink(text: Str, at: Size) -> Bool {

@@ -153,7 +153,7 @@ type Role = opens | closes | unpaired
 
 // The spacing around a quote usually shows its role. If it doesn't, quotes take turns.
 fn role_of(text: Str, at: Size, quote: Char, is_open: Bool) -> Role {
-  proved require char_at(text, at) == quote and style_of(quote) is not none
+  require char_at(text, at) == quote, style_of(quote) is not none
 
   claim if plainly_opens(text, at) { result == :opens }
   claim if can_open_too(quote)
@@ -189,7 +189,7 @@ fn role_of(text: Str, at: Size, quote: Char, is_open: Bool) -> Role {
 // does before a word, as in ’Tis or »Hallo«. Before another mark, as in »›Geh‹ …« or French's »[1],
 // only its partner can show that it does.
 fn is_opening_end(text: Str, at: Size, quote: Char) -> Bool {
-  proved require char_at(text, at) == quote
+  require char_at(text, at) == quote
 
   claim if marks.is_letter_or_digit(char_after(text, at)) { result }
   claim if result {
@@ -256,7 +256,8 @@ pub fn Quotes.closes_at(self, text: Str, at: Size, is_joined: Bool) -> Bool {
 
   claim if is_closing_mark(text, at, is_joined) { result }
   claim if result { pieces.is_mark_at(text, at) }
-  claim if result and is_before_wide_number(text, at) { ends_quotation(text, at) }
+  claim if result and is_before_wide_number(text, at) { may_end_quotation(text, at) }
+  claim if is_joined { result == @takes_to_close(text, at) }
 
   c = char_at(text, at) else return false
   proof closers_are_marks(c)
@@ -326,9 +327,15 @@ pub spec fn Quotes.are_found_in(self, text: Str) -> Bool {
 
   every at in 0..text.size {
     is_judged_rightly(text, at, @closers.has(at))
-      and (if @closers.has(at) { is_taken_to_close(text, at) })
       and (if is_curly_closer(text, at) { @curly_closers.has(at) })
   }
+}
+
+// The package's own judgment of a mark that's joined to the text before it.
+pub spec fn Quotes.takes_to_close(self, text: Str, at: Int) -> Bool {
+  c = char_at(text, at) else return false
+  unicode.category(c) is :close_punctuation | :final_punctuation
+    or (marks.is_quote(c) and @closers.has(at))
 }
 
 // A quote that plainly closes is taken to, and one before a number only if it may.
@@ -358,20 +365,8 @@ spec fn is_before_wide_number(text: Str, at: Size) -> Bool {
     and pieces.is_digit(char_at(text, at + c.utf8_size() + 3))
 }
 
-// A straight or German quote that could be a closing one, and that the package takes for one.
-pub spec fn ends_quotation(text: Str, at: Int) -> Bool {
-  may_end_quotation(text, at) and is_taken_to_close(text, at)
-}
-
-// This is the code's own judgment, which also decides the sentence that a quote goes with.
-spec fn is_taken_to_close(text: Str, at: Int) -> Bool {
-  opaque
-
-  if find_closers(text) returns closers { closers.has(at) }
-}
-
 // A straight or German quote that's attached, and comes after a quote that it could close.
-spec fn may_end_quotation(text: Str, at: Int) -> Bool {
+pub spec fn may_end_quotation(text: Str, at: Int) -> Bool {
   opaque
 
   char_at(text, at) is some(quote)

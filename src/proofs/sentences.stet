@@ -4,14 +4,12 @@ part of sentences
 spec fn has_sound_breaks(text: Str, found: [Sentence]) -> Bool {
   opaque
 
-  claim if found.size <= 1 { result }
-
   every i in 1..found.size { is_sound_break(text, found[i - 1], found[i].start) }
 }
 
 proof fn sound_breaks_join(text: Str, first: [Sentence], second: [Sentence], joined: [Sentence]) {
-  require joined == first + second, second.size > 0
-  require has_sound_breaks(text, first), has_sound_breaks(text, second)
+  require text.size <= Size.max_items(), identical(joined, first + second), second.size > 0
+  require has_sound_breaks(text, first), second.size == 1 or has_sound_breaks(text, second)
   require first.size == 0 or is_sound_break(text, first[first.size - 1], second[0].start)
 
   claim has_sound_breaks(text, joined)
