@@ -14,6 +14,7 @@ pub fn past_row(text: Str, from: Size) -> Size {
 
   var end = from
   while end_of(text, end) is some(next) {
+    // The row so far has no blank line, and no step lands inside a note.
     invariant from <= end and text.is_boundary(end) and is_unbroken(text, from, end)
     invariant is_inside_note(text, from) or not is_inside_note(text, end)
     decreases text.size - end

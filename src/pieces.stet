@@ -26,12 +26,16 @@ pub fn piece_at(text: Str, start: Size) -> Piece {
 
   var word_end = start, end = start
   while char_at(text, end) is some(c) and not spacing.is_space(c) {
+    // The piece so far has no blank line.
     invariant is_unbroken(text, start, end)
+
+    // A stop is read together with its notes, so no step ends among them.
     invariant cuts_note(text, start) or not cuts_note(text, end)
     decreases text.size - end
 
     word_end = char_end(text, end)
     proof {
+      // No note begins in the middle of this character.
       if not cuts_note(text, end) { notes.no_note_in_char(text, end, word_end) }
       spacing.unbroken_parts_join(text, start, end, word_end)
     }
