@@ -1,24 +1,30 @@
 import ../sentences { Profile }
 
 // Returns the text's sentences, with a | between each and the next.
-pub fn marked(text: Str) -> Text {
-  sentences.split(text).map(sentence => sentence.text).join("|")
+pub fn marked(text: Str, max_length: Size = 0) -> Text {
+  sentences.split(text, max_length: max_length).map(sentence => sentence.text).join("|")
 }
 
 // Returns the names of the reasons that end the text's sentences.
-pub fn reasons(text: Str) -> Text {
-  sentences.split(text).map(sentence => sentence.reason.name).join(" ")
+pub fn reasons(text: Str, max_length: Size = 0) -> Text {
+  sentences.split(text, max_length: max_length).map(sentence => sentence.reason.name).join(" ")
 }
 
 // Returns the start and the end of each of the text's sentences.
-pub fn spans(text: Str) -> List<(Size, Size)> {
-  sentences.split(text).map(sentence => (sentence.start, sentence.end))
+pub fn spans(text: Str, max_length: Size = 0) -> List<(Size, Size)> {
+  sentences.split(text, max_length: max_length).map(sentence => (sentence.start, sentence.end))
 }
 
 // Expects the text to be split at each | and nowhere else. A | stands for one space.
 pub fn expect_split(example: Str) { expect marked(example.replace("|", " ")) == example }
 
-// Expects the same, where a | stands for nothing.
+// Expects the same, and that these are the reasons for its breaks.
+pub fn expect_breaks(example: Str, reasons_for_breaks: Str) {
+  expect_split(example)
+  expect reasons(example.replace("|", " ")) == "{reasons_for_breaks} end_of_text".trim()
+}
+
+// Expects what `expect_split` does, where a | stands for nothing.
 pub fn expect_unspaced_split(example: Str) { expect marked(example.replace("|", "")) == example }
 
 // Expects what `expect_split` does, when the text is split with a profile.

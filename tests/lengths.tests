@@ -1,14 +1,5 @@
 import ../sentences { Profile, Sentence }
-import ./helpers { set_of }
-
-// Returns the text's pieces, with a | between each and the next.
-fn cut(text: Str, max_length: Size) -> Text {
-  sentences.split(text, max_length: max_length).map(piece => piece.text).join("|")
-}
-
-fn reasons(text: Str, max_length: Size) -> Text {
-  sentences.split(text, max_length: max_length).map(piece => piece.reason.name).join(" ")
-}
+import ./helpers { marked, reasons, set_of }
 
 test "each piece has its own span, without the white space at a cut" {
   expect sentences.split("We packed the car, and then we drove to the sea.", max_length: 20) == [
@@ -17,30 +8,30 @@ test "each piece has its own span, without the white space at a cut" {
     Sentence { text: "the sea.", start: 40, end: 48, reason: :end_of_text },
   ]
 
-  expect cut("ab \u{a0}\r\n\u{feff}\t cd", each(2..11)) == "ab|cd"
+  expect marked("ab \u{a0}\r\n\u{feff}\t cd", each(2..11)) == "ab|cd"
 }
 
 test "a sentence that fits is left alone, and 0 is no limit" {
   text = "It rained. We left."
   max_length = each(10, 0)
-  expect cut(text, max_length) == "It rained.|We left."
+  expect marked(text, max_length) == "It rained.|We left."
   expect reasons(text, max_length) == "full_stop end_of_text"
 }
 
 test "the last piece keeps the sentence's reason" {
-  expect cut("It rained. We left.", 9) == "It|rained.|We left."
+  expect marked("It rained. We left.", 9) == "It|rained.|We left."
   expect reasons("It rained. We left.", 9) == "too_long full_stop end_of_text"
 }
 
 test "the last pause within the limit wins over any other space" {
   text = "Yes, we all went home; it was late."
-  expect cut(text, 22) == "Yes, we all went home;|it was late."
-  expect cut(text, 21) == "Yes,|we all went home;|it was late."
-  expect cut("So: we all went", 12) == "So:|we all went"
+  expect marked(text, 22) == "Yes, we all went home;|it was late."
+  expect marked(text, 21) == "Yes,|we all went home;|it was late."
+  expect marked("So: we all went", 12) == "So:|we all went"
 }
 
 test "a narrow pause needs white space after it" {
-  expect cut("See a,b or c:d today.", 13) == "See a,b or|c:d today."
+  expect marked("See a,b or c:d today.", 13) == "See a,b or|c:d today."
 }
 
 test "a wide pause needs none" {
@@ -51,23 +42,23 @@ test "a wide pause needs none" {
   ]
 
   pause = each("，", "、", "；", "：")
-  expect cut("雨{pause}{each("", " ")}a b c", 6) == "雨{pause}|a b c"
+  expect marked("雨{pause}{each("", " ")}a b c", 6) == "雨{pause}|a b c"
 }
 
 test "a word that's too long is cut between characters" {
-  expect cut("abcdefghij", 4) == "abcd|efgh|ij"
+  expect marked("abcdefghij", 4) == "abcd|efgh|ij"
 }
 
 test "a combining mark stays on its letter or sign, even past the limit" {
   mark = each("\u{301}", "\u{93e}", "\u{20e3}", "\u{fe0f}")
-  expect cut("cafe{mark}s", 4) == "caf|e{mark}s"
-  expect cut("e{mark}a", 1) == "e{mark}|a"
-  expect cut("ae{mark}{mark}", 2) == "a|e{mark}{mark}"
-  expect cut("雨，{mark}雨", 2) == "雨|，{mark}|雨"
+  expect marked("cafe{mark}s", 4) == "caf|e{mark}s"
+  expect marked("e{mark}a", 1) == "e{mark}|a"
+  expect marked("ae{mark}{mark}", 2) == "a|e{mark}{mark}"
+  expect marked("雨，{mark}雨", 2) == "雨|，{mark}|雨"
 }
 
 test "a combining mark after white space is on nothing" {
-  expect cut("ab \u{301}c", 3) == "ab|\u{301}c"
+  expect marked("ab \u{301}c", 3) == "ab|\u{301}c"
 }
 
 test "each piece gets a line, and its length is that in the input" {
@@ -91,54 +82,55 @@ test "a limit works with a profile" {
 }
 
 test "a number isn't cut at its period, but can be anywhere else" {
-  expect cut("3.14", each(1, 2, 3)) == "3.1|4"
-  expect cut("价格是３．５元", each(4, 5)) == "价格是|３．５元"
-  expect cut("10.0.0.1", 3) == "1|0.0.0.1"
-  expect cut("$.50", 2) == "$|.5|0"
-  expect cut("1234567", 3) == "123|456|7"
+  expect marked("3.14", each(1, 2, 3)) == "3.1|4"
+  expect marked("价格是３．５元", each(4, 5)) == "价格是|３．５元"
+  expect marked("10.0.0.1", 3) == "1|0.0.0.1"
+  expect marked("$.50", 2) == "$|.5|0"
+  expect marked("1234567", 3) == "123|456|7"
 }
 
 test "a period that's no number's can be cut" {
-  expect cut("Fig.5", 4) == "Fig.|5"
-  expect cut("1999.", 4) == "1999|."
+  expect marked("Fig.5", 4) == "Fig.|5"
+  expect marked("1999.", 4) == "1999|."
 }
 
 test "no piece begins with a closing mark" {
-  expect cut("(abc)", 4) == "(ab|c)"
-  expect cut("\"abc\"", 4) == "\"ab|c\""
-  expect cut("« Il pleut »", 10) == "« Il|pleut »"
-  expect cut("“走吧，”他说了。", 6) == "“走吧，”他|说了。"
-  expect cut("((a) )b", 2) == "((|a) )|b"
+  expect marked("(abc)", 4) == "(ab|c)"
+  expect marked("\"abc\"", 4) == "\"ab|c\""
+  expect marked("« Il pleut »", 10) == "« Il|pleut »"
+  expect marked("“走吧，”他说了。", 6) == "“走吧，”他|说了。"
+  expect marked("((a) )b", 2) == "((|a) )|b"
 }
 
 test "nor does one begin with a closing quote that wrapping left before a word" {
-  expect cut("“我们走，好吧。\n”她来了。", 8) == "“我们走，|好吧。\n”|她来了。"
+  expect marked("“我们走，好吧。\n”她来了。", 8) == "“我们走，|好吧。\n”|她来了。"
 }
 
 test "an apostrophe or an opening quote is no closing mark" {
   apostrophe = each("'", "’")
-  expect cut("don{apostrophe}t", 3) == "don|{apostrophe}t"
-  expect cut("So {apostrophe}tis", 4) == "So|{apostrophe}tis"
-  expect cut("Er rief »Hallo«", 9) == "Er rief|»Hallo«"
+  expect marked("don{apostrophe}t", 3) == "don|{apostrophe}t"
+  expect marked("So {apostrophe}tis", 4) == "So|{apostrophe}tis"
+  expect marked("Er rief »Hallo«", 9) == "Er rief|»Hallo«"
 }
 
 test "a note stays whole with its stop" {
-  expect cut("It rained.[citation needed] We left.", 24) == "It|rained.[citation needed]|We left."
-  expect cut("Risk rose.[1, 2]", 14) == "Risk|rose.[1, 2]"
-  expect cut("Go.[see page 3]", 9) == "Go|.[see page 3]"
+  expect marked("It rained.[citation needed] We left.", 24)
+    == "It|rained.[citation needed]|We left."
+  expect marked("Risk rose.[1, 2]", 14) == "Risk|rose.[1, 2]"
+  expect marked("Go.[see page 3]", 9) == "Go|.[see page 3]"
 }
 
 test "it does so in a row, and after closing marks" {
   ending = each(".", "。", "?”", "！」", ".**", ". »", ". 😀)", ". :D )", ".[a]", ".[a])")
   note = each("[1, 2]", "[who? Me.²]", "[a\nb]", "¹，²", "[{"1".repeat(41)}]")
-  expect cut("ab{ending}{note} cd", each(2, 3)) == "ab|{ending}{note}|cd"
+  expect marked("ab{ending}{note} cd", each(2, 3)) == "ab|{ending}{note}|cd"
 }
 
 test "brackets that are no stop's note can be cut" {
-  expect cut("Lee[ab cd]", 7) == "Lee[ab|cd]"
-  expect cut("Go. [ab cd]", 7) == "Go. [ab|cd]"
-  expect cut("Go.[ab c](d)", 7) == "Go.[ab|c](d)"
-  expect cut("Go.†[ab cd]", 7) == "Go.†[ab|cd]"
-  expect cut("好。「[ab cd]", 5) == "好。|「[ab|cd]"
-  expect cut("Go.\n\n)[ab cd]", 5) == "Go.|)[ab|cd]"
+  expect marked("Lee[ab cd]", 7) == "Lee[ab|cd]"
+  expect marked("Go. [ab cd]", 7) == "Go. [ab|cd]"
+  expect marked("Go.[ab c](d)", 7) == "Go.[ab|c](d)"
+  expect marked("Go.†[ab cd]", 7) == "Go.†[ab|cd]"
+  expect marked("好。「[ab cd]", 5) == "好。|「[ab|cd]"
+  expect marked("Go.\n\n)[ab cd]", 5) == "Go.|)[ab|cd]"
 }

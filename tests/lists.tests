@@ -1,5 +1,5 @@
 import ../sentences
-import ./helpers { expect_split, marked, reasons, spans }
+import ./helpers { expect_breaks, expect_split, marked, reasons, spans }
 
 test "a label stays with its item" {
   expect_split(
@@ -115,7 +115,7 @@ test "clauses with a letter and a bracket come apart at their stops" {
   expect reasons(contract) == "full_stop full_stop end_of_text"
   expect reasons("(a) Is it paid? (b) Is it signed! (iv) Yes.")
     == "question exclamation end_of_text"
-  expect_full_stop(
+  expect_breaks(
     each(
       "a) The buyer pays.|b) The seller delivers.",
       "(i) the buyer pays.|(ii) the seller delivers.",
@@ -124,23 +124,20 @@ test "clauses with a letter and a bracket come apart at their stops" {
       "(a) It rose.[1]|(b) It fell.",
       "(a) The buyer pays the max. amount.|(b) The seller delivers.",
       "See subs.|(b) of the Act.",
-    )
+    ),
+    "full_stop",
   )
 }
 
 test "so do those with a letter and a period, after another such clause" {
-  expect_full_stop(
+  expect_breaks(
     each(
       "a. The buyer pays.|b. The seller delivers.",
       "i. the buyer pays.|ii. the seller delivers.",
       "It is agreed. a.|The buyer pays.",
-    )
+    ),
+    "full_stop",
   )
-}
-
-fn expect_full_stop(example: Str) {
-  expect_split(example)
-  expect reasons(example.replace("|", " ")) == "full_stop end_of_text"
 }
 
 test "a lettered label begins no sentence where a number wouldn't" {

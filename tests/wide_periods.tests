@@ -1,5 +1,5 @@
 import ../sentences
-import ./helpers { expect_unspaced_split, reasons }
+import ./helpers { expect_unspaced_split, marked, reasons }
 
 test "a wide period ends a Japanese sentence before a digit" {
   example = "本研究は重要である．|{each("2020", "２０２０")}年に調査を行った．|結果を示す．"
@@ -44,6 +44,5 @@ test "a number stays whole after a quote that opens a second quotation, with any
 }
 
 test "a limit can cut after a wide period that's no number's" {
-  pieces = sentences.split("雨（雨（雨）．2020）", max_length: 7)
-  expect pieces.map(piece => piece.text).join("|") == "雨（雨（雨）．|2020）"
+  expect marked("雨（雨（雨）．2020）", 7) == "雨（雨（雨）．|2020）"
 }
