@@ -1,4 +1,4 @@
-import ./helpers { expect_split, marked, reasons }
+import ./helpers { expect_breaks, expect_split, marked, reasons }
 
 test "a stop inside an aside doesn't end the sentence around it" {
   expect_split(
@@ -74,6 +74,12 @@ test "after an abbreviation, a bracket that has a stop last in it begins a sente
   head = each(abbreviated)
   expect_split("{head}|{opener}See below{ending}{closer}|It's new.")
   expect_split("{head} {opener}see below{ending}{closer}")
+}
+
+test "a stop is last in its bracket behind a smiley or a joined symbol, but not a spaced one" {
+  expect_breaks("Ask Acme Inc.|(The firm left! :) )|We stayed.", "abbreviation exclamation")
+  expect_breaks("Ask Acme Inc.|(The firm left.[1]†)|We stayed.", "abbreviation full_stop")
+  expect_split("Ask Acme Inc. (The firm left. 😀)|We stayed.")
 }
 
 test "a bracket is weighed as before if it's unclosed, of another kind, or after no abbreviation" {

@@ -1,5 +1,5 @@
 import ../sentences { Profile, Sentence }
-import ./helpers { marked, reasons, set_of }
+import ./helpers { marked, reasons, set_of, spans }
 
 test "each piece has its own span, without the white space at a cut" {
   expect sentences.split("We packed the car, and then we drove to the sea.", max_length: 20) == [
@@ -133,4 +133,8 @@ test "brackets that are no stop's note can be cut" {
   expect marked("Go.†[ab cd]", 7) == "Go.†[ab|cd]"
   expect marked("好。「[ab cd]", 5) == "好。|「[ab|cd]"
   expect marked("Go.\n\n)[ab cd]", 5) == "Go.|)[ab|cd]"
+}
+
+test "a note is held to its stop across a smiley and a spaced closing quote" {
+  expect spans("“It rose. :) ”[a b] We left.", 10) == [(0, 5), (6, 10), (10, 23), (24, 32)]
 }

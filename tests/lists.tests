@@ -1,5 +1,7 @@
-import ../sentences
-import ./helpers { expect_breaks, expect_split, marked, reasons, spans }
+import ../sentences { Profile }
+import ./helpers {
+  expect_breaks, expect_split, expect_split_with, marked, reasons, reasons_with, set_of, spans,
+}
 
 test "a label stays with its item" {
   expect_split(
@@ -164,4 +166,32 @@ test "nor does a letter that may be no label" {
       "好！(a) The buyer pays.",
     )
   )
+}
+
+test "a label is found behind opening marks, and after a smiley" {
+  expect_breaks(
+    each("It rained.|“(b) The seller delivers.”", "It rained.|*(b) We left.*"),
+    "full_stop",
+  )
+
+  expect_breaks("It was great! :)|(b) We left.", "exclamation")
+  expect_split("It rained... (b) The seller delivers.")
+}
+
+test "a profile is asked about the number 1, and not about a label or the word after it" {
+  others = Profile { starters: set_of("Terms a"), ordinal_words: set_of("Oktober a") }
+  expect_split_with(others, "Es gilt ab 3.|{each("(a)", "a)")} Oktober kommt.")
+  expect reasons_with(others, "Es gilt ab 3. (a) Oktober kommt.") == "full_stop end_of_text"
+  expect_split_with(others, "Ask Widget Inc. (a) Terms apply.")
+
+  one = Profile { starters: set_of("1"), ordinal_words: set_of("1") }
+  expect_split_with(one, "Es gilt ab 3. a) Oktober kommt.")
+  expect_split_with(one, "Ask Widget Inc.|a) Terms apply.")
+  expect_split_with(one, "a. Ask Widget Inc.|{each("b", "ii")}. Terms apply.")
+}
+
+test "a limit keeps the break between two clauses" {
+  text = "(a) The buyer pays, and signs. (b) Both go."
+  expect marked(text, 20) == "(a) The buyer pays,|and signs.|(b) Both go."
+  expect reasons(text, 20) == "too_long full_stop end_of_text"
 }

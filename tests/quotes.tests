@@ -1,4 +1,4 @@
-import ./helpers { expect_split, expect_unspaced_split, marked, reasons, spans }
+import ./helpers { expect_breaks, expect_split, expect_unspaced_split, marked, reasons, spans }
 
 test "closing quotes and brackets stay with the sentence that they close" {
   expect_split(
@@ -189,4 +189,9 @@ test "a curly quote can begin a word once no quotation of its style is open" {
     each("“Go.”", "“Say “go” now.”", "„Geh.“", "„Sag „geh“ doch.“", "„Sag “go” doch.“", "‘Go.")
   expect_split("{closed}|Han gick.|”Nej”, sa hon.")
   expect_split("{each("‘Go.’", "‚Geh.‘", "“Go.")}|好。|’她来了。")
+}
+
+test "an English quotation and a German one can nest either way round" {
+  expect_breaks("„Er sagte “go.|Now.”|Dann ging er.“|Sie blieb.", "full_stop full_stop full_stop")
+  expect_breaks("“He said „Geh.|Jetzt.“ and left.”|We stayed.", "full_stop full_stop")
 }

@@ -1,5 +1,5 @@
 import ../sentences
-import ./helpers { expect_unspaced_split, marked, reasons }
+import ./helpers { expect_split, expect_unspaced_split, marked, reasons, spans }
 
 test "a wide period ends a Japanese sentence before a digit" {
   example = "本研究は重要である．|{each("2020", "２０２０")}年に調査を行った．|結果を示す．"
@@ -45,4 +45,15 @@ test "a number stays whole after a quote that opens a second quotation, with any
 
 test "a limit can cut after a wide period that's no number's" {
   expect marked("雨（雨（雨）．2020）", 7) == "雨（雨（雨）．|2020）"
+}
+
+test "a straight or German quote that closes makes it a full stop, and a Latin letter doesn't" {
+  expect spans(`他说："走。"．５人来了。`) == [(0, 20), (20, 35)]
+  expect spans("„Geh“．５ Leute") == [(0, 12), (12, 21)]
+  expect_split("値はx．５だ。")
+}
+
+test "a limit keeps the break at a wide full stop" {
+  expect marked("これである．2020年です", 6) == "これである．|2020年で|す"
+  expect reasons("これである．2020年です", 6) == "full_stop too_long end_of_text"
 }
