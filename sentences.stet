@@ -14,7 +14,7 @@ import ./src/lines
 import ./src/lists
 import ./src/marks
 import ./src/notes
-import ./src/pieces
+import ./src/tokens
 import ./src/profiles { OwnWords }
 import ./src/quotes { Quotes }
 import ./src/reasons
@@ -79,7 +79,7 @@ fn split_by(text: Str, own: OwnWords) -> List<Sentence> {
     invariant start <= word_end <= at <= text.size and text.is_boundary(word_end)
     invariant at == text.size or has_ink_at(text, at)
     invariant at < text.size or start == at
-    invariant not is_closer or pieces.is_mark_at(text, at)
+    invariant not is_closer or tokens.is_mark_at(text, at)
     invariant every i, sentence in found {
       is_part_of(text, sentence) and is_gap(text, end_of_first(found, i), sentence.start)
     }
@@ -94,7 +94,7 @@ fn split_by(text: Str, own: OwnWords) -> List<Sentence> {
     invariant every sentence in found { not cuts_number(text, sentence.end) }
     invariant keeps_wide_numbers(text, found, survey.quotes)
 
-    // Nor a note, and no piece begins in one.
+    // Nor a note, and no token begins in one.
     invariant every sentence in found { not notes.cuts_note(text, sentence.end) }
     invariant not notes.cuts_note(text, at)
 
@@ -114,13 +114,13 @@ fn split_by(text: Str, own: OwnWords) -> List<Sentence> {
       fits_gap(last.reason, text, last.end, start)
     }
 
-    piece = if is_closer { pieces.closer_at(text, at, word_end) } else { pieces.piece_at(text, at) }
-    word_end = piece.word_end
-    end = piece.end
+    token = if is_closer { tokens.closer_at(text, at, word_end) } else { tokens.token_at(text, at) }
+    word_end = token.word_end
+    end = token.end
     at = spacing.skip_space(text, end)
     is_closer = survey.quotes.closes_at(text, at, is_joined: at == end)
       or survey.is_tail(text, at)
-      or pieces.is_stops_smiley(text, at, word_end)
+      or tokens.is_stops_smiley(text, at, word_end)
 
     gap = Gap { start, word_end, end, next: at, is_closer }
     if reason_to_end(text, gap, survey, own) is some(reason) {
@@ -185,7 +185,7 @@ fn pieces_of(text: Str, sentence: Sentence, places: Places, max_length: Size) ->
   claim every i in 1..result.size { result[i - 1].reason == :too_long }
   claim has_sound_breaks(text, result)
   claim keeps_within(text, result, places, max_length)
-  claim if not pieces.cuts_wide_number(text, sentence.end, places.quotes) {
+  claim if not tokens.cuts_wide_number(text, sentence.end, places.quotes) {
     keeps_wide_numbers(text, result, places.quotes)
   }
 
@@ -318,7 +318,7 @@ fn Survey.of(text: Str) -> Survey {
 }
 
 fn Survey.is_tail(self, text: Str, at: Size) -> Bool {
-  claim if result and has_ink_at(text, at) { pieces.is_mark_at(text, at) }
+  claim if result and has_ink_at(text, at) { tokens.is_mark_at(text, at) }
 
   char_at(text, at) is some(c)
     and (marks.is_symbol(c) or trailers.is_keycap_at(text, at))
@@ -348,8 +348,8 @@ fn reason_to_end(text: Str, gap: Gap, survey: Survey, own: OwnWords) -> Reason? 
   }
 
   claim if result is not none and is_gap(text, gap.end, gap.next) {
-    not pieces.parts_numbers_period_from_digit(text, gap.end)
-      and not pieces.cuts_wide_number(text, gap.end, survey.quotes)
+    not tokens.parts_numbers_period_from_digit(text, gap.end)
+      and not tokens.cuts_wide_number(text, gap.end, survey.quotes)
   }
 
   claim if result is not none and gap.is_closer {
@@ -357,10 +357,10 @@ fn reason_to_end(text: Str, gap: Gap, survey: Survey, own: OwnWords) -> Reason? 
   }
 
   Gap { start, word_end, end, next, is_closer } = gap
-  proof pieces.digits_are_ink(char_at(text, end) else ' ')
+  proof tokens.digits_are_ink(char_at(text, end) else ' ')
   if next == text.size { return :end_of_text }
   if spacing.has_blank_line(text, end, next) { return :blank_line }
-  if is_closer or pieces.is_inside_number(text, end, survey.quotes) { return none }
+  if is_closer or tokens.is_inside_number(text, end, survey.quotes) { return none }
   if survey.item_starts.has(next) { return :list_item }
 
   (sentence, closers, rest) = (text[start..word_end], text[word_end..end], text[next..])
@@ -477,13 +477,13 @@ spec fn is_gap(text: Str, start: Int, end: Int) -> Bool {
 
 // True on each side of the period in 3.14.
 spec fn cuts_number(text: Str, at: Size) -> Bool {
-  pieces.parts_digit_from_ink(text, at) or pieces.parts_numbers_period_from_digit(text, at)
+  tokens.parts_digit_from_ink(text, at) or tokens.parts_numbers_period_from_digit(text, at)
 }
 
 // No break falls between the period and the digit of ．５, after a quote that isn't taken to close.
 spec fn keeps_wide_numbers(text: Str, found: [Sentence], found_quotes: Quotes) -> Bool {
   every sentence in found {
-    not pieces.cuts_wide_number(text, sentence.end, found_quotes)
+    not tokens.cuts_wide_number(text, sentence.end, found_quotes)
   }
 }
 

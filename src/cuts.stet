@@ -2,7 +2,7 @@
 import unicode
 import ./marks
 import ./notes { cuts_note, is_inside_note }
-import ./pieces
+import ./tokens
 import ./quotes { Quotes }
 import ./smileys
 import ./spacing { char_at, char_before, has_ink_at, is_white }
@@ -31,7 +31,7 @@ fn held_by_notes(text: Str, found: Quotes) -> Set<Size> {
     invariant every done in 0..at { held.has(done) or not cuts_note(text, done) }
     decreases text.size - at
 
-    end = pieces.char_end(text, at)
+    end = tokens.char_end(text, at)
     proof notes.no_note_in_char(text, at, end)
     at = if marks.is_stop(c) { last_note_end(text, end, c, found) } else { end }
     for inside in end..at {
@@ -87,7 +87,7 @@ fn last_note_end(text: Str, stop_end: Size, stop: Char, found: Quotes) -> Size {
       break
     }
 
-    next = pieces.char_end(text, at)
+    next = tokens.char_end(text, at)
     prove not marks.is_stop(c)
     proof notes.no_stop_no_note(text, at, next)
     at = next
@@ -151,7 +151,7 @@ fn Places.allows(self, text: Str, at: Size, end: Size) -> Bool {
 
   claim if @is_plain_place(text, at, end) { result }
   claim if result { text.is_boundary(at) and not cuts_note(text, at) }
-  claim if result { not pieces.cuts_wide_number(text, at, @quotes) }
+  claim if result { not tokens.cuts_wide_number(text, at, @quotes) }
   claim if result {
     spacing.skip_space(text, at) < end and is_safe(text, at, spacing.skip_space(text, at))
   }
@@ -161,7 +161,7 @@ fn Places.allows(self, text: Str, at: Size, end: Size) -> Bool {
   if spacing.is_space(before) or marks.is_combining(after) { return false }
   if unicode.is_digit(before) and is_numbers_period(text, at) { return false }
   last = at - before.utf8_size()
-  if is_numbers_period(text, last) and not pieces.is_wide_full_stop(text, last, @quotes) {
+  if is_numbers_period(text, last) and not tokens.is_wide_full_stop(text, last, @quotes) {
     return false
   }
 
@@ -228,7 +228,7 @@ pub spec fn is_safe(text: Str, at: Size, next: Size) -> Bool {
   opaque
 
   not cuts_off_mark(text, at)
-    and (not cuts_at_period(text, at) or pieces.may_be_full_stop(text, at - 3))
+    and (not cuts_at_period(text, at) or tokens.may_be_full_stop(text, at - 3))
     and (not quotes.is_closing_mark(text, next, at == next) or quotes.is_inside_word(text, at))
 }
 
@@ -241,11 +241,11 @@ spec fn cuts_at_period(text: Str, at: Size) -> Bool {
   (unicode.is_digit(char_before(text, at) else ' ')
       and (has_point(text, at, at + 1, '.') or has_point(text, at, at + 3, '．')))
     or has_point(text, at - 1, at, '.')
-    or (has_point(text, at - 3, at, '．') and not pieces.is_plain_full_stop(text, at - 3))
+    or (has_point(text, at - 3, at, '．') and not tokens.is_plain_full_stop(text, at - 3))
 }
 
 spec fn has_point(text: Str, start: Int, end: Int, point: Char) -> Bool {
   char_at(text, start) == point
-    and pieces.is_digit(char_at(text, end))
+    and tokens.is_digit(char_at(text, end))
     and not unicode.is_letter(char_before(text, start) else ' ')
 }

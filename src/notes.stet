@@ -1,7 +1,7 @@
 // Reads notes, such as [12], [citation needed] and ¹⁻³.
 import unicode
 import ./marks
-import ./pieces
+import ./tokens
 import ./spacing { char_at, char_before, has_no_blank_line, is_unbroken }
 
 // Returns the end of the row of notes that begins at `from`, which may be empty.
@@ -9,7 +9,7 @@ pub fn past_row(text: Str, from: Size) -> Size {
   proved require text.is_boundary(from)
 
   claim from <= result and text.is_boundary(result) and is_unbroken(text, from, result)
-  claim result == from or not pieces.is_digit(char_before(text, result))
+  claim result == from or not tokens.is_digit(char_before(text, result))
   claim is_inside_note(text, from) or not cuts_note(text, result)
 
   var end = from
@@ -31,7 +31,7 @@ pub fn end_of(text: Str, start: Size) -> Size? {
     start < end and text.is_boundary(end) and is_unbroken(text, start, end)
   }
 
-  claim if result is some(end) { not pieces.is_digit(char_before(text, end)) }
+  claim if result is some(end) { not tokens.is_digit(char_before(text, end)) }
   claim if not is_inside_note(text, start) { not cuts_note(text, result else start) }
 
   first = try char_at(text, start)
@@ -64,7 +64,7 @@ fn bracketed_end(text: Str, start: Size) -> Size? {
 
     c = char_at(text, at) else continue
     if c == ']' {
-      end = pieces.char_end(text, at)
+      end = tokens.char_end(text, at)
 
       // A note has no bracket in it, so it can only end here.
       prove end == at + 1 and is_barred(c)
@@ -104,7 +104,7 @@ fn raised_end(text: Str, start: Size) -> Size {
   claim start < result and is_raised_note(text, start, result)
   claim every end in result + 1..text.size + 1 { not is_raised_note(text, start, end) }
 
-  var end = pieces.char_end(text, start)
+  var end = tokens.char_end(text, start)
   for at in end..text.size {
     invariant every done in end..at {
       if char_at(text, done) is some(c) {
@@ -114,7 +114,7 @@ fn raised_end(text: Str, start: Size) -> Size {
 
     c = char_at(text, at) else continue
     if marks.is_raised_digit(c) {
-      end = pieces.char_end(text, at)
+      end = tokens.char_end(text, at)
     } else if not marks.is_comma_or_dash(c) {
       break
     }

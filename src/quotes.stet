@@ -3,7 +3,7 @@ part proofs/quotes
 
 import unicode
 import ./marks
-import ./pieces
+import ./tokens
 import ./smileys
 import ./spacing { char_at, char_before, has_no_blank_line, is_white }
 import ./words
@@ -255,7 +255,7 @@ pub fn Quotes.closes_at(self, text: Str, at: Size, is_joined: Bool) -> Bool {
   proved require @are_found_in(text)
 
   claim if is_closing_mark(text, at, is_joined) { result }
-  claim if result { pieces.is_mark_at(text, at) }
+  claim if result { tokens.is_mark_at(text, at) }
   claim if result and is_before_wide_number(text, at) { may_end_quotation(text, at) }
   claim if is_joined { result == @takes_to_close(text, at) }
 
@@ -362,7 +362,7 @@ spec fn is_before_wide_number(text: Str, at: Size) -> Bool {
   char_at(text, at) is some(c)
     and unicode.category(c) is not :close_punctuation | :final_punctuation
     and char_after(text, at) == '．'
-    and pieces.is_digit(char_at(text, at + c.utf8_size() + 3))
+    and tokens.is_digit(char_at(text, at + c.utf8_size() + 3))
 }
 
 // A straight or German quote that's attached, and comes after a quote that it could close.

@@ -1,6 +1,6 @@
 // Finds each word of a sample, by the same rule as `words.split_last_word`.
 import ./marks
-import ./pieces
+import ./tokens
 import ./spacing { char_at, char_before }
 
 // Returns where the first word from this position on starts and ends.
@@ -15,7 +15,7 @@ pub fn find_word(text: Str, from: Size) -> (Size, Size)? {
   }
 
   start = try find_word_part(text, from)
-  var end = pieces.char_end(text, start)
+  var end = tokens.char_end(text, start)
   for at in end..text.size {
     invariant is_word_part_before(text, end)
     invariant every done in start..max(at, end) { not parts_words(text, done) }
@@ -23,7 +23,7 @@ pub fn find_word(text: Str, from: Size) -> (Size, Size)? {
 
     c = char_at(text, at) else continue
     if marks.is_word_part(c) {
-      end = pieces.char_end(text, at)
+      end = tokens.char_end(text, at)
     } else if not (c is '\'' | '’' or (c == '.' and text.get(at + 1) != '.')) {
       break
     }

@@ -1,7 +1,7 @@
 // Reads the trailers: what may be joined to a stop without hiding it.
 import ./marks
 import ./notes { cuts_note, is_inside_note }
-import ./pieces
+import ./tokens
 import ./smileys
 import ./spacing { char_at, is_unbroken }
 
@@ -39,7 +39,7 @@ fn marks_end(text: Str, start: Size) -> Size? {
   claim every at in start..(result else start) { is_plain_at(text, at) }
 
   first = try char_at(text, start)
-  if marks.is_trailer(first) { return pieces.char_end(text, start) }
+  if marks.is_trailer(first) { return tokens.char_end(text, start) }
   if first != '[' {
     return smileys.end_of(text, start) else ornaments_end(text, start)
   }

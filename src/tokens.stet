@@ -1,4 +1,5 @@
-// Cuts a text into pieces. A sentence is a run of whole pieces, so it can only end where one does.
+// Reads a text a token at a time. A sentence is a run of whole tokens, so it can only end where one
+// does.
 import unicode
 import ./marks
 import ./notes { cuts_note }
@@ -7,26 +8,26 @@ import ./smileys
 import ./spacing { char_at, char_before, has_ink_at, is_unbroken }
 import ./trailers
 
-// If a piece ends with a stop and its trailers, `word_end` is just after that stop. Otherwise it's
-// the piece's end.
-pub data Piece { word_end: Size, end: Size }
+// If a token ends with a stop and its trailers, `word_end` is just after that stop. Otherwise it's
+// the token's end.
+pub data Token { word_end: Size, end: Size }
 
-// Reads the piece that begins at `start`. It runs to the next white space that isn't inside a
+// Reads the token that begins at `start`. It runs to the next white space that isn't inside a
 // stop's note, unless a stop that needs no space after it comes first.
-pub fn piece_at(text: Str, start: Size) -> Piece {
+pub fn token_at(text: Str, start: Size) -> Token {
   proved require text.is_boundary(start)
 
   claim start <= result.word_end <= result.end
   claim text.is_boundary(result.word_end) and text.is_boundary(result.end)
   claim if has_ink_at(text, start) {
-    start < result.word_end and is_piece(text, start, result.end)
+    start < result.word_end and is_token(text, start, result.end)
   }
 
   claim cuts_note(text, start) or not cuts_note(text, result.end)
 
   var word_end = start, end = start
   while char_at(text, end) is some(c) and not spacing.is_space(c) {
-    // The piece so far has no blank line.
+    // The token so far has no blank line.
     invariant is_unbroken(text, start, end)
 
     // A stop is read together with its notes, so no step ends among them.
@@ -41,31 +42,31 @@ pub fn piece_at(text: Str, start: Size) -> Piece {
     }
 
     if marks.is_wide_stop(c) {
-      return Piece { word_end, end: notes.past_row(text, word_end) }
+      return Token { word_end, end: notes.past_row(text, word_end) }
     }
 
     end = if marks.is_stop(c) { trailers.past_row(text, word_end) } else { word_end }
   }
 
-  Piece { word_end, end }
+  Token { word_end, end }
 }
 
 // Reads the closing mark, tail or smiley at `start`, which follows the word that ends at
-// `word_end`. It's a piece by itself, since the next sentence may be joined to it, as in
+// `word_end`. It's a token by itself, since the next sentence may be joined to it, as in
 // 「はい。」彼は.
-pub fn closer_at(text: Str, start: Size, word_end: Size) -> Piece {
+pub fn closer_at(text: Str, start: Size, word_end: Size) -> Token {
   proved require start < text.size and text.is_boundary(start)
 
   claim result.word_end == word_end and start < result.end and text.is_boundary(result.end)
-  claim if is_mark_at(text, start) { is_piece(text, start, result.end) }
+  claim if is_mark_at(text, start) { is_token(text, start, result.end) }
   claim if is_mark_at(text, start) { cuts_note(text, start) or not cuts_note(text, result.end) }
 
-  if smileys.end_of(text, start) is some(smiley_end) { return Piece { word_end, end: smiley_end } }
+  if smileys.end_of(text, start) is some(smiley_end) { return Token { word_end, end: smiley_end } }
 
-  // A keycap's digit takes the next character along, so that no piece ends inside a number.
+  // A keycap's digit takes the next character along, so that no token ends inside a number.
   last = if trailers.is_keycap_at(text, start) { start + 1 } else { start }
   end = char_end(text, last)
-  Piece {
+  Token {
     word_end,
     end: if follows_stop(text, word_end) { notes.past_row(text, end) } else { end },
   }
@@ -129,9 +130,9 @@ pub fn is_wide_full_stop(text: Str, at: Int, found: Quotes) -> Bool {
     or found.closes_at(text, at - before.utf8_size(), is_joined: true)
 }
 
-// The claims about pieces and numbers are written in these terms.
+// The claims about tokens and numbers are written in these terms.
 
-pub spec fn is_piece(text: Str, start: Size, end: Size) -> Bool {
+pub spec fn is_token(text: Str, start: Size, end: Size) -> Bool {
   start < end
     and text.is_boundary(end)
     and is_unbroken(text, start, end)
