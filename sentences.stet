@@ -7,6 +7,7 @@ must only panic explicitly
 part src/proofs/sentences
 
 import ./src/asides { Asides }
+import ./src/chars { char_at, count_chars }
 import ./src/cuts { Places }
 import ./src/endings
 import ./src/learning
@@ -14,12 +15,12 @@ import ./src/lines
 import ./src/lists
 import ./src/marks
 import ./src/notes
-import ./src/tokens
 import ./src/profiles { OwnWords }
 import ./src/quotes { Quotes }
 import ./src/reasons
-import ./src/spacing { char_at, has_ink_at, has_no_blank_line, holds_blank_line }
+import ./src/spacing { has_ink_at, has_no_blank_line, holds_blank_line }
 import ./src/tails
+import ./src/tokens
 import ./src/trailers
 
 pub type Reason = reasons.Reason
@@ -180,7 +181,7 @@ fn pieces_of(text: Str, sentence: Sentence, places: Places, max_length: Size) ->
 
   claim result.size > 0 and result[0].start == sentence.start
   claim ends_alike(result[result.size - 1], sentence)
-  claim result.size == 1 or cuts.length_of(text, sentence.start, sentence.end) > max_length
+  claim result.size == 1 or count_chars(text, sentence.start, sentence.end) > max_length
   claim every piece in result { is_sound(text, piece) }
   claim every i in 1..result.size { result[i - 1].reason == :too_long }
   claim has_sound_breaks(text, result)
@@ -443,7 +444,7 @@ spec fn only_adds_breaks(
 spec fn is_last_piece(text: Str, piece: Sentence, sentence: Sentence, max_length: Size) -> Bool {
   ends_alike(piece, sentence)
     and (piece.start == sentence.start
-      or 0 < max_length < cuts.length_of(text, sentence.start, sentence.end))
+      or 0 < max_length < count_chars(text, sentence.start, sentence.end))
 }
 
 spec fn ends_alike(a: Sentence, b: Sentence) -> Bool { a.end == b.end and a.reason == b.reason }

@@ -1,5 +1,6 @@
 // Recognizes abbreviations and initials.
 import unicode
+import ./chars { last_char }
 import ./english
 import ./marks
 import ./profiles { OwnWords }
@@ -17,7 +18,7 @@ pub fn kind_at_end(text: Str, own: OwnWords) -> Kind? {
   if word.is_empty() { return none }
   if words.is_capital_letter(word) {
     // The letter isn't an initial in 20°C, AT&T or I/O.
-    return if words.last_char(before) is some('°' | '&' | '/') { none } else { :initials }
+    return if last_char(before) is some('°' | '&' | '/') { none } else { :initials }
   }
 
   lowercase = unicode.lower(word)
@@ -74,7 +75,7 @@ fn ends_with_own_compound(text: Str, last_word: Str, own: Set<Text>) -> Bool {
 
   (_, ink) =
     unicode.split_suffix_where(text.last_bytes(longest_compound), c => not spacing.is_space(c))
-  var rest = ink, previous = words.last_char(text.first_bytes(text.size - ink.size))
+  var rest = ink, previous = last_char(text.first_bytes(text.size - ink.size))
   while rest.size > last_word.size {
     decreases rest.size
 
@@ -99,6 +100,6 @@ fn is_dotted(word: Str) -> Bool {
   parts.size > 1
     and parts.any(part => part.char_count() == 1)
     and parts.all(
-      part => part.char_count() <= 3 and words.last_char(part) is some(c) and unicode.is_letter(c)
+      part => part.char_count() <= 3 and last_char(part) is some(c) and unicode.is_letter(c)
     )
 }

@@ -1,10 +1,11 @@
 // Finds the asides: brackets that open in the middle of a sentence. A stop inside one doesn't end
 // the sentence around it.
+import ./chars { char_at, char_end }
 import ./marks
-import ./tokens
 import ./quotes { Quotes }
 import ./smileys
-import ./spacing { char_at }
+import ./spacing
+import ./tokens
 import ./trailers
 
 // From just after `at`, the innermost bracket is the one that opened at `opener`.
@@ -28,10 +29,10 @@ pub fn Asides.find(text: Str, quotes: Quotes, tails: Set<Size>) -> Asides {
   spacing.each_char(text, (at, c, is_new_paragraph) => {
     if is_new_paragraph { open.clear() }
     if (may_have_smileys or not open.is_empty()) and at >= ending_end and marks.is_stop(c) {
-      ending_end = past_closers(text, trailers.past_row(text, tokens.char_end(text, at)), quotes)
+      ending_end = past_closers(text, trailers.past_row(text, char_end(text, at)), quotes)
       tail_start = ending_end
     } else if at > 0 and at == ending_end and tails.has(at) {
-      ending_end = past_closers(text, tokens.char_end(text, at), quotes)
+      ending_end = past_closers(text, char_end(text, at), quotes)
     }
 
     if not marks.is_bracket(c) or (at < ending_end and smileys.is_mouth_at(text, at)) { return }
@@ -61,7 +62,7 @@ fn past_closers(text: Str, from: Size, quotes: Quotes) -> Size {
     next = spacing.skip_space(text, end)
     if spacing.has_blank_line(text, end, next) { break }
     if quotes.closes_at(text, next, is_joined: next == end) {
-      end = trailers.past_row(text, tokens.char_end(text, next))
+      end = trailers.past_row(text, char_end(text, next))
     } else {
       end = smileys.end_of(text, next) else return next
     }

@@ -1,11 +1,12 @@
 // Finds where to cut a sentence that's too long.
 import unicode
+import ./chars { char_at, char_before, char_end, count_chars }
 import ./marks
 import ./notes { cuts_note, is_inside_note }
-import ./tokens
 import ./quotes { Quotes }
 import ./smileys
-import ./spacing { char_at, char_before, has_ink_at, is_white }
+import ./spacing { has_ink_at, is_white }
+import ./tokens
 import ./trailers
 
 // What has to be found in the text as a whole, to know where it can be cut.
@@ -31,7 +32,7 @@ fn held_by_notes(text: Str, found: Quotes) -> Set<Size> {
     invariant every done in 0..at { held.has(done) or not cuts_note(text, done) }
     decreases text.size - at
 
-    end = tokens.char_end(text, at)
+    end = char_end(text, at)
     proof notes.no_note_in_char(text, at, end)
     at = if marks.is_stop(c) { last_note_end(text, end, c, found) } else { end }
     for inside in end..at {
@@ -87,7 +88,7 @@ fn last_note_end(text: Str, stop_end: Size, stop: Char, found: Quotes) -> Size {
       break
     }
 
-    next = tokens.char_end(text, at)
+    next = char_end(text, at)
     prove not marks.is_stop(c)
     proof notes.no_stop_no_note(text, at, next)
     at = next
@@ -107,16 +108,16 @@ pub fn Places.first_cut(self, text: Str, start: Size, end: Size, max_length: Siz
   proved require @are_found_in(text)
 
   claim if result is some(cut) { start < cut < end and @allows(text, cut, end) }
-  claim result is none or length_of(text, start, end) > max_length
+  claim result is none or count_chars(text, start, end) > max_length
   claim @is_short_enough(text, start, result else end, max_length)
 
   var best: Size? = none, best_kind = Kind.between_characters, length = 0
   for at in start..end {
-    invariant length == length_of(text, start, at) and length <= at
+    invariant length == count_chars(text, start, at) and length <= at
     invariant if best is some(cut) {
       start < cut < at
         and @allows(text, cut, end)
-        and length_of(text, start, cut) <= length <= max_length
+        and count_chars(text, start, cut) <= length <= max_length
     } else {
       best_kind == :between_characters
         and every done in start + 1..at { not @is_plain_place(text, done, end) }
@@ -187,13 +188,6 @@ pub spec fn Places.are_found_in(self, text: Str) -> Bool {
     and every at in 0..text.size { @held_by_notes.has(at) or not cuts_note(text, at) }
 }
 
-// In code points.
-pub spec fn length_of(text: Str, start: Int, end: Int) -> Int {
-  opaque
-
-  range_list(start, end).count(at => 0 <= at < text.size and text.is_boundary(at))
-}
-
 // The piece is within the limit, or has nowhere to be cut.
 pub spec fn Places.is_short_enough(
   self,
@@ -204,7 +198,7 @@ pub spec fn Places.is_short_enough(
 ) -> Bool {
   opaque
 
-  length_of(text, start, end) <= max_length
+  count_chars(text, start, end) <= max_length
     or every at in start + 1..end { not @is_plain_place(text, at, end) }
 }
 
@@ -246,6 +240,6 @@ spec fn cuts_at_period(text: Str, at: Size) -> Bool {
 
 spec fn has_point(text: Str, start: Int, end: Int, point: Char) -> Bool {
   char_at(text, start) == point
-    and tokens.is_digit(char_at(text, end))
+    and chars.is_digit(char_at(text, end))
     and not unicode.is_letter(char_before(text, start) else ' ')
 }

@@ -1,6 +1,7 @@
 // Weighs a possible ending against the words around it.
 import unicode
 import ./abbreviations { Kind }
+import ./chars { first_char, last_char }
 import ./english
 import ./lists
 import ./marks { Stop }
@@ -10,7 +11,7 @@ import ./reasons { Reason }
 import ./smileys
 import ./spacing
 import ./trailers
-import ./words { NextWord, first_char }
+import ./words { NextWord }
 
 // A stop, and the part of its sentence that comes before it. It's quoted if a closing quote comes
 // after it.
@@ -104,10 +105,10 @@ fn begins_with_punctuation(rest: Str) -> Bool {
 
 fn ending_of(sentence: Str, closers: Str) -> Ending? {
   (before, stops) = unicode.split_suffix_where(sentence, marks.is_stop)
-  last = try words.last_char(stops)
+  last = try last_char(stops)
 
   // A stop ends nothing at the start of a sentence or a bracket, as in "... And", "[...]" or "(!)".
-  previous = try words.last_char(before)
+  previous = try last_char(before)
   if marks.is_opening_bracket(previous) { return none }
 
   // French puts a space before some stops, and an ellipsis may be spaced out as ". . .".

@@ -2,11 +2,12 @@
 part proofs/learning
 
 import unicode
+import ./chars { char_at, first_char }
 import ./english
 import ./marks
 import ./profiles { Profile }
 import ./scanning
-import ./spacing { char_at }
+import ./spacing
 import ./words
 
 // How a word was seen.
@@ -262,9 +263,7 @@ fn is_before_name(after_period: Str) -> Bool {
 }
 
 // A number is never learned, though a heading's "4." may always carry a period.
-fn begins_with_digit(word: Str) -> Bool {
-  words.first_char(word) is some(c) and unicode.is_digit(c)
-}
+fn begins_with_digit(word: Str) -> Bool { first_char(word) is some(c) and unicode.is_digit(c) }
 
 // Carrying a period isn't enough by itself, since some words only ever come last in a sentence.
 // "Amen" does, and so do most Korean verbs. Learning one would hide every ending that it makes.
@@ -277,7 +276,7 @@ fn is_abbreviation(word: Str, tally: Tally) -> Bool {
 }
 
 fn seems_to_go_on(word: Str, after_period: Str) -> Bool {
-  if words.first_char(after_period) is some(c) and marks.is_pause(c) { return true }
+  if first_char(after_period) is some(c) and marks.is_pause(c) { return true }
 
   next = words.next_word(spacing.after_gap(after_period) else return false)
   match next.case {

@@ -1,5 +1,6 @@
 // Finds the items of a list, which often have no stop to end them, and a period in their labels.
 import unicode
+import ./chars { first_char }
 import ./marks
 import ./spacing
 import ./words { NextWord }
@@ -69,11 +70,11 @@ fn marker_of(line: Str) -> Marker? {
   // A wide period needs no space after it, but ３．１４ is a number.
   (number, after_period) = word.cut_text("．")
   if after_period is some(item) and is_number_label(number) {
-    if unicode.is_digit(words.first_char(item) else ' ') { return none }
+    if unicode.is_digit(first_char(item) else ' ') { return none }
     return Marker { kind: :number, label: number }
   }
 
-  if not (words.first_char(rest) is some(' ' | '\t')) { return none }
+  if not (first_char(rest) is some(' ' | '\t')) { return none }
   if word.char_list() is [c] and is_bullet(c) { return Marker { kind: :bullet } }
 
   label = word.strip_suffix(".") else word.strip_suffix(")") else return none
@@ -116,7 +117,7 @@ fn mark_after_label(word: NextWord) -> Char? {
 
   var rest = word.rest
   mark = try rest.next_char()
-  is_spaced = words.first_char(rest) is some(c) and spacing.is_space(c)
+  is_spaced = first_char(rest) is some(c) and spacing.is_space(c)
   if mark == ')' or (mark == '.' and is_spaced) { mark } else { none }
 }
 

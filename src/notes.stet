@@ -1,15 +1,16 @@
 // Reads notes, such as [12], [citation needed] and ¹⁻³.
 import unicode
+import ./chars { char_at, char_before, char_end, count_chars }
 import ./marks
+import ./spacing { has_no_blank_line, is_unbroken }
 import ./tokens
-import ./spacing { char_at, char_before, has_no_blank_line, is_unbroken }
 
 // Returns the end of the row of notes that begins at `from`, which may be empty.
 pub fn past_row(text: Str, from: Size) -> Size {
   proved require text.is_boundary(from)
 
   claim from <= result and text.is_boundary(result) and is_unbroken(text, from, result)
-  claim result == from or not tokens.is_digit(char_before(text, result))
+  claim result == from or not chars.is_digit(char_before(text, result))
   claim is_inside_note(text, from) or not cuts_note(text, result)
 
   var end = from
@@ -31,7 +32,7 @@ pub fn end_of(text: Str, start: Size) -> Size? {
     start < end and text.is_boundary(end) and is_unbroken(text, start, end)
   }
 
-  claim if result is some(end) { not tokens.is_digit(char_before(text, end)) }
+  claim if result is some(end) { not chars.is_digit(char_before(text, end)) }
   claim if not is_inside_note(text, start) { not cuts_note(text, result else start) }
 
   first = try char_at(text, start)
@@ -64,7 +65,7 @@ fn bracketed_end(text: Str, start: Size) -> Size? {
 
     c = char_at(text, at) else continue
     if c == ']' {
-      end = tokens.char_end(text, at)
+      end = char_end(text, at)
 
       // A note has no bracket in it, so it can only end here.
       prove end == at + 1 and is_barred(c)
@@ -104,7 +105,7 @@ fn raised_end(text: Str, start: Size) -> Size {
   claim start < result and is_raised_note(text, start, result)
   claim every end in result + 1..text.size + 1 { not is_raised_note(text, start, end) }
 
-  var end = tokens.char_end(text, start)
+  var end = char_end(text, start)
   for at in end..text.size {
     invariant every done in end..at {
       if char_at(text, done) is some(c) {
@@ -114,7 +115,7 @@ fn raised_end(text: Str, start: Size) -> Size {
 
     c = char_at(text, at) else continue
     if marks.is_raised_digit(c) {
-      end = tokens.char_end(text, at)
+      end = char_end(text, at)
     } else if not marks.is_comma_or_dash(c) {
       break
     }
@@ -153,11 +154,6 @@ spec fn is_bracketed_note(text: Str, start: Int, end: Int) -> Bool {
     and 1 <= count_chars(text, start + 1, end - 1) <= 40
     and has_no_blank_line(text, start, end)
     and every at in start + 1..end - 1 { not is_barred(char_at(text, at) else ' ') }
-}
-
-// A user's release can't assume that `char_at` returns inside a closure, so this doesn't call it.
-spec fn count_chars(text: Str, start: Int, end: Int) -> Int {
-  range_list(start, end).count(at => 0 <= at < text.size and text.is_boundary(at))
 }
 
 spec fn is_barred(c: Char) -> Bool {

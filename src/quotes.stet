@@ -2,10 +2,11 @@
 part proofs/quotes
 
 import unicode
+import ./chars { char_at, char_before, last_char }
 import ./marks
-import ./tokens
 import ./smileys
-import ./spacing { char_at, char_before, has_no_blank_line, is_white }
+import ./spacing { has_no_blank_line, is_white }
+import ./tokens
 import ./words
 
 // A straight quote looks the same at both ends, and German closes with the marks that English and
@@ -232,7 +233,7 @@ fn follows_quoted_text(text: Str, opener: Size, at: Size) -> Bool {
   (quoted, after) = unicode.split_suffix_where(text[opener..at], marks.is_trailer)
   if after.char_list().any(c => c == ']' or marks.is_raised_digit(c)) { return true }
 
-  end = words.last_char(quoted) else return false
+  end = last_char(quoted) else return false
   marks.is_stop(end) or (marks.is_word_part(end) and last is not '\'' | '’')
 }
 
@@ -362,7 +363,7 @@ spec fn is_before_wide_number(text: Str, at: Size) -> Bool {
   char_at(text, at) is some(c)
     and unicode.category(c) is not :close_punctuation | :final_punctuation
     and char_after(text, at) == '．'
-    and tokens.is_digit(char_at(text, at + c.utf8_size() + 3))
+    and chars.is_digit(char_at(text, at + c.utf8_size() + 3))
 }
 
 // A straight or German quote that's attached, and comes after a quote that it could close.

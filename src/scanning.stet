@@ -1,7 +1,8 @@
 // Finds each word of a sample, by the same rule as `words.split_last_word`.
+import ./chars { char_at, char_before, char_end }
 import ./marks
+import ./spacing
 import ./tokens
-import ./spacing { char_at, char_before }
 
 // Returns where the first word from this position on starts and ends.
 pub fn find_word(text: Str, from: Size) -> (Size, Size)? {
@@ -15,7 +16,7 @@ pub fn find_word(text: Str, from: Size) -> (Size, Size)? {
   }
 
   start = try find_word_part(text, from)
-  var end = tokens.char_end(text, start)
+  var end = char_end(text, start)
   for at in end..text.size {
     invariant is_word_part_before(text, end)
     invariant every done in start..max(at, end) { not parts_words(text, done) }
@@ -23,7 +24,7 @@ pub fn find_word(text: Str, from: Size) -> (Size, Size)? {
 
     c = char_at(text, at) else continue
     if marks.is_word_part(c) {
-      end = tokens.char_end(text, at)
+      end = char_end(text, at)
     } else if not (c is '\'' | '’' or (c == '.' and text.get(at + 1) != '.')) {
       break
     }

@@ -1,6 +1,7 @@
 // Reads smileys, such as :) and ;-P.
 import unicode
-import ./spacing { char_at }
+import ./chars { char_at }
+import ./spacing
 
 // Returns the end of the smiley that begins at `start`, if one does.
 pub fn end_of(text: Str, start: Size) -> Size? {

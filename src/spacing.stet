@@ -3,38 +3,7 @@
 // A character is either space or "ink", which is everything else. A position in the middle of a
 // character is neither, so a search can move a byte at a time and still stop between characters.
 import unicode
-
-// Returns the character that starts at this position, if one does.
-pub fn char_at(text: Str, at: Int) -> Char? {
-  claim (result is not none) == (at < text.size and text.is_boundary(at))
-  claim if result is some(c) { utf8_whole(text, at) and Int(c) == utf8_point(text, at) }
-
-  proof {
-    if text.is_boundary(at) { utf8_chars_cut(text, at) }
-  }
-
-  (c, _) = try text.bytes.decode_char(at)
-  c
-}
-
-// Returns the character that ends at this position, which has to lie between two characters.
-pub fn char_before(text: Str, at: Size) -> Char? {
-  claim if 0 < at and text.is_boundary(at) { result is not none }
-  claim if result is some(c) {
-    any start in 0..at {
-      char_at(text, start) == c and every inside in start + 1..at { char_at(text, inside) is none }
-    }
-  }
-
-  proof {
-    if 0 < at and text.is_boundary(at) { prove text.is_boundary(text.first_bytes(at - 1).size) }
-  }
-
-  char_at(text, at - 1)
-    else char_at(text, at - 2)
-    else char_at(text, at - 3)
-    else char_at(text, at - 4)
-}
+import ./chars { char_at }
 
 // A byte order mark counts as space, so that a file's first sentence doesn't begin with one.
 pub fn is_space(c: Char) -> Bool {
@@ -208,31 +177,6 @@ pub spec fn is_unbroken(text: Str, start: Int, end: Int) -> Bool {
     if ends_line_at(text, first) {
       any at in first..end { has_ink_at(text, at) }
     }
-  }
-}
-
-// These lemmas keep the proofs of other modules short.
-
-// A character takes up its size in bytes, and no other begins inside it.
-proof fn char_has_its_size(text: Str, at: Int, c: Char) {
-  require char_at(text, at) == c
-
-  claim text.is_boundary(at + c.utf8_size())
-  claim every inside in at + 1..at + c.utf8_size() { char_at(text, inside) is none }
-}
-
-pub proof fn char_before_has_its_size(text: Str, end: Size, c: Char) {
-  require text.is_boundary(end) and char_before(text, end) == c
-
-  claim char_at(text, end - c.utf8_size()) == c
-
-  prove every start in 0..end {
-    if char_at(text, start) == c
-        and every inside in start + 1..end { char_at(text, inside) is none } {
-      start == end - c.utf8_size()
-    }
-  } by {
-    char_has_its_size(text, start, c)
   }
 }
 

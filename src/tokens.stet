@@ -1,11 +1,12 @@
 // Reads a text a token at a time. A sentence is a run of whole tokens, so it can only end where one
 // does.
 import unicode
+import ./chars { char_at, char_before, char_end }
 import ./marks
 import ./notes { cuts_note }
 import ./quotes { Quotes }
 import ./smileys
-import ./spacing { char_at, char_before, has_ink_at, is_unbroken }
+import ./spacing { has_ink_at, is_unbroken }
 import ./trailers
 
 // If a token ends with a stop and its trailers, `word_end` is just after that stop. Otherwise it's
@@ -84,21 +85,6 @@ fn follows_stop(text: Str, at: Size) -> Bool {
   char_before(text, at) is some(c) and marks.is_stop(c)
 }
 
-// Returns the end of the character at `start`.
-pub fn char_end(text: Str, start: Size) -> Size {
-  require start < text.size
-
-  claim start < result <= text.size and text.is_boundary(result)
-  claim every at in start + 1..result { not text.is_boundary(at) }
-  claim if text.is_boundary(start) { char_before(text, result) == char_at(text, start) }
-
-  for at in start + 1..text.size {
-    if text.is_boundary(at) { return at }
-  }
-
-  text.size
-}
-
 // Says whether a position comes just after a period that's inside a number, as in 3.14 or ３．１４.
 pub fn is_inside_number(text: Str, at: Size, found: Quotes) -> Bool {
   proved require found.are_found_in(text)
@@ -120,12 +106,12 @@ pub fn is_wide_full_stop(text: Str, at: Int, found: Quotes) -> Bool {
   proved require found.are_found_in(text)
 
   claim if is_plain_full_stop(text, at) { result }
-  claim if result and is_digit(char_at(text, at + 3)) { may_be_full_stop(text, at) }
+  claim if result and chars.is_digit(char_at(text, at + 3)) { may_be_full_stop(text, at) }
   claim if result { not cuts_wide_number(text, at + 3, found) }
 
   if char_at(text, at) != '．' { return false }
   before = char_before(text, at) else return false
-  proof spacing.char_before_has_its_size(text, at, before)
+  proof chars.char_before_has_its_size(text, at, before)
   marks.is_chinese_or_japanese_letter(before)
     or found.closes_at(text, at - before.utf8_size(), is_joined: true)
 }
@@ -144,11 +130,11 @@ pub spec fn is_mark_at(text: Str, at: Size) -> Bool {
   has_ink_at(text, at)
     and char_at(text, at) is some(c)
     and not marks.is_stop(c)
-    and (not is_digit(c) or trailers.is_keycap_at(text, at))
+    and (not chars.is_digit(c) or trailers.is_keycap_at(text, at))
 }
 
 pub spec fn parts_period_from_digit(text: Str, at: Size) -> Bool {
-  char_before(text, at) is some('.' | '．') and is_digit(char_at(text, at))
+  char_before(text, at) is some('.' | '．') and chars.is_digit(char_at(text, at))
 }
 
 pub spec fn parts_numbers_period_from_digit(text: Str, at: Size) -> Bool {
@@ -179,19 +165,16 @@ pub spec fn cuts_wide_number(text: Str, at: Int, found: Quotes) -> Bool {
   opaque
 
   char_at(text, at - 3) == '．'
-    and is_digit(char_at(text, at))
+    and chars.is_digit(char_at(text, at))
     and char_before(text, at - 3) is some(c)
     and not unicode.is_letter(c)
     and not found.takes_to_close(text, at - 3 - c.utf8_size())
 }
 
 pub spec fn parts_digit_from_ink(text: Str, at: Size) -> Bool {
-  is_digit(char_before(text, at)) and has_ink_at(text, at)
+  chars.is_digit(char_before(text, at)) and has_ink_at(text, at)
 }
 
-// The digit may be of any script.
-pub spec fn is_digit(c: Char?) -> Bool { unicode.category(c else ' ') == :decimal_number }
-
 pub proof fn digits_are_ink(c: Char) {
-  claim if is_digit(c) { not spacing.is_white(Int(c)) }
+  claim if chars.is_digit(c) { not spacing.is_white(Int(c)) }
 }

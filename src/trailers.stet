@@ -1,9 +1,10 @@
 // Reads the trailers: what may be joined to a stop without hiding it.
+import ./chars { char_at, char_end }
 import ./marks
 import ./notes { cuts_note, is_inside_note }
-import ./tokens
 import ./smileys
-import ./spacing { char_at, is_unbroken }
+import ./spacing { is_unbroken }
+import ./tokens
 
 // Returns the end of the row of trailers that begins at `from`, which may be empty.
 pub fn past_row(text: Str, from: Size) -> Size {
@@ -39,7 +40,7 @@ fn marks_end(text: Str, start: Size) -> Size? {
   claim every at in start..(result else start) { is_plain_at(text, at) }
 
   first = try char_at(text, start)
-  if marks.is_trailer(first) { return tokens.char_end(text, start) }
+  if marks.is_trailer(first) { return char_end(text, start) }
   if first != '[' {
     return smileys.end_of(text, start) else ornaments_end(text, start)
   }

@@ -1,5 +1,6 @@
 // Reads the words on either side of a possible ending.
 import unicode
+import ./chars { first_char, last_char }
 import ./english
 import ./marks
 import ./scanning
@@ -131,13 +132,3 @@ pub fn last_word(text: Str) -> Str {
 }
 
 fn can_be_inside_word(c: Char) -> Bool { marks.is_word_part(c) or c is '.' | '\'' | '’' }
-
-pub fn first_char(text: Str) -> Char? {
-  var rest = text
-  rest.next_char()
-}
-
-pub fn last_char(text: Str) -> Char? {
-  var rest = text
-  rest.next_back()
-}

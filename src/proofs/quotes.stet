@@ -62,7 +62,7 @@ proof fn closers_are_marks(c: Char) {
 
   claim if c is '”' | '’' { unicode.category(c) == :final_punctuation }
   claim if marks.is_quote(c) or marks.is_closing_bracket(c) {
-    not is_white(Int(c)) and not marks.is_stop(c) and not tokens.is_digit(c)
+    not is_white(Int(c)) and not marks.is_stop(c) and not chars.is_digit(c)
   }
 }
 
