@@ -1,5 +1,26 @@
-// Puts a text on one line.
+// Puts each sentence on one line.
+import ../sentences { Sentence }
 import ./spacing { is_space, is_white }
+
+// Writes each sentence on a line, perhaps with a tab and its reason after it.
+pub fn one_each(found: [Sentence], with_reasons: Bool) -> Text {
+  claim has_lines_for(result, found, with_reasons)
+
+  var output = ""
+  for i, sentence in found {
+    // Each sentence so far has its line.
+    invariant has_lines_for(output, found[..i], with_reasons)
+
+    var line = sentence.on_one_line()
+    proof has_no_line_feed(line, sentence.text)
+    if with_reasons { line.add("\t{sentence.reason.name}") }
+    proof adds_one_line(output, line)
+    output.add(line)
+    output.push('\n')
+  }
+
+  output
+}
 
 // Replaces each run of space that holds a line break or a tab with one space.
 pub fn unwrap(text: Str) -> Text {
@@ -55,6 +76,22 @@ fn add_run(edit line: Text, run: Str, is_wrapped: Bool) {
 
 // The claims about lines are written in these terms.
 
+// The output is a line for each sentence, in order, and each line ends with LF.
+pub spec fn has_lines_for(output: [u8], found: [Sentence], with_reasons: Bool) -> Bool {
+  rows = output.parts('\n')
+  (output.size == 0 or output.last() == '\n')
+    and rows.size == found.size + 1
+    and every i, sentence in found { is_line_for(rows[i], sentence, with_reasons) }
+}
+
+spec fn is_line_for(line: [u8], sentence: Sentence, with_reasons: Bool) -> Bool {
+  opaque
+
+  if not with_reasons { return is_unwrapped(line, sentence.text) }
+  label = "\t".bytes + sentence.reason.name.bytes
+  line.ends_with(label) and is_unwrapped(line[..line.size - label.size], sentence.text)
+}
+
 // The line has no line break or tab. It has the text's ink, with space in the same places.
 pub spec fn is_unwrapped(line: [u8], text: [u8]) -> Bool {
   is_utf8(line)
@@ -85,7 +122,7 @@ proof fn run_is_one_space(before: [Int], run: [Int]) {
 }
 
 // Writing a line and an LF adds that line to the output's lines, and changes no other.
-pub proof fn adds_one_line(output: [u8], line: [u8]) {
+proof fn adds_one_line(output: [u8], line: [u8]) {
   require output.size == 0 or output.last() == '\n'
   require not line.has('\n')
 
@@ -93,7 +130,7 @@ pub proof fn adds_one_line(output: [u8], line: [u8]) {
   claim (output + line + "\n").parts('\n') == before[..before.size - 1] + [line, []]
 }
 
-pub proof fn has_no_line_feed(line: [u8], text: [u8]) {
+proof fn has_no_line_feed(line: [u8], text: [u8]) {
   require is_unwrapped(line, text)
 
   claim not line.has('\n')

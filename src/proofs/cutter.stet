@@ -1,5 +1,25 @@
 // Lemmas that say how the rules are kept as sentences are cut into pieces.
-part of sentences
+part of cutter
+
+// What `keeps_the_rules` asks of one sentence.
+spec fn is_sound(text: Str, sentence: Sentence) -> Bool {
+  opaque
+
+  promises.is_part_of(text, sentence)
+    and has_no_blank_line(text, sentence.start, sentence.end)
+    and (sentence.reason == :too_long or not promises.cuts_number(text, sentence.end))
+    and not notes.cuts_note(text, sentence.end)
+}
+
+// What it asks of the break between a sentence and another that begins at `next`.
+spec fn is_sound_break(text: Str, sentence: Sentence, next: Size) -> Bool {
+  opaque
+
+  sentence.reason != :end_of_text
+    and promises.is_gap(text, sentence.end, next)
+    and promises.fits_gap(sentence.reason, text, sentence.end, next)
+    and promises.parts_nothing(text, sentence, next)
+}
 
 spec fn has_sound_breaks(text: Str, found: [Sentence]) -> Bool {
   opaque
