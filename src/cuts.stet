@@ -3,10 +3,10 @@ import unicode
 import ./chars { char_at, char_before, char_end, count_chars }
 import ./marks
 import ./notes { cuts_note, is_inside_note }
+import ./numbers
 import ./quotes { Quotes }
 import ./smileys
 import ./spacing { has_ink_at, is_white }
-import ./tokens
 import ./trailers
 
 // What has to be found in the text as a whole, to know where it can be cut.
@@ -152,7 +152,7 @@ fn Places.allows(self, text: Str, at: Size, end: Size) -> Bool {
 
   claim if @is_plain_place(text, at, end) { result }
   claim if result { text.is_boundary(at) and not cuts_note(text, at) }
-  claim if result { not tokens.cuts_wide_number(text, at, @quotes) }
+  claim if result { not numbers.pairing_forbids_break(text, at, @quotes) }
   claim if result {
     spacing.skip_space(text, at) < end and is_safe(text, at, spacing.skip_space(text, at))
   }
@@ -160,25 +160,12 @@ fn Places.allows(self, text: Str, at: Size, end: Size) -> Bool {
   before = char_before(text, at) else return false
   after = char_at(text, at) else return false
   if spacing.is_space(before) or marks.is_combining(after) { return false }
-  if unicode.is_digit(before) and is_numbers_period(text, at) { return false }
-  last = at - before.utf8_size()
-  if is_numbers_period(text, last) and not tokens.is_wide_full_stop(text, last, @quotes) {
-    return false
-  }
-
+  if not numbers.allows_cut(text, at, @quotes) { return false }
   if @held_by_notes.has(at) { return false }
 
   next = spacing.skip_space(text, at)
   is_closer = @quotes.closes_at(text, next, is_joined: next == at)
   next < end and (not is_closer or quotes.is_apostrophe(text, at, after))
-}
-
-// True of the period in 3.14 and .5, but not of the one in Fig.5.
-fn is_numbers_period(text: Str, at: Int) -> Bool {
-  char_at(text, at) is some(c)
-    and c is '.' | '．'
-    and unicode.category(char_at(text, at + c.utf8_size()) else ' ') == :decimal_number
-    and not unicode.is_letter(char_before(text, at) else ' ')
 }
 
 // The claims about cuts are written in these terms.
@@ -207,7 +194,7 @@ pub spec fn Places.is_short_enough(
 spec fn Places.is_plain_place(self, text: Str, at: Size, end: Size) -> Bool {
   text.is_boundary(at)
     and not is_white(Int(char_before(text, at) else ' '))
-    and not (cuts_off_mark(text, at) or cuts_at_period(text, at) or @held_by_notes.has(at))
+    and not (cuts_off_mark(text, at) or numbers.may_forbid_cut(text, at) or @held_by_notes.has(at))
     and any next in at..end {
       has_ink_at(text, next)
         and (every between in at..next { not has_ink_at(text, between) })
@@ -222,24 +209,10 @@ pub spec fn is_safe(text: Str, at: Size, next: Size) -> Bool {
   opaque
 
   not cuts_off_mark(text, at)
-    and (not cuts_at_period(text, at) or tokens.may_be_full_stop(text, at - 3))
+    and not numbers.forbids_cut(text, at)
     and (not quotes.is_closing_mark(text, next, at == next) or quotes.is_inside_word(text, at))
 }
 
 spec fn cuts_off_mark(text: Str, at: Size) -> Bool {
   unicode.category(char_at(text, at) else ' ') is :nonspacing_mark | :spacing_mark | :enclosing_mark
-}
-
-// True on each side of the period in 3.14, and after the one in .5.
-spec fn cuts_at_period(text: Str, at: Size) -> Bool {
-  (unicode.is_digit(char_before(text, at) else ' ')
-      and (has_point(text, at, at + 1, '.') or has_point(text, at, at + 3, '．')))
-    or has_point(text, at - 1, at, '.')
-    or (has_point(text, at - 3, at, '．') and not tokens.is_plain_full_stop(text, at - 3))
-}
-
-spec fn has_point(text: Str, start: Int, end: Int, point: Char) -> Bool {
-  char_at(text, start) == point
-    and chars.is_digit(char_at(text, end))
-    and not unicode.is_letter(char_before(text, start) else ' ')
 }

@@ -5,13 +5,13 @@ import ../sentences { Sentence }
 import ./chars { count_chars }
 import ./cuts { Places }
 import ./notes
+import ./numbers
 import ./promises {
   ends_alike, has_no_cuts, is_last_piece, keeps_the_rules, keeps_wide_numbers, keeps_within,
   only_adds_breaks,
 }
 import ./quotes { Quotes }
 import ./spacing { has_no_blank_line, holds_blank_line }
-import ./tokens
 
 // A `max_length` of 0 is no limit.
 pub fn cut_to_fit(text: Str, take whole: List<Sentence>, max_length: Size) -> List<Sentence> {
@@ -65,7 +65,7 @@ fn pieces_of(text: Str, sentence: Sentence, places: Places, max_length: Size) ->
   claim every i in 1..result.size { result[i - 1].reason == :too_long }
   claim has_sound_breaks(text, result)
   claim keeps_within(text, result, places, max_length)
-  claim if not tokens.cuts_wide_number(text, sentence.end, places.quotes) {
+  claim if not numbers.pairing_forbids_break(text, sentence.end, places.quotes) {
     keeps_wide_numbers(text, result, places.quotes)
   }
 

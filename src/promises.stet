@@ -3,10 +3,10 @@ import ../sentences { Sentence }
 import ./chars { count_chars }
 import ./cuts { Places }
 import ./notes
+import ./numbers
 import ./quotes { Quotes }
 import ./reasons { Reason }
 import ./spacing { has_ink_at, has_no_blank_line, holds_blank_line }
-import ./tokens
 
 // What's true of a text's sentences, whatever words or limit the caller adds.
 pub spec fn keeps_the_rules(text: Str, found: [Sentence]) -> Bool {
@@ -19,7 +19,7 @@ pub spec fn keeps_the_rules(text: Str, found: [Sentence]) -> Bool {
     and is_gap(text, end_of_first(found, found.size), text.size)
     and (every sentence in found { has_no_blank_line(text, sentence.start, sentence.end) })
     and (every sentence in found {
-      sentence.reason == :too_long or not cuts_number(text, sentence.end)
+      sentence.reason == :too_long or not numbers.forbids_ending(text, sentence.end)
     })
     and (every sentence in found { not notes.cuts_note(text, sentence.end) })
     and (every i in 1..found.size { parts_nothing(text, found[i - 1], found[i].start) })
@@ -97,15 +97,10 @@ pub spec fn is_gap(text: Str, start: Int, end: Int) -> Bool {
   0 <= start <= end <= text.size and every at in start..end { not has_ink_at(text, at) }
 }
 
-// True on each side of the period in 3.14.
-pub spec fn cuts_number(text: Str, at: Size) -> Bool {
-  tokens.parts_digit_from_ink(text, at) or tokens.parts_numbers_period_from_digit(text, at)
-}
-
 // No break falls between the period and the digit of ．５, after a quote that isn't taken to close.
 pub spec fn keeps_wide_numbers(text: Str, found: [Sentence], found_quotes: Quotes) -> Bool {
   every sentence in found {
-    not tokens.cuts_wide_number(text, sentence.end, found_quotes)
+    not numbers.pairing_forbids_break(text, sentence.end, found_quotes)
   }
 }
 

@@ -4,6 +4,7 @@ part proofs/quotes
 import unicode
 import ./chars { char_at, char_before, last_char }
 import ./marks
+import ./numbers
 import ./smileys
 import ./spacing { has_no_blank_line, is_white }
 import ./tokens
@@ -163,7 +164,7 @@ fn role_of(text: Str, at: Size, quote: Char, is_open: Bool) -> Role {
   }
 
   claim if result == :opens { is_open or partner_at(text, at) is not none }
-  claim if result == :closes and is_before_wide_number(text, at) {
+  claim if result == :closes and numbers.hangs_on_pairing(text, at) {
     is_open and is_attached(text, at) and can_open_too(quote)
   }
 
@@ -257,7 +258,7 @@ pub fn Quotes.closes_at(self, text: Str, at: Size, is_joined: Bool) -> Bool {
 
   claim if is_closing_mark(text, at, is_joined) { result }
   claim if result { tokens.is_mark_at(text, at) }
-  claim if result and is_before_wide_number(text, at) { may_end_quotation(text, at) }
+  claim if result and numbers.hangs_on_pairing(text, at) { may_end_quotation(text, at) }
   claim if is_joined { result == @takes_to_close(text, at) }
 
   c = char_at(text, at) else return false
@@ -344,7 +345,7 @@ spec fn is_judged_rightly(text: Str, at: Size, is_closer: Bool) -> Bool {
   opaque
 
   if not is_closer { return not is_closing_quote(text, at) }
-  not is_before_wide_number(text, at) or may_end_quotation(text, at)
+  not numbers.hangs_on_pairing(text, at) or may_end_quotation(text, at)
 }
 
 // A straight or German quote that any reader would take for a closing one. It either has ink before
@@ -356,14 +357,6 @@ spec fn is_closing_quote(text: Str, at: Size) -> Bool {
     and can_open_too(quote)
     and not is_inside_word(text, at)
     and (ends_word(text, at) or (has_partner(text, at) and not begins_word(text, at)))
-}
-
-// A mark that isn't a closing one by sight, and then ． and a digit.
-spec fn is_before_wide_number(text: Str, at: Size) -> Bool {
-  char_at(text, at) is some(c)
-    and unicode.category(c) is not :close_punctuation | :final_punctuation
-    and char_after(text, at) == '．'
-    and chars.is_digit(char_at(text, at + c.utf8_size() + 3))
 }
 
 // A straight or German quote that's attached, and comes after a quote that it could close.

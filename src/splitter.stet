@@ -6,10 +6,11 @@ import ./endings
 import ./lists
 import ./marks
 import ./notes
+import ./numbers
 import ./profiles { OwnWords }
 import ./promises {
-  cuts_number, end_of_first, fits_gap, has_no_cuts, is_gap, is_part_of, keeps_closer,
-  keeps_the_rules, keeps_wide_numbers,
+  end_of_first, fits_gap, has_no_cuts, is_gap, is_part_of, keeps_closer, keeps_the_rules,
+  keeps_wide_numbers,
 }
 import ./quotes { Quotes }
 import ./reasons { Reason }
@@ -46,7 +47,7 @@ pub fn split(text: Str, own: OwnWords) -> List<Sentence> {
     invariant has_no_cuts(found)
 
     // No break so far cuts a number.
-    invariant every sentence in found { not cuts_number(text, sentence.end) }
+    invariant every sentence in found { not numbers.forbids_ending(text, sentence.end) }
     invariant keeps_wide_numbers(text, found, survey.quotes)
 
     // Nor a note, and no token begins in one.
@@ -137,8 +138,8 @@ fn reason_to_end(text: Str, gap: Gap, survey: Survey, own: OwnWords) -> Reason? 
   }
 
   claim if result is not none and is_gap(text, gap.end, gap.next) {
-    not tokens.parts_numbers_period_from_digit(text, gap.end)
-      and not tokens.cuts_wide_number(text, gap.end, survey.quotes)
+    not numbers.is_after_inner_period(text, gap.end)
+      and not numbers.pairing_forbids_break(text, gap.end, survey.quotes)
   }
 
   claim if result is not none and gap.is_closer {
@@ -146,10 +147,10 @@ fn reason_to_end(text: Str, gap: Gap, survey: Survey, own: OwnWords) -> Reason? 
   }
 
   Gap { start, word_end, end, next, is_closer } = gap
-  proof tokens.digits_are_ink(char_at(text, end) else ' ')
+  proof numbers.digits_are_ink(char_at(text, end) else ' ')
   if next == text.size { return :end_of_text }
   if spacing.has_blank_line(text, end, next) { return :blank_line }
-  if is_closer or tokens.is_inside_number(text, end, survey.quotes) { return none }
+  if is_closer or not numbers.allows_ending(text, end, survey.quotes) { return none }
   if survey.item_starts.has(next) { return :list_item }
 
   (sentence, closers, rest) = (text[start..word_end], text[word_end..end], text[next..])

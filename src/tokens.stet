@@ -1,10 +1,9 @@
 // Reads a text a token at a time. A sentence is a run of whole tokens, so it can only end where one
 // does.
-import unicode
 import ./chars { char_at, char_before, char_end }
 import ./marks
 import ./notes { cuts_note }
-import ./quotes { Quotes }
+import ./numbers
 import ./smileys
 import ./spacing { has_ink_at, is_unbroken }
 import ./trailers
@@ -85,44 +84,13 @@ fn follows_stop(text: Str, at: Size) -> Bool {
   char_before(text, at) is some(c) and marks.is_stop(c)
 }
 
-// Says whether a position comes just after a period that's inside a number, as in 3.14 or ３．１４.
-pub fn is_inside_number(text: Str, at: Size, found: Quotes) -> Bool {
-  proved require found.are_found_in(text)
-
-  claim if parts_numbers_period_from_digit(text, at) { result }
-  claim if cuts_wide_number(text, at, found) { result }
-  claim if result {
-    parts_period_from_digit(text, at) and not is_plain_full_stop(text, at - 3)
-  }
-
-  (char_at(text, at - 1) == '.' or char_at(text, at - 3) == '．')
-    and char_at(text, at) is some(c)
-    and unicode.category(c) == :decimal_number
-    and not is_wide_full_stop(text, at - 3, found)
-}
-
-// True of a ． that's no number's period even if a digit follows it, as in である．2020年.
-pub fn is_wide_full_stop(text: Str, at: Int, found: Quotes) -> Bool {
-  proved require found.are_found_in(text)
-
-  claim if is_plain_full_stop(text, at) { result }
-  claim if result and chars.is_digit(char_at(text, at + 3)) { may_be_full_stop(text, at) }
-  claim if result { not cuts_wide_number(text, at + 3, found) }
-
-  if char_at(text, at) != '．' { return false }
-  before = char_before(text, at) else return false
-  proof chars.char_before_has_its_size(text, at, before)
-  marks.is_chinese_or_japanese_letter(before)
-    or found.closes_at(text, at - before.utf8_size(), is_joined: true)
-}
-
-// The claims about tokens and numbers are written in these terms.
+// The claims about tokens are written in these terms.
 
 pub spec fn is_token(text: Str, start: Size, end: Size) -> Bool {
   start < end
     and text.is_boundary(end)
     and is_unbroken(text, start, end)
-    and not parts_digit_from_ink(text, end)
+    and not numbers.is_between_digit_and_ink(text, end)
 }
 
 // Ink that's no stop, and no digit but a keycap's.
@@ -131,50 +99,4 @@ pub spec fn is_mark_at(text: Str, at: Size) -> Bool {
     and char_at(text, at) is some(c)
     and not marks.is_stop(c)
     and (not chars.is_digit(c) or trailers.is_keycap_at(text, at))
-}
-
-pub spec fn parts_period_from_digit(text: Str, at: Size) -> Bool {
-  char_before(text, at) is some('.' | '．') and chars.is_digit(char_at(text, at))
-}
-
-pub spec fn parts_numbers_period_from_digit(text: Str, at: Size) -> Bool {
-  parts_period_from_digit(text, at) and not may_be_full_stop(text, at - 3)
-}
-
-// A ． directly after a Chinese or Japanese letter, or a mark that's a closing one by sight.
-pub spec fn is_plain_full_stop(text: Str, at: Int) -> Bool {
-  char_at(text, at) == '．'
-    and char_before(text, at) is some(c)
-    and (marks.is_chinese_or_japanese_letter(c)
-      or unicode.category(c) is :close_punctuation | :final_punctuation)
-}
-
-// That, or a ． directly after a straight or German quote that may be a closing one.
-pub spec fn may_be_full_stop(text: Str, at: Int) -> Bool {
-  opaque
-
-  is_plain_full_stop(text, at)
-    or (char_at(text, at) == '．'
-      and char_before(text, at) is some(c)
-      and quotes.may_end_quotation(text, at - c.utf8_size()))
-}
-
-// True just after the period of ．５, unless a letter comes directly before that, or a mark that
-// the package takes for a closing one. This covers the quotes that only may be closing ones.
-pub spec fn cuts_wide_number(text: Str, at: Int, found: Quotes) -> Bool {
-  opaque
-
-  char_at(text, at - 3) == '．'
-    and chars.is_digit(char_at(text, at))
-    and char_before(text, at - 3) is some(c)
-    and not unicode.is_letter(c)
-    and not found.takes_to_close(text, at - 3 - c.utf8_size())
-}
-
-pub spec fn parts_digit_from_ink(text: Str, at: Size) -> Bool {
-  chars.is_digit(char_before(text, at)) and has_ink_at(text, at)
-}
-
-pub proof fn digits_are_ink(c: Char) {
-  claim if chars.is_digit(c) { not spacing.is_white(Int(c)) }
 }

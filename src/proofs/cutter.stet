@@ -7,7 +7,7 @@ spec fn is_sound(text: Str, sentence: Sentence) -> Bool {
 
   promises.is_part_of(text, sentence)
     and has_no_blank_line(text, sentence.start, sentence.end)
-    and (sentence.reason == :too_long or not promises.cuts_number(text, sentence.end))
+    and (sentence.reason == :too_long or not numbers.forbids_ending(text, sentence.end))
     and not notes.cuts_note(text, sentence.end)
 }
 

@@ -72,5 +72,7 @@ proof fn found_at(found: Quotes, text: Str, at: Size, c: Char) {
 
   claim if is_closing_quote(text, at) { can_open_too(c) and found.closers.has(at) }
   claim if is_curly_closer(text, at) { c is '”' | '’' and found.curly_closers.has(at) }
-  claim if found.closers.has(at) and is_before_wide_number(text, at) { may_end_quotation(text, at) }
+  claim if found.closers.has(at) and numbers.hangs_on_pairing(text, at) {
+    may_end_quotation(text, at)
+  }
 }
