@@ -1,12 +1,12 @@
 // Finds the asides: brackets that open in the middle of a sentence. A stop inside one doesn't end
 // the sentence around it.
 import ./chars { char_at, char_end }
+import ./followers { Reach }
 import ./marks
 import ./quotes { Quotes }
 import ./smileys
 import ./spacing
 import ./tokens
-import ./trailers
 
 // From just after `at`, the innermost bracket is the one that opened at `opener`.
 data Change { at: Size, opener: Size? }
@@ -22,20 +22,16 @@ pub fn Asides.find(text: Str, quotes: Quotes, tails: Set<Size>) -> Asides {
 
   var changes = List<Change>(), closed = Set<Size>(), stopped = Set<Size>(), open = List<Size>()
 
-  // These are read forward from each stop, since reading back from each of many brackets is slow.
-  // What stays with the stop runs to `ending_end`, and has no tail before `tail_start`.
-  var ending_end: Size = 0, tail_start: Size = 0
+  // This is read forward from each stop, since reading back from each of many brackets is slow.
+  var reach = Reach { first_tail: 0, end: 0 }
   may_have_smileys = smileys.may_be_among_brackets(text)
   spacing.each_char(text, (at, c, is_new_paragraph) => {
     if is_new_paragraph { open.clear() }
-    if (may_have_smileys or not open.is_empty()) and at >= ending_end and marks.is_stop(c) {
-      ending_end = past_closers(text, trailers.past_row(text, char_end(text, at)), quotes)
-      tail_start = ending_end
-    } else if at > 0 and at == ending_end and tails.has(at) {
-      ending_end = past_closers(text, char_end(text, at), quotes)
+    if (may_have_smileys or not open.is_empty()) and at >= reach.end and marks.is_stop(c) {
+      reach = followers.reach_of(text, char_end(text, at), quotes, tails)
     }
 
-    if not marks.is_bracket(c) or (at < ending_end and smileys.is_mouth_at(text, at)) { return }
+    if not marks.is_bracket(c) or (at < reach.end and smileys.is_mouth_at(text, at)) { return }
 
     if marks.is_opening_bracket(c) {
       if is_frown(text, at) { return }
@@ -43,32 +39,12 @@ pub fn Asides.find(text: Str, quotes: Quotes, tails: Set<Size>) -> Asides {
       changes.push(Change { at, opener: at })
     } else if open.pop() is some(opener) {
       closed.add(opener)
-      if at < tail_start { stopped.add(opener) }
+      if at < reach.first_tail { stopped.add(opener) }
       changes.push(Change { at, opener: open.last() })
     }
   })
 
   Asides { changes, closed, stopped }
-}
-
-// Passes over closing marks with their trailers, smileys, and white space that has no blank line.
-fn past_closers(text: Str, from: Size, quotes: Quotes) -> Size {
-  proved require quotes.are_found_in(text)
-
-  var end = from
-  while end < text.size {
-    decreases text.size - end
-
-    next = spacing.skip_space(text, end)
-    if spacing.has_blank_line(text, end, next) { break }
-    if quotes.closes_at(text, next, is_joined: next == end) {
-      end = trailers.past_row(text, char_end(text, next))
-    } else {
-      end = smileys.end_of(text, next) else return next
-    }
-  }
-
-  end
 }
 
 // True of :( and :-( at the end of a word.

@@ -1,13 +1,12 @@
 // Finds where to cut a sentence that's too long.
 import unicode
 import ./chars { char_at, char_before, char_end, count_chars }
+import ./followers
 import ./marks
-import ./notes { cuts_note, is_inside_note }
+import ./notes { cuts_note }
 import ./numbers
 import ./quotes { Quotes }
-import ./smileys
 import ./spacing { has_ink_at, is_white }
-import ./trailers
 
 // What has to be found in the text as a whole, to know where it can be cut.
 pub type Places { pub readonly quotes: Quotes, held_by_notes: Set<Size> }
@@ -34,7 +33,7 @@ fn held_by_notes(text: Str, found: Quotes) -> Set<Size> {
 
     end = char_end(text, at)
     proof notes.no_note_in_char(text, at, end)
-    at = if marks.is_stop(c) { last_note_end(text, end, c, found) } else { end }
+    at = if marks.is_stop(c) { followers.last_note_end(text, end, c, found) } else { end }
     for inside in end..at {
       invariant every done in 0..inside { held.has(done) or not cuts_note(text, done) }
 
@@ -43,58 +42,6 @@ fn held_by_notes(text: Str, found: Quotes) -> Set<Size> {
   }
 
   held
-}
-
-// Returns the end of the last note of the stop that ends at `stop_end`, or else `stop_end`. As in
-// splitting, a note may follow the stop's closing marks, and those may follow spaces, symbols and
-// smileys.
-fn last_note_end(text: Str, stop_end: Size, stop: Char, found: Quotes) -> Size {
-  proved require found.are_found_in(text)
-  proved require text.is_boundary(stop_end)
-
-  claim stop_end <= result and text.is_boundary(result)
-  claim is_inside_note(text, stop_end) or not cuts_note(text, result)
-
-  var end = stop_end, at = stop_end, takes_note = true
-  while char_at(text, at) is some(c) {
-    invariant end <= at and text.is_boundary(at) and (at > end or takes_note)
-    invariant if not is_inside_note(text, stop_end) {
-      not is_inside_note(text, at)
-        and (at == end or not (cuts_note(text, end) or cuts_note(text, at)))
-    }
-
-    decreases text.size - at
-
-    if takes_note and notes.end_of(text, at) is some(note_end) {
-      if not spacing.is_one_paragraph(text, end, at) { break }
-      end = note_end
-      at = note_end
-      continue
-    }
-
-    if smileys.end_of(text, at) is some(smiley_end) {
-      proof notes.no_stop_no_note(text, at, smiley_end)
-      at = smiley_end
-      continue
-    }
-
-    if found.closes_at(text, at, is_joined: not spacing.is_space(char_before(text, at) else ' ')) {
-      takes_note = true
-    } else if takes_note and marks.is_trailer(c) and not marks.is_wide_stop(stop) {
-      // Emphasis and the like are passed over, as in **Go.**[1].
-    } else if spacing.is_space(c) or marks.is_symbol(c) or trailers.is_keycap_at(text, at) {
-      takes_note = false
-    } else {
-      break
-    }
-
-    next = char_end(text, at)
-    prove not marks.is_stop(c)
-    proof notes.no_stop_no_note(text, at, next)
-    at = next
-  }
-
-  end
 }
 
 // The kinds of place for a cut, from the worst to the best.
@@ -164,8 +111,8 @@ fn Places.allows(self, text: Str, at: Size, end: Size) -> Bool {
   if @held_by_notes.has(at) { return false }
 
   next = spacing.skip_space(text, at)
-  is_closer = @quotes.closes_at(text, next, is_joined: next == at)
-  next < end and (not is_closer or quotes.is_apostrophe(text, at, after))
+  is_closing_mark = @quotes.closes_at(text, next, is_joined: next == at)
+  next < end and (not is_closing_mark or quotes.is_apostrophe(text, at, after))
 }
 
 // The claims about cuts are written in these terms.

@@ -18,20 +18,19 @@ import ./words { NextWord }
 data Ending { before: Str, stop: Stop, is_quoted: Bool }
 
 // Says why a sentence ends, or returns none if it goes on. `sentence` is what it has so far,
-// apart from any `closers`, notes and the like that follow its stop, and `rest` is the text from
-// the next ink on. `is_spaced` says that white space comes before that, and `own` has the caller's
-// words.
-pub fn weigh(sentence: Str, closers: Str, is_spaced: Bool, rest: Str, own: OwnWords) -> Reason? {
+// apart from the trailers and followers in `after_stop`, and `rest` is the text from the next ink
+// on. `is_spaced` says that white space comes before that, and `own` has the caller's words.
+pub fn weigh(sentence: Str, after_stop: Str, is_spaced: Bool, rest: Str, own: OwnWords) -> Reason? {
   claim result is not some(:list_item | :blank_line | :end_of_text)
 
   // This comes first so that a long row of marks is read back only once, from its end.
   if begins_with_punctuation(rest) { return none }
 
-  ending = try ending_of(sentence, closers)
+  ending = try ending_of(sentence, after_stop)
 
   // A wide period with a note on it is a full stop, and not a label's period.
   has_period = ending.stop == :period
-    or (sentence.strip_suffix("．") == ending.before and notes.end_of(closers, 0) is none)
+    or (sentence.strip_suffix("．") == ending.before and notes.end_of(after_stop, 0) is none)
   if has_period and not ending.is_quoted and lists.is_label(ending.before) { return none }
 
   // After a stop, long vowels lead into the next word as dashes do.
@@ -45,8 +44,9 @@ pub fn weigh(sentence: Str, closers: Str, is_spaced: Bool, rest: Str, own: OwnWo
     written
   }
 
-  is_before_ordinal_word =
-    written.begins(rest) and next.is_in(own.ordinal_words) and smileys.trim_end(closers).is_empty()
+  is_before_ordinal_word = written.begins(rest)
+    and next.is_in(own.ordinal_words)
+    and smileys.trim_end(after_stop).is_empty()
   if is_before_ordinal_word and words.before_ordinal(sentence) is not none { return none }
 
   if ending.stop == :period and abbreviations.kind_at_end(ending.before, own) is some(kind) {
@@ -103,7 +103,7 @@ fn begins_with_punctuation(rest: Str) -> Bool {
   marks.is_stop(first) or marks.is_pause(first)
 }
 
-fn ending_of(sentence: Str, closers: Str) -> Ending? {
+fn ending_of(sentence: Str, after_stop: Str) -> Ending? {
   (before, stops) = unicode.split_suffix_where(sentence, marks.is_stop)
   last = try last_char(stops)
 
@@ -116,7 +116,7 @@ fn ending_of(sentence: Str, closers: Str) -> Ending? {
   is_ellipsis =
     stops.ends_with("..") or (is_spaced_period and smileys.trim_end(before).ends_with("."))
   stop: Stop = if is_ellipsis { :ellipsis } else { try marks.stop_of(last) }
-  Ending { before, stop, is_quoted: trailers.has_quote(closers) }
+  Ending { before, stop, is_quoted: trailers.has_quote(after_stop) }
 }
 
 // Says whether a text begins as "Ann asked" or "Mr. Lee said" does. A capital wouldn't be needed on

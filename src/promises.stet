@@ -35,7 +35,7 @@ pub spec fn parts_nothing(text: Str, sentence: Sentence, next: Size) -> Bool {
   if sentence.reason == :too_long {
     cuts.is_safe(text, sentence.end, next)
   } else {
-    keeps_closer(text, sentence.end, next)
+    keeps_closing_mark(text, sentence.end, next)
   }
 }
 
@@ -110,6 +110,6 @@ pub spec fn fits_gap(reason: Reason, text: Str, end: Size, next: Size) -> Bool {
 }
 
 // If what follows a gap is a closing mark, then the gap holds a blank line.
-pub spec fn keeps_closer(text: Str, end: Size, next: Size) -> Bool {
+pub spec fn keeps_closing_mark(text: Str, end: Size, next: Size) -> Bool {
   not quotes.is_closing_mark(text, next, end == next) or holds_blank_line(text, end, next)
 }

@@ -7,7 +7,6 @@ import ./marks
 import ./numbers
 import ./smileys
 import ./spacing { has_no_blank_line, is_white }
-import ./tokens
 import ./words
 
 // A straight quote looks the same at both ends, and German closes with the marks that English and
@@ -257,7 +256,7 @@ pub fn Quotes.closes_at(self, text: Str, at: Size, is_joined: Bool) -> Bool {
   proved require @are_found_in(text)
 
   claim if is_closing_mark(text, at, is_joined) { result }
-  claim if result { tokens.is_mark_at(text, at) }
+  claim if result { is_mark_at(text, at) }
   claim if result and numbers.hangs_on_pairing(text, at) { may_end_quotation(text, at) }
   claim if is_joined { result == @takes_to_close(text, at) }
 
@@ -286,6 +285,14 @@ pub spec fn is_closing_mark(text: Str, at: Size, is_joined: Bool) -> Bool {
     or (unicode.category(c) == :final_punctuation and not starts_word)
     or is_closing_quote(text, at)
     or is_curly_closer(text, at)
+}
+
+// Ink that's no stop and no digit.
+spec fn is_mark_at(text: Str, at: Size) -> Bool {
+  char_at(text, at) is some(c)
+    and not is_white(Int(c))
+    and not marks.is_stop(c)
+    and not chars.is_digit(c)
 }
 
 spec fn is_curly_closer(text: Str, at: Size) -> Bool {

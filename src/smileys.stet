@@ -10,7 +10,7 @@ pub fn end_of(text: Str, start: Size) -> Size? {
     char_at(text, at) is some(':' | ';' | '-' | ')' | '(' | 'D' | 'P')
   }
 
-  if char_at(text, start) is not some(':' | ';') { return none }
+  if text.get(start) is not some(':' | ';') { return none }
   mouth = if char_at(text, start + 1) == '-' { start + 2 } else { start + 1 }
   if char_at(text, mouth) is not some(')' | '(' | 'D' | 'P') { return none }
 

@@ -3,21 +3,20 @@ import ../sentences { Sentence }
 import ./asides { Asides }
 import ./chars { char_at }
 import ./endings
+import ./followers
 import ./lists
-import ./marks
 import ./notes
 import ./numbers
 import ./profiles { OwnWords }
 import ./promises {
-  end_of_first, fits_gap, has_no_cuts, is_gap, is_part_of, keeps_closer, keeps_the_rules,
+  end_of_first, fits_gap, has_no_cuts, is_gap, is_part_of, keeps_closing_mark, keeps_the_rules,
   keeps_wide_numbers,
 }
 import ./quotes { Quotes }
 import ./reasons { Reason }
 import ./spacing { has_ink_at, has_no_blank_line, holds_blank_line }
 import ./tails
-import ./tokens
-import ./trailers
+import ./tokens { Token }
 
 // Reads a token at a time, and asks of the gap after each whether a sentence ends there.
 pub fn split(text: Str, own: OwnWords) -> List<Sentence> {
@@ -30,12 +29,15 @@ pub fn split(text: Str, own: OwnWords) -> List<Sentence> {
 
   survey = Survey.of(text)
   var found = List<Sentence>(), start = spacing.skip_space(text, 0), at = start, word_end = start
-  var is_closer = false
+  var follower_end: Size? = none
   while at < text.size {
     invariant start <= word_end <= at <= text.size and text.is_boundary(word_end)
     invariant at == text.size or has_ink_at(text, at)
     invariant at < text.size or start == at
-    invariant not is_closer or tokens.is_mark_at(text, at)
+    invariant if follower_end is some(end) {
+      tokens.is_token(text, at, end) and not notes.cuts_note(text, end)
+    }
+
     invariant every i, sentence in found {
       is_part_of(text, sentence) and is_gap(text, end_of_first(found, i), sentence.start)
     }
@@ -54,9 +56,12 @@ pub fn split(text: Str, own: OwnWords) -> List<Sentence> {
     invariant every sentence in found { not notes.cuts_note(text, sentence.end) }
     invariant not notes.cuts_note(text, at)
 
-    // Nor does one come before a closer, whether or not the next sentence has been found yet.
-    invariant every i in 1..found.size { keeps_closer(text, found[i - 1].end, found[i].start) }
-    invariant found.is_empty() or keeps_closer(text, end_of_first(found, found.size), start)
+    // Nor does one come before a closing mark, whether or not the next sentence has been found yet.
+    invariant every i in 1..found.size {
+      keeps_closing_mark(text, found[i - 1].end, found[i].start)
+    }
+
+    invariant found.is_empty() or keeps_closing_mark(text, end_of_first(found, found.size), start)
     invariant every i, sentence in found {
       (sentence.reason == :end_of_text) == (i == found.size - 1 and start == text.size)
     }
@@ -70,20 +75,25 @@ pub fn split(text: Str, own: OwnWords) -> List<Sentence> {
       fits_gap(last.reason, text, last.end, start)
     }
 
-    token = if is_closer { tokens.closer_at(text, at, word_end) } else { tokens.token_at(text, at) }
+    // A follower is a token by itself, since the next sentence may be joined to it.
+    token = if follower_end is some(end) {
+      Token { word_end, end }
+    } else {
+      tokens.token_at(text, at)
+    }
+
     word_end = token.word_end
     end = token.end
     at = spacing.skip_space(text, end)
-    is_closer = survey.quotes.closes_at(text, at, is_joined: at == end)
-      or survey.is_tail(text, at)
-      or tokens.is_stops_smiley(text, at, word_end)
+    follower_end =
+      followers.end_of_next(text, at, is_joined: at == end, word_end, survey.quotes, survey.tails)
 
-    gap = Gap { start, word_end, end, next: at, is_closer }
+    gap = Gap { start, word_end, end, next: at, is_before_follower: follower_end is not none }
     if reason_to_end(text, gap, survey, own) is some(reason) {
       found.push(Sentence { text: text[start..end], start, end, reason })
       start = at
       word_end = at
-      is_closer = false
+      follower_end = none
     }
   }
 
@@ -107,18 +117,10 @@ fn Survey.of(text: Str) -> Survey {
   }
 }
 
-fn Survey.is_tail(self, text: Str, at: Size) -> Bool {
-  claim if result and has_ink_at(text, at) { tokens.is_mark_at(text, at) }
-
-  char_at(text, at) is some(c)
-    and (marks.is_symbol(c) or trailers.is_keycap_at(text, at))
-    and @tails.has(at)
-}
-
 // The space from `end` to `next`, which may be empty, in a sentence that began at `start`. Only
-// trailers, closing marks, tails and a stop's smileys come between `word_end` and `end`, and
-// `is_closer` says that one of the last three is at `next`.
-data Gap { start: Size, word_end: Size, end: Size, next: Size, is_closer: Bool }
+// trailers and followers come between `word_end` and `end`, and `is_before_follower` says that
+// another follower stays with them at `next`.
+data Gap { start: Size, word_end: Size, end: Size, next: Size, is_before_follower: Bool }
   where start <= word_end <= end <= next
 
 // Decides whether a sentence ends at a gap. The firm rules come first, and the guesswork after.
@@ -142,19 +144,19 @@ fn reason_to_end(text: Str, gap: Gap, survey: Survey, own: OwnWords) -> Reason? 
       and not numbers.pairing_forbids_break(text, gap.end, survey.quotes)
   }
 
-  claim if result is not none and gap.is_closer {
+  claim if result is not none and gap.is_before_follower {
     gap.next == text.size or holds_blank_line(text, gap.end, gap.next)
   }
 
-  Gap { start, word_end, end, next, is_closer } = gap
+  Gap { start, word_end, end, next, is_before_follower } = gap
   proof numbers.digits_are_ink(char_at(text, end) else ' ')
   if next == text.size { return :end_of_text }
   if spacing.has_blank_line(text, end, next) { return :blank_line }
-  if is_closer or not numbers.allows_ending(text, end, survey.quotes) { return none }
+  if is_before_follower or not numbers.allows_ending(text, end, survey.quotes) { return none }
   if survey.item_starts.has(next) { return :list_item }
 
-  (sentence, closers, rest) = (text[start..word_end], text[word_end..end], text[next..])
-  reason = try endings.weigh(sentence, closers, is_spaced: end < next, rest, own)
+  (sentence, after_stop, rest) = (text[start..word_end], text[word_end..end], text[next..])
+  reason = try endings.weigh(sentence, after_stop, is_spaced: end < next, rest, own)
   if reason is :abbreviation | :initials and survey.asides.opens_phrase(text, next) { return none }
   if survey.asides.covers(text, end, start) { none } else { reason }
 }

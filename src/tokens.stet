@@ -4,7 +4,6 @@ import ./chars { char_at, char_before, char_end }
 import ./marks
 import ./notes { cuts_note }
 import ./numbers
-import ./smileys
 import ./spacing { has_ink_at, is_unbroken }
 import ./trailers
 
@@ -51,39 +50,6 @@ pub fn token_at(text: Str, start: Size) -> Token {
   Token { word_end, end }
 }
 
-// Reads the closing mark, tail or smiley at `start`, which follows the word that ends at
-// `word_end`. It's a token by itself, since the next sentence may be joined to it, as in
-// 「はい。」彼は.
-pub fn closer_at(text: Str, start: Size, word_end: Size) -> Token {
-  proved require start < text.size and text.is_boundary(start)
-
-  claim result.word_end == word_end and start < result.end and text.is_boundary(result.end)
-  claim if is_mark_at(text, start) { is_token(text, start, result.end) }
-  claim if is_mark_at(text, start) { cuts_note(text, start) or not cuts_note(text, result.end) }
-
-  if smileys.end_of(text, start) is some(smiley_end) { return Token { word_end, end: smiley_end } }
-
-  // A keycap's digit takes the next character along, so that no token ends inside a number.
-  last = if trailers.is_keycap_at(text, start) { start + 1 } else { start }
-  end = char_end(text, last)
-  Token {
-    word_end,
-    end: if follows_stop(text, word_end) { notes.past_row(text, end) } else { end },
-  }
-}
-
-// Says whether a smiley begins at `at`, and the word that ends at `word_end` has a stop for it to
-// stay with.
-pub fn is_stops_smiley(text: Str, at: Size, word_end: Size) -> Bool {
-  claim if result { is_mark_at(text, at) }
-
-  smileys.end_of(text, at) is not none and follows_stop(text, word_end)
-}
-
-fn follows_stop(text: Str, at: Size) -> Bool {
-  char_before(text, at) is some(c) and marks.is_stop(c)
-}
-
 // The claims about tokens are written in these terms.
 
 pub spec fn is_token(text: Str, start: Size, end: Size) -> Bool {
@@ -91,12 +57,4 @@ pub spec fn is_token(text: Str, start: Size, end: Size) -> Bool {
     and text.is_boundary(end)
     and is_unbroken(text, start, end)
     and not numbers.is_between_digit_and_ink(text, end)
-}
-
-// Ink that's no stop, and no digit but a keycap's.
-pub spec fn is_mark_at(text: Str, at: Size) -> Bool {
-  has_ink_at(text, at)
-    and char_at(text, at) is some(c)
-    and not marks.is_stop(c)
-    and (not chars.is_digit(c) or trailers.is_keycap_at(text, at))
 }

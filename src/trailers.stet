@@ -1,4 +1,5 @@
-// Reads the trailers: what may be joined to a stop without hiding it.
+// Reads the trailers: what may be joined to a stop without hiding it. followers.stet says how
+// they differ from the other things that stay with a stop.
 import ./chars { char_at, char_end }
 import ./marks
 import ./notes { cuts_note, is_inside_note }
@@ -88,7 +89,9 @@ fn can_close(c: Char) -> Bool {
 
 // A keycap is an emoji that begins with a plain character, as 1️⃣ does.
 pub fn is_keycap_at(text: Str, at: Size) -> Bool {
-  char_at(text, at) is some('0'..='9' | '#')
+  claim if result { char_at(text, at) is some('0'..='9' | '#') }
+
+  text.get(at) is some('0'..='9' | '#')
     and (char_at(text, at + 1) == '\u{20e3}'
       or (char_at(text, at + 1) == '\u{fe0f}' and char_at(text, at + 4) == '\u{20e3}'))
 }
