@@ -34,7 +34,7 @@ pub fn Asides.find(text: Str, quotes: Quotes, tails: Set<Size>) -> Asides {
     if not marks.is_bracket(c) or (at < reach.end and smileys.is_mouth_at(text, at)) { return }
 
     if marks.is_opening_bracket(c) {
-      if is_frown(text, at) { return }
+      if smileys.looks_like_frown(text, at) { return }
       open.push(at)
       changes.push(Change { at, opener: at })
     } else if open.pop() is some(opener) {
@@ -45,11 +45,6 @@ pub fn Asides.find(text: Str, quotes: Quotes, tails: Set<Size>) -> Asides {
   })
 
   Asides { changes, closed, stopped }
-}
-
-// True of :( and :-( at the end of a word.
-fn is_frown(text: Str, at: Size) -> Bool {
-  char_at(text, at - 1) is some(':' | '-') and spacing.is_space_at(text, at + 1)
 }
 
 // Says whether a position is inside an aside of the sentence that began at `start`. A bracket

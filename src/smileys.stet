@@ -26,6 +26,15 @@ pub fn may_be_among_brackets(text: Str) -> Bool {
 // Says whether the character at this position is the last of a smiley.
 pub fn is_mouth_at(text: Str, at: Size) -> Bool { start_of(text, at + 1) is not none }
 
+// Says whether the opening bracket at `at` ends something like :( or :-(, and so opens no aside.
+//
+// `end_of` decides what a stop keeps, so it knows each smiley exactly. This is for a bracket with
+// no stop before it, and only glances at its neighbors. So it takes :[ too, and misses ;(. Using
+// `end_of` here would move breaks, such as those in README.md's limits.
+pub fn looks_like_frown(text: Str, at: Size) -> Bool {
+  char_at(text, at - 1) is some(':' | '-') and spacing.is_space_at(text, at + 1)
+}
+
 // Returns a text without the white space and smileys that it ends with.
 pub fn trim_end(text: Str) -> Str {
   var rest = text

@@ -31,6 +31,7 @@ test "a bracket that isn't a pair holds nothing together" {
       "Take a) this.|Take b) that.|Go.",
       "It's in [0, 1).|Ann knew.|It's not in (1, 2].",
       "It rained :( and froze.|Then it thawed :) at last.",
+      "It rained :[ and froze.|Then it thawed :] at last.",
     )
   )
 
