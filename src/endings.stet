@@ -3,7 +3,7 @@ import unicode
 import ./abbreviations { Kind }
 import ./chars { first_char, last_char }
 import ./english
-import ./lists
+import ./labels
 import ./marks { Stop }
 import ./notes
 import ./profiles { OwnWords }
@@ -31,13 +31,13 @@ pub fn weigh(sentence: Str, after_stop: Str, is_spaced: Bool, rest: Str, own: Ow
   // A wide period with a note on it is a full stop, and not a label's period.
   has_period = ending.stop == :period
     or (sentence.strip_suffix("．") == ending.before and notes.end_of(after_stop, 0) is none)
-  if has_period and not ending.is_quoted and lists.is_label(ending.before) { return none }
+  if has_period and not ending.is_quoted and labels.is_only_name(ending.before) { return none }
 
   // After a stop, long vowels lead into the next word as dashes do.
   written = words.next_word(unicode.split_prefix_where(rest, marks.is_long_vowel).1)
 
   // A label's letter is no lowercase word, so it's read as a number.
-  is_before_label = is_spaced and lists.is_next_label(sentence, written)
+  is_before_label = is_spaced and labels.is_next(sentence, written)
   next = if is_before_label {
     NextWord { ..words.next_word("1"), rest: written.rest }
   } else {
@@ -173,7 +173,7 @@ fn is_quoting_particle(rest: Str) -> Bool { rest.starts_with("と") or rest.star
 // shows nothing of how they write.
 fn is_written_in_lowercase(sentence: Str) -> Bool {
   words.next_word(sentence.first_bytes(longest_word)).case == :lowercase
-    and not lists.begins_with_lettered_label(sentence)
+    and labels.first_lettered(sentence) is none
 }
 
 // How many bytes are read to judge a word. This keeps a long sentence from being read over and

@@ -34,6 +34,8 @@ pub fn is_comma(c: Char) -> Bool { c is ',' | '，' | '、' | '،' }
 
 pub fn is_hyphen(c: Char) -> Bool { c is '-' | '\u{2010}' | '\u{2011}' }
 
+pub fn is_bullet(c: Char) -> Bool { c is '-' | '*' | '+' | '•' | '◦' | '‣' }
+
 // What may be joined to the front of a number, as in $50, +44 and #5.
 pub fn is_number_sign(c: Char) -> Bool { c is '+' | '#' or unicode.category(c) == :currency_symbol }
 
