@@ -13,9 +13,9 @@ import ./spacing
 import ./trailers
 import ./words { NextWord }
 
-// A stop, and the part of its sentence that comes before it. It's quoted if a closing quote comes
-// after it.
-data Ending { before: Str, stop: Stop, is_quoted: Bool }
+// A sentence as far as its `stop`, the part of it `before` that, and the trailers and followers
+// `after_stop`. It's quoted if those have a closing quote.
+data Ending { sentence: Str, before: Str, stop: Stop, after_stop: Str, is_quoted: Bool }
 
 // Says why a sentence ends, or returns none if it goes on. `sentence` is what it has so far,
 // apart from the trailers and followers in `after_stop`, and `rest` is the text from the next ink
@@ -27,34 +27,56 @@ pub fn weigh(sentence: Str, after_stop: Str, is_spaced: Bool, rest: Str, own: Ow
   if begins_with_punctuation(rest) { return none }
 
   ending = try ending_of(sentence, after_stop)
+  if is_labels_period(ending) { return none }
 
-  // A wide period with a note on it is a full stop, and not a label's period.
-  has_period = ending.stop == :period
-    or (sentence.strip_suffix("．") == ending.before and notes.end_of(after_stop, 0) is none)
-  if has_period and not ending.is_quoted and labels.is_only_name(ending.before) { return none }
+  next = word_after(ending, is_spaced, rest)
+  if is_ordinals_period(ending, next, rest, own) { return none }
 
-  // After a stop, long vowels lead into the next word as dashes do.
-  written = words.next_word(unicode.split_prefix_where(rest, marks.is_long_vowel).1)
+  match abbreviation_of(ending, next, own) {
+    some(kind) => weigh_abbreviation(kind, ending, next, own)
+    none => weigh_stop(ending, next, rest, own)
+  }
+}
 
-  // A label's letter is no lowercase word, so it's read as a number.
-  is_before_label = is_spaced and labels.is_next(sentence, written)
-  next = if is_before_label {
-    NextWord { ..words.next_word("1"), rest: written.rest }
+// Reads the word that an ending is judged by. Long vowels lead into it as dashes do, and both the
+// label of "(b) Go" and the sum of "$50 is" are read as numbers.
+fn word_after(ending: Ending, is_spaced: Bool, rest: Str) -> NextWord {
+  word = words.next_word(unicode.split_prefix_where(rest, marks.is_long_vowel).1)
+  if is_spaced and labels.is_next(ending.sentence, word) {
+    word.as_label()
   } else {
-    written
+    word.as_bare_number()
   }
+}
 
-  is_before_ordinal_word = written.begins(rest)
+// True of the period in "1. Mix it". A wide one with a note on it is a full stop.
+fn is_labels_period(ending: Ending) -> Bool {
+  is_period = ending.stop == :period
+    or (ending.sentence.strip_suffix("．") == ending.before
+      and notes.end_of(ending.after_stop, 0) is none)
+  is_period and not ending.is_quoted and labels.is_only_name(ending.before)
+}
+
+// True of the period in "am 3. Oktober". Only white space and smileys may come before that word.
+fn is_ordinals_period(ending: Ending, next: NextWord, rest: Str, own: OwnWords) -> Bool {
+  next.begins(rest)
     and next.is_in(own.ordinal_words)
-    and smileys.trim_end(after_stop).is_empty()
-  if is_before_ordinal_word and words.before_ordinal(sentence) is not none { return none }
+    and smileys.trim_end(ending.after_stop).is_empty()
+    and words.before_ordinal(ending.sentence) is not none
+}
 
-  if ending.stop == :period and abbreviations.kind_at_end(ending.before, own) is some(kind) {
-    bare = next.as_bare_number()
-    if kind != :numbered or bare.is_number() { return weigh_abbreviation(kind, ending, bare, own) }
-  }
+// Says what kind of abbreviation the stop belongs to, if any. "No." is only one before a number.
+fn abbreviation_of(ending: Ending, next: NextWord, own: OwnWords) -> Kind? {
+  if ending.stop != :period { return none }
 
-  goes_on = next.case == :lowercase and (ending.is_quoted or not is_written_in_lowercase(sentence))
+  kind = try abbreviations.kind_at_end(ending.before, own)
+  if kind == :numbered and not next.is_number() { none } else { kind }
+}
+
+// A stop that nothing else explains ends its sentence, unless the next words seem to go on with it.
+fn weigh_stop(ending: Ending, next: NextWord, rest: Str, own: OwnWords) -> Reason? {
+  goes_on =
+    next.case == :lowercase and (ending.is_quoted or not is_written_in_lowercase(ending.sentence))
   match ending.stop {
     _ if ending.is_quoted and is_quoting_particle(rest) => none
     :question | :exclamation | :ellipsis if ending.is_quoted and names_speaker(rest, own) => none
@@ -87,10 +109,12 @@ fn weigh_abbreviation(kind: Kind, ending: Ending, next: NextWord, own: OwnWords)
 
 // True of a few words such as "At 5 p.m", after which "I" has its capital in any case.
 fn is_opening_phrase(text: Str) -> Bool {
-  text.size <= longest_word
+  text.size <= longest_opening_phrase
     and text.words().count() <= 3
     and english.prepositions.has(words.next_word(text).text)
 }
+
+const longest_opening_phrase = 32  // In bytes.
 
 // Periods that are joined to a word, as in ".NET" or "...and", don't count.
 fn begins_with_punctuation(rest: Str) -> Bool {
@@ -116,7 +140,7 @@ fn ending_of(sentence: Str, after_stop: Str) -> Ending? {
   is_ellipsis =
     stops.ends_with("..") or (is_spaced_period and smileys.trim_end(before).ends_with("."))
   stop: Stop = if is_ellipsis { :ellipsis } else { try marks.stop_of(last) }
-  Ending { before, stop, is_quoted: trailers.has_quote(after_stop) }
+  Ending { sentence, before, stop, after_stop, is_quoted: trailers.has_quote(after_stop) }
 }
 
 // Says whether a text begins as "Ann asked" or "Mr. Lee said" does. A capital wouldn't be needed on

@@ -9,8 +9,8 @@ import ./scanning
 // `symbol` covers anything that isn't a word.
 pub type Case = capital | lowercase | caseless | digit | symbol
 
-// `onward` is the word and then the `rest`.
-pub data NextWord { text: Str, case: Case, rest: Str, onward: Str }
+// `onward` is the word and then the `rest`. Only `as_label` makes one that `is_label`.
+pub data NextWord { text: Str, case: Case, rest: Str, onward: Str, is_label: Bool = false }
 
 // Reads the word that a text begins with, apart from any marks that lead into it.
 pub fn next_word(text: Str) -> NextWord {
@@ -45,12 +45,15 @@ pub fn NextWord.is_starter(self) -> Bool {
 
 // Says whether a word is among a profile's starters. A letter with a period after it is an initial.
 pub fn NextWord.is_starter_in(self, starters: Set<Text>) -> Bool {
-  not (@text.char_count() == 1 and @rest.starts_with(".")) and @is_in(starters)
+  is_initial = not @is_label and @text.char_count() == 1 and @rest.starts_with(".")
+  not is_initial and @is_in(starters)
 }
 
-// A learner reads "Don't" as one word, where `text` is only "Don". Either may be listed.
+// A learner reads "Don't" as one word, where `text` is only "Don". Either may be listed. A label is
+// listed if the number 1 is, whatever its letter.
 pub fn NextWord.is_in(self, listed: Set<Text>) -> Bool {
   if listed.is_empty() or @text.is_empty() { return false }
+  if @is_label { return listed.has("1") }
 
   listed.has(@text)
     or (scanning.find_word(@onward, 0) is some((start, end)) and listed.has(@onward[start..end]))
@@ -59,8 +62,13 @@ pub fn NextWord.is_in(self, listed: Set<Text>) -> Bool {
 // Says whether nothing led into the word in the text that it was read from.
 pub fn NextWord.begins(self, text: Str) -> Bool { @onward.size == text.size }
 
+// Takes a word for a lettered label, which counts as a number and not as a lowercase word.
+pub fn NextWord.as_label(self) -> NextWord { NextWord { ..self, case: :digit, is_label: true } }
+
 // Reads the bare number in "$50", "+44", "#5" or ".5". Any other word is returned as it is.
 pub fn NextWord.as_bare_number(self) -> NextWord {
+  if @case != :symbol { return self }
+
   var unsigned = @onward
   bare = if marks.is_number_sign(unsigned.next_char() else ' ') { unsigned } else { @onward }
   if unicode.is_digit(first_char(bare.trim_prefix(".")) else ' ') { next_word(bare) } else { self }
