@@ -9,31 +9,41 @@ import ./smileys
 import ./spacing { has_no_blank_line, is_white }
 import ./words
 
+// Holds the positions of the closing quotes that can't be known by sight.
+//
 // A straight quote looks the same at both ends, and German closes with the marks that English and
 // French open with. So it takes a pass over the text to tell which end one of those is. It takes
-// another to find the `curly_closers`, which would look like the start of ”Nej” or ’Tis.
-pub type Quotes { closers: Set<Int>, curly_closers: Set<Int> }
+// another to find the curly ones, which would look like the start of ”Nej” or ’Tis.
+pub type Quotes { straight_and_german_closers: Set<Int>, curly_closers: Set<Int> }
 
-// Each style of quotation is paired up by itself. `low` is „this“, and `inward` is »this«.
-type Style = double | single | wide_double | wide_single | low | low_single | inward | inward_single
+// The quotes that share a mark, and so are paired up together. The curly styles take in „this“,
+// „this” and “this”, and the angle styles take in »this« and « this ».
+type Style =
+  | straight_double
+  | straight_single
+  | wide_double
+  | wide_single
+  | curly_double
+  | curly_single
+  | angle_double
+  | angle_single
 
-// Polish closes a low quote with ”.
 fn style_of(c: Char) -> Style? {
   match c {
-    '"' => :double
-    '\'' => :single
+    '"' => :straight_double
+    '\'' => :straight_single
     '\u{ff02}' => :wide_double
     '＇' => :wide_single
-    '„' | '“' | '”' => :low
-    '‚' | '‘' | '’' => :low_single
-    '»' | '«' => :inward
-    '›' | '‹' => :inward_single
+    '„' | '“' | '”' => :curly_double
+    '‚' | '‘' | '’' => :curly_single
+    '»' | '«' => :angle_double
+    '›' | '‹' => :angle_single
     else => none
   }
 }
 
-// The marks of a curly quotation. German opens with `low`, and closes with `opener`.
-table Curly | opener: Char | closer: Char | low: Char {
+// The marks of a curly quotation, as English has them. German closes with English's `opener`.
+table Curly | opener: Char | closer: Char | german_opener: Char {
   double    | '“'          | '”'          | '„'
   single    | '‘'          | '’'          | '‚'
 }
@@ -41,19 +51,19 @@ table Curly | opener: Char | closer: Char | low: Char {
 // All six begin with this in UTF-8, which saves decoding the rest of the text.
 const curly_first_byte = 0xe2
 
-fn Curly.has(self, c: Char) -> Bool { c == @opener or c == @closer or c == @low }
+fn Curly.has(self, c: Char) -> Bool { c == @opener or c == @closer or c == @german_opener }
 
 pub fn Quotes.find(text: Str) -> Quotes {
   claim result.are_found_in(text)
 
-  closers = find_closers(text)
-  var curly_closers = find_curly_closers(text, :double, closers)
-  curly_closers.add_all(find_curly_closers(text, :single, closers))
-  Quotes { closers, curly_closers }
+  straight_and_german_closers = find_straight_and_german_closers(text)
+  var curly_closers = find_curly_closers(text, :double, straight_and_german_closers)
+  curly_closers.add_all(find_curly_closers(text, :single, straight_and_german_closers))
+  Quotes { straight_and_german_closers, curly_closers }
 }
 
 // Returns the positions of the straight and German quotes that close a quotation.
-fn find_closers(text: Str) -> Set<Int> {
+fn find_straight_and_german_closers(text: Str) -> Set<Int> {
   claim every at in 0..text.size { is_judged_rightly(text, at, result.has(at)) }
 
   var closers = Set<Int>(), openers: [Size?; 8] = [none; 8]
@@ -92,8 +102,8 @@ fn find_closers(text: Str) -> Set<Int> {
 }
 
 // Returns the positions of the quotes that surely close a curly quotation of one style. Those can
-// nest. `closers` shows which of the opening marks may be German's closing ones.
-fn find_curly_closers(text: Str, curly: Curly, closers: Set<Int>) -> Set<Int> {
+// nest. `may_close_german` shows which of the opening marks may be German's closing ones.
+fn find_curly_closers(text: Str, curly: Curly, may_close_german: Set<Int>) -> Set<Int> {
   claim every at in 0..text.size {
     if ends_curly_quotation(text, at, curly) { result.has(at) }
   }
@@ -108,8 +118,8 @@ fn find_curly_closers(text: Str, curly: Curly, closers: Set<Int>) -> Set<Int> {
       if is_open_until(text, opener, at, curly) { last == opener and open.last() == curly.opener }
     }
 
-    invariant if open.has(curly.low) {
-      any low in 0..at { char_at(text, low) == curly.low }
+    invariant if open.has(curly.german_opener) {
+      any earlier in 0..at { char_at(text, earlier) == curly.german_opener }
     }
 
     if text[at] != curly_first_byte { continue }
@@ -119,7 +129,7 @@ fn find_curly_closers(text: Str, curly: Curly, closers: Set<Int>) -> Set<Int> {
     last = at
 
     after = char_at(text, at + quote.utf8_size()) else ' '
-    if quote == curly.opener and open.last() == curly.low and closers.has(at) {
+    if quote == curly.opener and open.last() == curly.german_opener and may_close_german.has(at) {
       // It ends a German quotation.
       _ = open.pop()
     } else if quote != curly.closer {
@@ -149,7 +159,7 @@ pub fn is_apostrophe(text: Str, at: Size, quote: Char) -> Bool {
     and marks.takes_apostrophe(char_at(text, at + quote.utf8_size()) else ' ')
 }
 
-// English quotes and French opening ones are `unpaired`, since they don't take turns.
+// English and French quotes are `unpaired`, since they don't take turns.
 type Role = opens | closes | unpaired
 
 // The spacing around a quote usually shows its role. If it doesn't, quotes take turns.
@@ -176,7 +186,7 @@ fn role_of(text: Str, at: Size, quote: Char, is_open: Bool) -> Role {
   match quote {
     '„' | '‚' => :opens
     '”' | '’' => :unpaired
-    '»' | '›' => if is_free_before and is_opening_end(text, at, quote) { :opens } else { :closes }
+    '»' | '›' => if is_free_before and is_opening_end(text, at, quote) { :opens } else { :unpaired }
     _ if is_free_after and not is_free_before => :closes
     _ if not is_open => if quote is '"' | '\'' | '\u{ff02}' | '＇' { :opens } else { :unpaired }
     _ if is_free_after or not is_free_before => :closes
@@ -267,7 +277,7 @@ pub fn Quotes.closes_at(self, text: Str, at: Size, is_joined: Bool) -> Bool {
   match unicode.category(c) {
     :close_punctuation => true
     :final_punctuation => is_joined or @curly_closers.has(at) or not is_opening_end(text, at, c)
-    else => marks.is_quote(c) and @closers.has(at)
+    else => marks.is_quote(c) and @straight_and_german_closers.has(at)
   }
 }
 
@@ -313,10 +323,11 @@ spec fn ends_curly_quotation(text: Str, at: Size, curly: Curly) -> Bool {
 
 spec fn is_open_until(text: Str, opener: Size, end: Size, curly: Curly) -> Bool {
   char_at(text, opener) == curly.opener
-    and (every at in 0..opener { char_at(text, at) != curly.low })
+    and (every at in 0..opener { char_at(text, at) != curly.german_opener })
     and every at in opener + 1..end {
       c = char_at(text, at)
-      (c != curly.opener and c != curly.closer and c != curly.low) or is_inside_word(text, at)
+      (c != curly.opener and c != curly.closer and c != curly.german_opener)
+        or is_inside_word(text, at)
     }
 }
 
@@ -335,7 +346,7 @@ pub spec fn Quotes.are_found_in(self, text: Str) -> Bool {
   opaque
 
   every at in 0..text.size {
-    is_judged_rightly(text, at, @closers.has(at))
+    is_judged_rightly(text, at, @straight_and_german_closers.has(at))
       and (if is_curly_closer(text, at) { @curly_closers.has(at) })
   }
 }
@@ -344,7 +355,7 @@ pub spec fn Quotes.are_found_in(self, text: Str) -> Bool {
 pub spec fn Quotes.takes_to_close(self, text: Str, at: Int) -> Bool {
   c = char_at(text, at) else return false
   unicode.category(c) is :close_punctuation | :final_punctuation
-    or (marks.is_quote(c) and @closers.has(at))
+    or (marks.is_quote(c) and @straight_and_german_closers.has(at))
 }
 
 // A quote that plainly closes is taken to, and one before a number only if it may.

@@ -70,9 +70,12 @@ proof fn closers_are_marks(c: Char) {
 proof fn found_at(found: Quotes, text: Str, at: Size, c: Char) {
   require found.are_found_in(text), char_at(text, at) == c
 
-  claim if is_closing_quote(text, at) { can_open_too(c) and found.closers.has(at) }
+  claim if is_closing_quote(text, at) {
+    can_open_too(c) and found.straight_and_german_closers.has(at)
+  }
+
   claim if is_curly_closer(text, at) { c is '”' | '’' and found.curly_closers.has(at) }
-  claim if found.closers.has(at) and numbers.hangs_on_pairing(text, at) {
+  claim if found.straight_and_german_closers.has(at) and numbers.hangs_on_pairing(text, at) {
     may_end_quotation(text, at)
   }
 }
