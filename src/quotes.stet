@@ -62,25 +62,20 @@ pub fn Quotes.find(text: Str) -> Quotes {
   Quotes { straight_and_german_closers, curly_closers }
 }
 
-// Returns the positions of the straight and German quotes that close a quotation.
+// Returns the positions of the straight and German quotes that close a quotation. These don't nest
+// within a style, so it's enough to keep each style's last quote, if that was an opening one.
 fn find_straight_and_german_closers(text: Str) -> Set<Int> {
   claim every at in 0..text.size { is_judged_rightly(text, at, result.has(at)) }
 
   var closers = Set<Int>(), openers: [Size?; 8] = [none; 8]
   for at in 0..text.size {
+    // Each quote so far is judged, and each style's open quotation is known.
     invariant every done in 0..at { is_judged_rightly(text, done, closers.has(done)) }
     invariant every later in at..text.size { not closers.has(later) }
     invariant every style: Style { is_tracked(text, at, style, openers[Int(style)]) }
 
-    prove every other: Style {
-      is_quote_of(text, at, other) or is_tracked(text, at + 1, other, openers[Int(other)])
-    } by {
-      others_change_nothing(text, at, other, openers[Int(other)])
-    }
-
-    prove if style_of(char_at(text, at) else ' ') is none or is_inside_word(text, at) {
-      is_judged_rightly(text, at, false)
-    }
+    // This covers whatever is skipped here, and the seven styles that a quote leaves alone.
+    proof only_own_style_changes(text, at, openers)
 
     quote = char_at(text, at) else continue
     style = style_of(quote) else continue
@@ -93,9 +88,13 @@ fn find_straight_and_german_closers(text: Str) -> Set<Int> {
     openers[Int(style)] = if role == :opens { at } else { none }
     if role == :closes { closers.add(at) }
 
-    proof quote_takes_over(text, at, style, last, openers[Int(style)])
-    proof partner_is_tracked(text, at, style, last)
-    prove is_judged_rightly(text, at, role == :closes)
+    // The quote's own style is known again. If it had a partner, that was `last`, so `role_of` was
+    // told the truth.
+    proof {
+      quote_takes_over(text, at, style, last, openers[Int(style)])
+      partner_is_tracked(text, at, style, last)
+      prove is_judged_rightly(text, at, role == :closes)
+    }
   }
 
   closers

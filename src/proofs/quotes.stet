@@ -20,6 +20,22 @@ spec fn is_quote_of(text: Str, at: Size, style: Style) -> Bool {
   style_of(char_at(text, at) else ' ') == style and not is_inside_word(text, at)
 }
 
+// A character changes what's open in no style but its own, and closes nothing if it has none.
+proof fn only_own_style_changes(text: Str, at: Size, openers: [Size?; 8]) {
+  require at < text.size <= Size.max_items()
+  require every style: Style { is_tracked(text, at, style, openers[Int(style)]) }
+
+  claim every style: Style {
+    is_quote_of(text, at, style) or is_tracked(text, at + 1, style, openers[Int(style)])
+  } by {
+    others_change_nothing(text, at, style, openers[Int(style)])
+  }
+
+  claim if style_of(char_at(text, at) else ' ') is none or is_inside_word(text, at) {
+    is_judged_rightly(text, at, false)
+  }
+}
+
 proof fn others_change_nothing(text: Str, at: Size, style: Style, opener: Size?) {
   require at < text.size <= Size.max_items(), is_tracked(text, at, style, opener)
 
@@ -33,6 +49,7 @@ proof fn word_parts_are_attached(c: Char) {
   claim if marks.is_opening_bracket(c) { not marks.is_word_part(c) }
 }
 
+// After a quote, only that quote can be the open one of its style.
 proof fn quote_takes_over(text: Str, at: Size, style: Style, before: Size?, after: Size?) {
   require at < text.size <= Size.max_items()
   require is_tracked(text, at, style, before), is_quote_of(text, at, style)
@@ -42,6 +59,7 @@ proof fn quote_takes_over(text: Str, at: Size, style: Style, before: Size?, afte
   claim is_tracked(text, at + 1, style, after)
 }
 
+// A quote's partner is its style's open quotation, and with one open it may be a closing quote.
 proof fn partner_is_tracked(text: Str, at: Size, style: Style, opener: Size?) {
   require text.size <= Size.max_items()
   require is_tracked(text, at, style, opener), is_quote_of(text, at, style)
