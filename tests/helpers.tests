@@ -40,3 +40,22 @@ pub fn reasons_with(profile: Profile, text: Str) -> Text {
 
 // Returns the set of the words in a text.
 pub fn set_of(words: Str) -> Set<Text> { Set.of(words.words().map(word => "{word}")) }
+
+// Endings that no note, symbol or smiley at the ^ may change, each with the reason for its break.
+pub const endings: List<(Text, Text)> = [
+  ("It rained.^|We left.", "full_stop"),
+  ("It rained.^ and froze.", ""),
+  ("Why?!^|We left.", "exclamation"),
+  ("Well...^|We left.", "ellipsis"),
+  ("Well…^ I left.", ""),
+  ("Ask Acme Inc.^|We left.", "abbreviation"),
+  ("Ask Acme Inc.^ Chairman Lee.", ""),
+  ("It's the U.S.^|We left.", "initials"),
+  ("1.^ Mix it.", ""),
+  ("Why?^|Ann asked.", "question"),
+  ("“Why?”^ Ann asked.", ""),
+  ("It rained.[a b]^|We left.", "full_stop"),
+  ("(Go. 😀)^|We left.", "full_stop"),
+  ("He left (tired.^ Very) at six.", ""),
+  ("好。^|他说。", "full_stop"),
+]

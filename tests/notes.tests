@@ -1,4 +1,4 @@
-import ./helpers { expect_split, marked, reasons }
+import ./helpers { endings, expect_breaks, expect_split, marked, reasons }
 
 test "a citation doesn't hide the ending before it" {
   example = "Risk rose.[1,2]|Smoking mattered.[3–5][a]|Diet didn't.¹,²|"
@@ -62,37 +62,23 @@ const notes: List<Text> = [
   "[a]¹,²[b.]",
 ]
 
-// The answers are those that [1] gave before any other note was known. The note goes at the ^.
+// The note goes at the ^.
 test "every note ends a sentence, or doesn't, as [1] does" {
-  (example, reason) = each(
-    ("It rained.^|We left.", "full_stop"),
-    ("It rained.^ and froze.", ""),
+  others: List<(Text, Text)> = [
     ("It rained.^We left.", ""),
     ("It rained.^, We said.", ""),
-    ("Why?!^|We left.", "exclamation"),
     ("Quoi ?^|Rien.", "question"),
-    ("Well...^|We left.", "ellipsis"),
-    ("Well…^ I left.", ""),
-    ("Ask Acme Inc.^|We left.", "abbreviation"),
-    ("Ask Acme Inc.^ Chairman Lee.", ""),
     ("Ask Dr.^ Lee.", ""),
-    ("It's the U.S.^|We left.", "initials"),
-    ("1.^ Mix it.", ""),
-    ("Why?^|Ann asked.", "question"),
-    ("“Why?”^ Ann asked.", ""),
     ("“Why?^”|We left.", "question"),
     ("(“Why?^”^)^|We left.", "question"),
     ("**Go.**^|We left.", "full_stop"),
     ("« Viens. »^|Il part.", "full_stop"),
     ("( Why? )^|Ann asked.", "question"),
-    ("(Go. 😀)^|We left.", "full_stop"),
-    ("He left (tired.^ Very) at six.", ""),
     ("Er ging.|»›Geh‹ doch.^«", "full_stop"),
-  )
+  ]
 
-  with_note = example.replace("^", each(notes + ["[1]"]))
-  expect_split(with_note)
-  expect reasons(with_note.replace("|", " ")) == "{reason} end_of_text".trim()
+  (example, reason) = each(endings + others)
+  expect_breaks(example.replace("^", each(notes + ["[1]"])), reason)
 }
 
 test "every note stays with its sentence where there are no spaces" {

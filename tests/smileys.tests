@@ -1,5 +1,7 @@
 import ../sentences { Profile }
-import ./helpers { expect_split, expect_split_with, marked, reasons, reasons_with, set_of, spans }
+import ./helpers {
+  endings, expect_split, expect_split_with, marked, reasons, reasons_with, set_of, spans,
+}
 
 test "a smiley doesn't hide the ending before it" {
   expect spans("It was great! :) We left.") == [(0, 16), (17, 25)]
@@ -38,34 +40,25 @@ test "a blank line ends a sentence on either side of a smiley" {
 
 // The smileys go at the ^.
 test "an ending is judged as if its smileys weren't there" {
-  example = each(
+  others: List<Text> = [
     "it rained.^|we left.",
-    "Why?!^|We left.",
     "Well . . .^|We left.",
-    "Well…^ I left.",
     "Ask Yahoo!^ , Bob said.",
-    "Ask Acme Inc.^|We left.",
-    "It's the U.S.^|We left.",
     "See No.^ 5 now.",
     "Es war am 3.^ Oktober.",
     "Es war am 3.[a]^|Oktober ist kalt.",
-    "1.^ Mix it.",
-    "“Why?”^ Ann asked.",
     "“Why?^ ”^ Ann asked.",
-    "It rained.[a b]^|We left.",
     `"He said, 'Go. '"^|We left.`,
     "**Go!**^|We left.",
     "« Viens.^ »[1]^|Il part.",
-    "(Go. 😀)^|We left.",
-    "He left (tired.^ Very) at six.",
     "He left (so (tired. 😀)^ Very) at six.",
     "It rained.^|It froze.|Take b) now.",
     "Ask Acme Inc.^ (The Firm) now.",
     "Ask Acme Inc.|(See below.^ )|It's new.",
-    "好。^|他说。",
     "「好！」^ と言った。",
-  )
+  ]
 
+  example = each(endings.map(ending => ending.0) + others)
   smiley = "{each(":", ";")}{each("", "-")}{each(")", "(", "D", "P")}"
   with_smileys = example.replace("^", each(smiley, " {smiley}", "\n{smiley}\u{a0}{smiley}"))
   profile = Profile { ordinal_words: set_of("Oktober") }

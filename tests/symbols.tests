@@ -1,4 +1,4 @@
-import ./helpers { expect_split, marked, reasons }
+import ./helpers { endings, expect_split, marked, reasons }
 
 test "a symbol doesn't hide the ending before it" {
   example = "Wow!👍🏽|It froze.†|“Stop!—”|She ran.|“Wait!—” he said."
@@ -25,29 +25,17 @@ const symbols: List<Text> = [
 
 // The symbols go at the ^.
 test "an ending is judged as if its symbols weren't there" {
-  example = each(
-    "It rained.^|We left.",
-    "It rained.^ and froze.",
-    "Why?!^|We left.",
-    "Well...^|We left.",
-    "Well…^ I left.",
-    "Ask Acme Inc.^|We left.",
-    "Ask Acme Inc.^ Chairman Lee.",
-    "It's the U.S.^|We left.",
-    "1.^ Mix it.",
-    "Why?^|Ann asked.",
+  others: List<Text> = [
     "“Why?^” Ann asked.",
     "(“Why?^”^)^|We left.",
     "“Why?^”[a]|We left.",
-    "It rained.[a b]^|We left.",
     "**Go!^**^|We left.",
     "« Viens.^ »|Il part.",
     "( Go.^ )^|We left.",
-    "He left (tired.^ Very) at six.",
-    "好。^|他说。",
     "“好！^”^|他说。",
-  )
+  ]
 
+  example = each(endings.map(ending => ending.0) + others)
   with_symbols = example.replace("^", each(symbols))
   expect_split(with_symbols)
   expect reasons(with_symbols.replace("|", " "))
