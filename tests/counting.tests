@@ -29,6 +29,7 @@ table After | text: Str | has_period: Bool | sign: Sign {
   paragraph | ".\n\nof" | true             | :ended
   bracket   | ".)"      | true             | :ended
   space     | " of"     | false            | :ended
+  digit     | " 5"      | false            | :ended
   ellipsis  | "... of"  | false            | :ended
   quote     | "'. of"   | false            | :ended
   hyphen    | "-of"     | false            | :ended

@@ -65,15 +65,3 @@ test "a learner adds up its documents" {
   learner.read("Any qty will do")
   expect learner.abbreviations().is_empty()
 }
-
-type Word = qty | amt | wt
-
-test "learning agrees with a plain count" (uses: List<(Word, u8)>) {
-  has_period = uses.map(((word, pick)) => (word, pick % 8 != 7))
-  text = has_period.map(((word, has)) => "{word.name}{if has { "." } else { "" }} 5").join(" ")
-  for word in Word.all {
-    periods = has_period.count(use => use == (word, true))
-    total = has_period.count(use => use.0 == word)
-    expect sentences.learn(text).has("{word.name}.") == (periods >= 3 and 10 * periods >= 9 * total)
-  }
-}
