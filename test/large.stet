@@ -2,61 +2,58 @@
 // over and over.
 import error
 import sentences
+import ./checks { expect_count, expect_end_kept, expect_quick }
 
 const paragraph = "Insp. Lee paid $3.50 (no more. Truly) at 5 p.m. “Why?” Ann asked. It rained!\n\n"
 
-const awkward =
-  ".|. |)|) |(|( |\"|\" |« |。|。」|a|a.|A. |Mr. |1.|1. |[1]| |\n|-\n|a'|(a. B |a. — |\"?\" A "
-
-// These are aimed at the searches for a quote's partner, a footnote and the start of an aside.
-const awkward_pairs = "„|„\"'‚»a|(\"| '\"|“ |。[1]|。[1|²|—(a. B|😀 |😀) |—”| »(| ›»(|„»“«"
-
-// These are aimed at the searches for a note's end, a link's address and the end of some symbols.
-const awkward_notes =
-  ".[|.[a b]|[a b]|[.]|.[a](|。[a](|。[a b]|¹,|.¹,|,|. )[a]|»*.[»*.]|😀*|.😀 |—)|ー|。ー|1\u{20e3}"
-
-// These are aimed at the searches forward and back over smileys.
-const awkward_smileys = " :)|.:) |. :) . a |;( |) :D |😀) :) |)[a.] :)\n\n"
-
-// These are aimed at the pairing of curly quotes, and the reading of labels and numbers.
-const awkward_words =
-  "“|“a| ”a|“。 ”雨|‘。 ’雨|„“|i|i) a. |(a) A. |i. ii. |a. A. b|No. $|Fig. A-1|雨．1|\"．1"
+// What the package searches for, and the units whose long rows make that search go far or often.
+table Search   | units: Str {
+  stops        | ".|. |。|。」|a. — "
+  spaces       | " |\n"
+  words        | "a|a.|A. |Mr. |a'|\"?\" A "
+  numbers      | "1.|No. $|Fig. A-1|雨．1|\"．1"
+  labels       | "-\n|1. |i|i) a. |(a) A. |i. ii. |a. A. b"
+  asides       | ")|) |(|( |(a. B |—(a. B"
+  quotes       | "\"|\" |„|„\"'‚»a|(\"| '\"|„»“«"
+  angle_quotes | "« | »(| ›»("
+  curly_quotes | "“|“ |“a| ”a|“。 ”雨|‘。 ’雨|„“"
+  notes        | "[1]|。[1]|。[1|.[|.[a b]|[a b]|[.]|。[a b]|. )[a]|»*.[»*.]"
+  raised_notes | "²|¹,|.¹,|,"
+  links        | ".[a](|。[a]("
+  symbols      | "😀 |😀) |—”|😀*|.😀 |—)|ー|。ー|1\u{20e3}"
+  smileys      | " :)|.:) |. :) . a |;( |) :D |😀) :) |)[a.] :)\n\n"
+}
 
 fn main() {
   book = paragraph.repeat(250_000)
   abbreviations = sentences.learn(book)
   if not abbreviations.has("Insp.") { fail error.other("Insp. wasn't learned") }
+  expect_count("the book", sentences.one_per_line(book, abbreviations).count("\n"), 750_000)
 
-  count = sentences.one_per_line(book, abbreviations).count("\n")
-  if count != 750_000 { fail error.other("the book has {count} sentences") }
-
-  for unit in "{awkward}|{awkward_pairs}|{awkward_notes}|{awkward_smileys}|{awkward_words}".split(
-    '|'
-  ) {
-    text = "Go. {unit.repeat(500_000)} End.{unit.repeat(100_000)} End."
-    began = Clock.monotonic()
-    found = sentences.split(text, sentences.learn(text))
-    if found.last()?.end != text.size { fail error.other("the end was lost after {unit}") }
-    if Clock.monotonic() - began > 30s { fail error.other("a row of {unit} took too long") }
+  for search in Search.all {
+    for unit in search.units.split('|') {
+      text = "Go. {unit.repeat(500_000)} End.{unit.repeat(100_000)} End."
+      expect_quick("a row of {unit}", () => {
+        expect_end_kept(unit, text, sentences.split(text, sentences.learn(text)))
+      })
+    }
   }
 
   // Each stop in the aside asks what came before its bracket.
   aside = "{"*".repeat(500_000)}Go ({"No. Stop. ".repeat(500_000)}) on."
-  aside_began = Clock.monotonic()
-  if sentences.split(aside).size != 1 { fail error.other("a long aside was split") }
-  if Clock.monotonic() - aside_began > 30s { fail error.other("a long aside took too long") }
+  expect_quick_split("a long aside", aside, 1)
 
   // Each closing quote's partner is far behind it, and each of these symbols is far from its
   // bracket.
   (openers, closers) = ("“雨".repeat(500_000), " ”雨。".repeat(500_000))
   far = "{openers}。{closers} {"😀".repeat(500_000)}♪) :) End."
-  far_began = Clock.monotonic()
-  if sentences.split(far).size != 500_002 { fail error.other("deep quotations were split wrongly") }
-  if Clock.monotonic() - far_began > 30s { fail error.other("deep quotations took too long") }
+  expect_quick_split("a deep quotation", far, 500_002)
 
   // Each of these brackets asks whether a stop comes last in it.
   nest = "{"Acme Inc. (The ".repeat(500_000)}Firm{") ".repeat(500_000)}is here."
-  nest_began = Clock.monotonic()
-  if sentences.split(nest).size != 1 { fail error.other("a deep nest was split") }
-  if Clock.monotonic() - nest_began > 30s { fail error.other("a deep nest took too long") }
+  expect_quick_split("a deep nest", nest, 1)
+}
+
+fn expect_quick_split(what: Str, text: Str, count: Size) {
+  expect_quick(what, () => expect_count(what, sentences.split(text).size, count))
 }
