@@ -15,14 +15,13 @@ fail() {
   exit 1
 }
 
-# Releases the program in the first file, and expects it to print what's in the second. Blank
-# lines at the end don't count, since README.md can't show them.
+# Releases the program in the first file, and expects it to print exactly what's in the second.
 expect_release() {
   cp "$1" src/main.stet
   rm -rf proofs
   stet release --fresh || fail "$(basename "$1") can't be released"
-  printed=$(out/main)
-  [ "$printed" = "$(cat "$2")" ] || fail "$(basename "$1") printed: $printed"
+  out/main >"$work/printed"
+  diff "$2" "$work/printed" || fail "$(basename "$1") printed something else"
 }
 
 cd "$work"
