@@ -1,4 +1,4 @@
-// Wrong guesses that README.md lists among its limits. If you mend one, take it out of both places.
+// Some of the wrong guesses that README.md lists. If you mend one, take it out of both places.
 import ../sentences
 import ./helpers { expect_split, expect_split_with, expect_unspaced_split, marked, set_of }
 
