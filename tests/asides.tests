@@ -69,7 +69,7 @@ test "after an abbreviation, a bracket that has no stop last in it begins no sen
   expect_split("Ask Acme Inc. (See it. 😀) and go.")
 }
 
-test "after an abbreviation, a bracket that has a stop last in it begins a sentence as before" {
+test "after an abbreviation, a bracket that has a stop last in it can begin a sentence" {
   (opener, closer) = each(("(", ")"), ("[", "]"))
   ending = each(".", "?!", "…", "。", ".”", ". ", ". » ", " (it.)", ".[a b]", "!😀", ".*")
   head = each(abbreviated)
@@ -83,7 +83,7 @@ test "a stop is last in its bracket behind a smiley or a joined symbol, but not 
   expect_split("Ask Acme Inc. (The firm left. 😀)|We stayed.")
 }
 
-test "a bracket is weighed as before if it's unclosed, of another kind, or after no abbreviation" {
+test "a bracket needs no stop if it's unclosed, of another kind, or after no abbreviation" {
   expect_split(
     each(
       "Ask Acme Inc.|(The Firm sells it.",
