@@ -90,6 +90,8 @@ pub fn end_of_next(
   claim if result is some(end) { cuts_note(text, at) or not cuts_note(text, end) }
 
   Follower { kind, end } = try follower_at(text, at, is_joined, found)
+
+  // A follower has no stop in it, so no stop's note begins inside it.
   proof notes.no_stop_no_note(text, at, end)
   is_after_stop = char_before(text, word_end) is some(c) and marks.is_stop(c)
   stays = match kind {
@@ -170,7 +172,6 @@ pub fn last_note_end(text: Str, stop_end: Size, stop: Char, found: Quotes) -> Si
     }
 
     next = follower?.end else char_end(text, at)
-    prove not marks.is_stop(c)
     proof notes.no_stop_no_note(text, at, next)
     at = next
   }
