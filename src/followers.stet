@@ -58,6 +58,8 @@ inline fn follower_at(text: Str, at: Size, is_joined: Bool, found: Quotes) -> Fo
     tokens.is_token(text, at, follower.end)
   }
 
+  if smileys.end_of(text, at) is some(end) { return Follower { kind: :smiley, end } }
+
   c = try char_at(text, at)
   if found.closes_at(text, at, is_joined) {
     return Follower { kind: :closing_mark, end: char_end(text, at) }
@@ -66,11 +68,8 @@ inline fn follower_at(text: Str, at: Size, is_joined: Bool, found: Quotes) -> Fo
   if marks.is_symbol(c) { return Follower { kind: :symbol, end: char_end(text, at) } }
 
   // A keycap's digit takes the next character along, so that no token ends inside a number.
-  if trailers.is_keycap_at(text, at) {
-    return Follower { kind: :symbol, end: char_end(text, at + 1) }
-  }
-
-  Follower { kind: :smiley, end: try smileys.end_of(text, at) }
+  if not trailers.is_keycap_at(text, at) { return none }
+  Follower { kind: :symbol, end: char_end(text, at + 1) }
 }
 
 // For splitting. If what begins at `at` stays with the word that ends at `word_end`, returns its
@@ -90,17 +89,12 @@ pub fn end_of_next(
   claim if result is some(end) { cuts_note(text, at) or not cuts_note(text, end) }
 
   Follower { kind, end } = try follower_at(text, at, is_joined, found)
+  if kind == :symbol and not found_tails.has(at) { return none }
 
   // A follower has no stop in it, so no stop's note begins inside it.
   proof notes.no_stop_no_note(text, at, end)
   is_after_stop = char_before(text, word_end) is some(c) and marks.is_stop(c)
-  stays = match kind {
-    :closing_mark => true
-    :smiley => is_after_stop
-    :symbol => found_tails.has(at)
-  }
-
-  if not stays { none } else if is_after_stop { notes.past_row(text, end) } else { end }
+  if is_after_stop { notes.past_row(text, end) } else if kind == :smiley { none } else { end }
 }
 
 // What stays with a stop runs to `end`. The stop comes last in any bracket that closes before

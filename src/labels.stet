@@ -15,7 +15,11 @@ pub data Label { name: Str, kind: Kind, mark: Char, after: Char? }
 pub fn read(text: Str) -> Label? {
   (run, _) = unicode.split_prefix_where(text, c => c == '.' or marks.is_word_part(c))
   name = run.trim_end_chars(".")
-  var rest = text.last_bytes(text.size - name.size)
+  label_of(name, text.last_bytes(text.size - name.size))
+}
+
+fn label_of(name: Str, after_name: Str) -> Label? {
+  var rest = after_name
   mark = try rest.next_char()
   if mark is not '.' | '．' | ')' { return none }
 
@@ -73,7 +77,7 @@ pub fn is_next(sentence: Str, next: NextWord) -> Bool {
 fn lettered(word: NextWord) -> Label? {
   if word.case != :lowercase { return none }
 
-  label = try read(word.onward)
+  label = try label_of(word.text, word.rest)
   is_closed = label.mark == ')' or (label.mark == '.' and spacing.is_space(label.after else ' '))
   if label.kind == :lowercase and is_closed { label } else { none }
 }
